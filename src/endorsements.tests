@@ -1,0 +1,23 @@
+import ./fixtures { roster, signed }
+
+fn release(version: Int, name: Str) -> Statement { :release(Release { version, name }) }
+
+fn backers(signers: Str) -> Int {
+  tally(roster(1, "ann bo cy"), release(1, "alder"), signed(release(1, "alder"), signers)).backers
+}
+
+test backers {
+  ""               => 0
+  "ann"            => 1
+  "cy ann"         => 2
+  "ann ann ann"    => 1
+  "ann dee eve"    => 1
+  "bo cy bo ann x" => 3
+}
+
+test "an endorsement of anything else doesn't count" {
+  founders = roster(1, "ann bo cy")
+  other = each(release(2, "alder"), release(1, "birch"), :succession(founders, roster(2, "ann")))
+  expect tally(founders, release(1, "alder"), signed(other, "ann bo cy"))
+    == Tally { backers: 0, needed: 2 }
+}
