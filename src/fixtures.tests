@@ -1,4 +1,5 @@
 // Short ways for tests to build rosters and endorsements. Names are separated by spaces.
+import ./chains { Handover }
 import ./endorsements { Endorsement, SigningKey, Statement }
 import ./rosters { Lineup, Name, Roster }
 
@@ -13,3 +14,16 @@ pub fn roster(number: Int, members: Str) -> Roster {
 pub fn signed(statement: Statement, signers: Str) -> List<Endorsement> {
   names(signers).map(name => SigningKey.issue(name).sign(statement))
 }
+
+pub fn handover(outgoing: Roster, incoming: Roster, signers: Str) -> Frozen<Handover> {
+  endorsements = signed(:succession(outgoing, incoming), signers)
+  Frozen.of(Handover { roster: incoming, endorsements })
+}
+
+// Most tests share this history, in which every founder has left by the third roster.
+pub const founders = roster(1, "ann bo cy")
+pub const second = roster(2, "cy dee eve")
+pub const third = roster(3, "dee eve fay")
+
+pub fn to_second() -> Frozen<Handover> { handover(founders, second, "bo cy dee") }
+pub fn to_third() -> Frozen<Handover> { handover(second, third, "dee eve") }
