@@ -1,0 +1,46 @@
+// A maintainer's key, locked up with the record of which successors it has endorsed. Whatever the
+// rest of the node does, it can't get two successors to one roster out of this module.
+import ./endorsements { Endorsement, SigningKey, Statement }
+import ./rosters { Name, Roster }
+
+// The two statements name different successors to one roster.
+pub spec fn conflict(one: Statement, other: Statement) -> Bool {
+  one is :succession(outgoing, incoming)
+    and other is :succession(other_outgoing, other_incoming)
+    and outgoing == other_outgoing
+    and incoming != other_incoming
+}
+
+// It's unique, so that nobody can keep an earlier copy that has forgotten an endorsement.
+pub unique type Signer {
+  key: SigningKey,
+  successors: Map<Int, Roster>,  // by the outgoing roster's number
+  endorsed: ProofOnly<List<Statement>>,
+}
+  // A maintainer endorses only one successor to a roster.
+  claim every one in @endorsed {
+    every other in @endorsed { not conflict(one, other) }
+  }
+
+  claim every statement in @endorsed {
+    if statement is :succession(outgoing, incoming) { @successors.get(outgoing.number) == incoming }
+  }
+
+pub fn Signer.new(take key: SigningKey) -> Signer {
+  Signer { key, successors: Map(), endorsed: proof_only([]) }
+}
+
+pub fn Signer.name(self) -> read Name { @key.owner }
+
+// Returns none for a second successor. Asking for the same one again is fine, as replies get lost.
+pub fn Signer.endorse(edit self, statement: Statement) -> Endorsement? {
+  claim if result is some(given) { @endorsed == old @endorsed + [given.statement] }
+  claim if result is none { @endorsed == old @endorsed }
+
+  if statement is :succession(outgoing, incoming) {
+    if @successors.get_or_insert(outgoing.number, incoming) != incoming { return none }
+  }
+
+  @endorsed = proof_only(@endorsed + [statement])
+  @key.sign(statement)
+}
