@@ -1,6 +1,6 @@
 // The chain of rosters, and the check that every node makes before it adds a step.
 import ./endorsements { Endorsement, Statement, Tally, approves, has_endorsed, tally }
-import ./rosters { Lineup, Roster }
+import ./rosters { Lineup, Name, Roster }
 
 // A roster, with what's offered as evidence that it took over. Anyone can make one up.
 pub data Handover { roster: Roster, endorsements: List<Endorsement> }
@@ -52,6 +52,11 @@ pub fn Chain.new(take founders: Lineup) -> Chain {
 }
 
 pub fn Chain.latest(self) -> read Roster { @steps[@steps.size - 1].roster }
+
+// Whether this maintainer was on an earlier roster, and isn't on the latest.
+pub fn Chain.has_lost(self, name: Name) -> Bool {
+  not @latest().has(name) and @steps.any(step => step.roster.has(name))
+}
 
 // What a node whose latest roster has this number is missing.
 pub fn Chain.after(self, number: Size) -> [Frozen<Handover>] {

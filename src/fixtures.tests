@@ -1,6 +1,7 @@
 // Short ways for tests to build rosters and endorsements. Names are separated by spaces.
+import ./bundles { SignedRelease }
 import ./chains { Handover }
-import ./endorsements { Endorsement, SigningKey, Statement }
+import ./endorsements { Endorsement, Release, SigningKey, Statement }
 import ./rosters { Lineup, Name, Roster }
 
 pub fn names(text: Str) -> List<Name> { text.words().map(word => "{word}") }
@@ -27,3 +28,11 @@ pub const third = roster(3, "dee eve fay")
 
 pub fn to_second() -> Frozen<Handover> { handover(founders, second, "bo cy dee") }
 pub fn to_third() -> Frozen<Handover> { handover(second, third, "dee eve") }
+
+pub const alder = Release { version: 1, name: "alder" }
+pub const birch = Release { version: 2, name: "birch" }
+
+pub fn signed_release(release: Release, roster_number: Int, signers: Str) -> Frozen<SignedRelease> {
+  endorsements = signed(:release(release), signers)
+  Frozen.of(SignedRelease { release, endorsements, roster_number })
+}
