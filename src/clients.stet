@@ -1,0 +1,60 @@
+// An installed machine. It polls all of its mirrors, and judges their answers together.
+import ./messages { Message, Outgoing, to_each }
+import ./rosters { Lineup, Name }
+import ./verifiers { Answer, Rejection, Verifier }
+
+// Once one mirror has answered, a silent one is asked this many more times before it's left out.
+const max_retries = 8
+
+type Poll { id: Int, retries: Int = 0, answers: List<Answer> = [] }
+
+pub type Client {
+  mirrors: List<Name>,
+  poll: Poll = Poll { id: 1 },
+  pub readonly verifier: Verifier,
+
+  // Each different rejection, in the order that they first happened.
+  pub readonly rejections: Set<Rejection> = Set(),
+}
+
+pub fn Client.new(founders: Lineup, take mirrors: List<Name>) -> Client {
+  Client { mirrors, verifier: Verifier(founders) }
+}
+
+pub fn Client.on_timer(edit self) -> List<Outgoing> {
+  claim @verifier.continues(old @verifier)
+
+  if @poll.retries == max_retries { @finish_poll() }
+
+  // An outage mustn't use up the retries, or the first mirror to get through would be heard alone.
+  if not @poll.answers.is_empty() { @poll.retries += 1 }
+  to_each(@silent_mirrors(), :query(@poll.id, @verifier.chain.steps.size))
+}
+
+pub fn Client.receive(edit self, sender: Name, message: Message) {
+  claim @verifier.continues(old @verifier)
+
+  :answer(poll, bundle) = message else return
+  if poll != @poll.id or not @silent_mirrors().has(sender) { return }
+
+  @poll.answers.push(Answer { mirror: sender, bundle })
+  if @silent_mirrors().is_empty() { @finish_poll() }
+}
+
+// Answers from before the machine went offline may be years old, so it starts again.
+pub fn Client.on_return(edit self) {
+  claim @verifier == old @verifier
+
+  @poll = Poll { id: @poll.id + 1 }
+}
+
+fn Client.silent_mirrors(self) -> List<Name> {
+  @mirrors.filter(mirror => not @poll.answers.any(answer => answer.mirror == mirror))
+}
+
+fn Client.finish_poll(edit self) {
+  claim @verifier.continues(old @verifier)
+
+  @rejections.extend(@verifier.review(@poll.answers))
+  @poll = Poll { id: @poll.id + 1 }
+}

@@ -1,0 +1,18 @@
+// What nodes say to each other. A node's rules only return messages, and the network carries them.
+import ./bundles { Bundle }
+import ./rosters { Name }
+
+pub type Message =
+  // A client asks a mirror for the rosters after its latest.
+  | query(poll: Int, after: Size)
+  | answer(poll: Int, Bundle)
+
+pub data Outgoing { to: Name, message: Message }
+
+pub fn to_one(recipient: Name, take message: Message) -> List<Outgoing> {
+  [Outgoing { to: recipient, message }]
+}
+
+pub fn to_each(recipients: [Name], message: Message) -> List<Outgoing> {
+  recipients.map(recipient => Outgoing { to: recipient, message })
+}
