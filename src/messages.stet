@@ -7,6 +7,10 @@ pub type Message =
   | query(poll: Int, after: Size)
   | answer(poll: Int, Bundle)
 
+  // A mirror or a maintainer asks a maintainer the same.
+  | fetch(after: Size)
+  | update(Bundle)
+
 pub data Outgoing { to: Name, message: Message }
 
 pub fn to_one(recipient: Name, take message: Message) -> List<Outgoing> {

@@ -1,0 +1,44 @@
+// A mirror copies the maintainers' archive, and serves it to clients after its lag.
+import ./archives { Archive }
+import ./bundles { Bundle }
+import ./messages { Message, Outgoing, to_each, to_one }
+import ./rosters { Lineup, Name }
+
+type Delayed { due: Int, bundle: Bundle }
+
+pub type Mirror {
+  maintainers: List<Name>,
+  lag: Size,
+  fetched: Archive,
+  delayed: Deque<Delayed> = Deque(),
+  served: Archive,
+}
+
+pub fn Mirror.new(founders: Lineup, take maintainers: List<Name>, lag: Size) -> Mirror {
+  Mirror { maintainers, lag, fetched: Archive(founders), served: Archive(founders) }
+}
+
+pub fn Mirror.on_timer(self) -> List<Outgoing> {
+  to_each(@maintainers, :fetch(@fetched.chain.steps.size))
+}
+
+pub fn Mirror.receive(edit self, now: Int, sender: Name, message: Message) -> List<Outgoing> {
+  match message {
+    :update(bundle) => {
+      if @fetched.absorb(bundle) { @delayed.push_back(Delayed { due: now + @lag, bundle }) }
+      []
+    }
+    :query(poll, after) => {
+      @catch_up(now)
+      to_one(sender, :answer(poll, @served.bundle(after)))
+    }
+    else => []
+  }
+}
+
+fn Mirror.catch_up(edit self, now: Int) {
+  while @delayed.first() is some(next) and next.due <= now {
+    @served.absorb(next.bundle)
+    _ = @delayed.pop_front()
+  }
+}
