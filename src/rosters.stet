@@ -40,3 +40,8 @@ Lineup is Shown {
 }
 
 pub fn Roster.has(self, name: Name) -> Bool { @lineup.members.has(name) }
+
+// Everyone who's in either lineup, once each.
+pub fn Lineup.members_with(self, other: Lineup) -> List<Name> {
+  @members + other.members.filter(member => not @members.has(member))
+}

@@ -1,0 +1,136 @@
+// How a roster's members agree on its successor before anyone endorses it: one instance of Paxos.
+//
+// An endorsement can't be taken back, so rival proposals that each got a few would block the chain
+// for ever. Votes can change until one proposal wins. Clients never see them or rely on them.
+import ./rosters { Lineup, Name }
+
+pub data Ballot { round: Int, proposer: Name }
+pub Ballot is Ordered
+
+pub data Vote { ballot: Ballot, lineup: Lineup }
+pub type Request = prepare(Ballot) | accept(Vote)
+pub type Reply = promised(Ballot, earlier: Vote?) | accepted(Ballot) | outbid(Ballot)
+
+pub type Voter { promised: Ballot? = none, vote: Vote? = none }
+
+pub fn Voter.new() -> Voter { Voter {} }
+
+pub fn Voter.answer(edit self, request: Request) -> Reply {
+  ballot = match request {
+    :prepare(prepared) => prepared
+    :accept(vote) => vote.ballot
+  }
+
+  if @promised is some(promised) and ballot < promised { return :outbid(promised) }
+  @promised = ballot
+  match request {
+    :prepare(_) => :promised(ballot, @vote)
+    :accept(vote) => {
+      @vote = vote
+      :accepted(ballot)
+    }
+  }
+}
+
+// A campaign waits this many more timers after each defeat, so that a rival has time to finish.
+const timers_per_defeat = 4
+
+type Phase =
+  | preparing(latest_vote: Vote?)
+  | accepting(Lineup)
+  | backing_off(timers_left: Int)
+  | decided(Lineup)
+
+// One member's attempt to get a successor chosen. The winner may be someone else's proposal.
+pub type Campaign {
+  sitting: Lineup,
+
+  // This can change at any time, since it's only read as a ballot starts accepting.
+  pub proposal: Lineup,
+  ballot: Ballot,
+  phase: Phase = :preparing(none),
+  answered: Set<Name> = Set(),
+  defeats: Int = 0,
+}
+
+pub fn Campaign.new(proposer: Name, sitting: Lineup, proposal: Lineup) -> Campaign {
+  Campaign { sitting, proposal, ballot: Ballot { round: 1, proposer } }
+}
+
+pub fn Campaign.decision(self) -> Lineup? {
+  if @phase is :decided(lineup) { lineup } else { none }
+}
+
+// The current request, for each voter who hasn't answered it.
+pub fn Campaign.requests(self) -> List<(Name, Request)> {
+  match @phase {
+    :preparing(_) => @ask(@sitting.members_with(@proposal), :prepare(@ballot))
+    :accepting(lineup) => @ask(@sitting.members, :accept(Vote { ballot: @ballot, lineup }))
+    :backing_off(_) | :decided(_) => []
+  }
+}
+
+fn Campaign.ask(self, voters: [Name], request: Request) -> List<(Name, Request)> {
+  voters.filter(voter => not @answered.has(voter)).map(voter => (voter, request))
+}
+
+pub fn Campaign.on_timer(edit self) {
+  if @phase is :backing_off(left) {
+    @enter(if left > 1 { :backing_off(left - 1) } else { :preparing(none) })
+  }
+}
+
+// Returns whether the reply moved the campaign to another phase.
+pub fn Campaign.receive(edit self, voter: Name, reply: Reply) -> Bool {
+  match reply {
+    :promised(ballot, earlier) if ballot == @ballot => @count_promise(voter, earlier)
+    :accepted(ballot) if ballot == @ballot => @count_vote(voter)
+    :outbid(rival) if rival > @ballot and @phase is not :decided(_) => {
+      @ballot.round = rival.round + 1
+      @defeats += 1
+      @enter(:backing_off(@defeats * timers_per_defeat))
+      true
+    }
+    else => false
+  }
+}
+
+fn Campaign.count_promise(edit self, voter: Name, earlier: Vote?) -> Bool {
+  :preparing(known) = @phase else return false
+  latest = later_vote(known, earlier)
+  @phase = :preparing(latest)
+  @answered.add(voter)
+  if not @has_heard_from(@sitting) { return false }
+
+  // An earlier vote may already have won, so it comes before the campaign's own proposal.
+  if latest is some(vote) {
+    @enter(:accepting(vote.lineup))
+    return true
+  }
+
+  // The choice is final, so successors who aren't there to take over mustn't be chosen.
+  if not @has_heard_from(@proposal) { return false }
+  @enter(:accepting(@proposal))
+  true
+}
+
+fn later_vote(one: Vote?, other: Vote?) -> Vote? {
+  if one is some(a) and other is some(b) and b.ballot > a.ballot { other } else { one else other }
+}
+
+fn Campaign.count_vote(edit self, voter: Name) -> Bool {
+  :accepting(lineup) = @phase else return false
+  @answered.add(voter)
+  if not @has_heard_from(@sitting) { return false }
+  @enter(:decided(lineup))
+  true
+}
+
+fn Campaign.has_heard_from(self, lineup: Lineup) -> Bool {
+  lineup.members.count(member => @answered.has(member)) >= lineup.threshold
+}
+
+fn Campaign.enter(edit self, take phase: Phase) {
+  @phase = phase
+  @answered.clear()
+}
