@@ -1,5 +1,7 @@
 // What nodes say to each other. A node's rules only return messages, and the network carries them.
+import ./agreement { Reply, Request }
 import ./bundles { Bundle }
+import ./endorsements { Endorsement, Statement }
 import ./rosters { Name }
 
 pub type Message =
@@ -10,6 +12,11 @@ pub type Message =
   // A mirror or a maintainer asks a maintainer the same.
   | fetch(after: Size)
   | update(Bundle)
+
+  // Maintainers only do business when they have the same latest roster.
+  | business(roster_number: Size, Business)
+
+pub type Business = request(Request) | reply(Reply) | endorse(Statement) | endorsed(Endorsement)
 
 pub data Outgoing { to: Name, message: Message }
 

@@ -1,0 +1,95 @@
+import ./fixtures { founders, names, roster, second, third, to_second }
+
+type Team { nodes: Map<Name, Maintainer> }
+
+fn new_node(name: Str) -> Maintainer {
+  Maintainer(SigningKey.issue(name), founders.lineup, names("ann bo cy dee eve fay"))
+}
+
+fn new_team() -> Team {
+  var nodes = Map<Name, Maintainer>()
+  for name in names("ann bo cy dee eve fay") { nodes[name] = new_node(name) }
+  Team { nodes }
+}
+
+// Runs the nodes that are online, on a perfect network, for long enough to finish what they can.
+fn Team.run(edit self, online: Str = "ann bo cy dee eve fay") {
+  var queue = Deque<(Name, Outgoing)>()
+  for _ in 0..20 {
+    for name in names(online) {
+      for sent in @nodes[name].on_timer() { queue.push_back((name, sent)) }
+    }
+
+    while queue.pop_front() is some((sender, next)) {
+      if not names(online).has(next.to) { continue }
+      for sent in @nodes[next.to].receive(sender, next.message) { queue.push_back((next.to, sent)) }
+    }
+  }
+}
+
+fn Team.chain_of(self, name: Str) -> List<Roster> {
+  @nodes[name].archive.chain.steps.map(step => step.roster)
+}
+
+test "a handover waits for enough old and new members, and absentees catch up" {
+  var team = new_team()
+  team.nodes["ann"].propose(second.lineup)
+  team.run(each("ann bo cy", "ann dee eve"))
+  expect team.chain_of("ann") == [founders]
+
+  team.run("ann cy dee")
+  expect team.chain_of("dee") == [founders, second]
+
+  team.run("dee fay")
+  expect team.chain_of("fay") == [founders, second]
+}
+
+test "three rival proposals don't split the endorsements" {
+  var team = new_team()
+  for name in names("ann bo cy") { team.nodes[name].propose(roster(2, "{name} dee eve").lineup) }
+  team.run()
+  expect team.chain_of("ann").size == 2
+  expect team.nodes.keys().all(name => team.chain_of(name) == team.chain_of("ann"))
+}
+
+test "a proposal whose members never appear blocks nothing" {
+  var team = new_team()
+  team.nodes["cy"].propose(roster(2, "ghost").lineup)
+  team.run()
+  team.nodes[each("ann", "cy")].propose(second.lineup)
+  team.run()
+  expect team.chain_of("ann") == [founders, second]
+}
+
+test "an outsider's proposal waits until it has a seat" {
+  var team = new_team()
+  team.nodes["dee"].propose(third.lineup)
+  team.run()
+  expect team.chain_of("dee") == [founders]
+
+  team.nodes["ann"].propose(second.lineup)
+  team.run()
+  expect team.chain_of("dee") == [founders, second, third]
+}
+
+fn is_endorsed(signer: Str, sender: Str, statement: Statement) -> Bool {
+  var node = new_node(signer)
+  not node.receive(sender, :business(1, :endorse(statement))).is_empty()
+}
+
+test is_endorsed {
+  "bo", "ann", :succession(founders, second)        => true
+  "dee", "ann", :succession(founders, second)       => true
+  "fay", "ann", :succession(founders, second)       => false
+  "bo", "dee", :succession(founders, second)        => false
+  "bo", "ann", :succession(founders, third)         => false
+  "bo", "ann", :succession(roster(1, "bo"), second) => false
+}
+
+test "business under a past roster is answered with the news" {
+  news = Bundle { handovers: [to_second()] }
+  var cy = new_node("cy")
+  expect cy.receive("dee", :update(news)).is_empty()
+  expect cy.receive("ann", :business(1, :endorse(:succession(founders, roster(2, "ann")))))
+    == to_one("ann", :update(news))
+}
