@@ -1,17 +1,22 @@
 // A maintainer's node. It votes on and endorses what sitting members ask for, and drives its own
-// proposals. Whatever goes unanswered is sent again on the next timer.
+// proposals and releases. Whatever goes unanswered is sent again on the next timer.
 import ./agreement { Campaign, Reply, Voter }
 import ./archives { Archive }
-import ./bundles { Bundle }
+import ./bundles { Bundle, SignedRelease }
 import ./chains { Handover }
-import ./endorsements { Endorsement, SigningKey, Statement }
+import ./endorsements { Endorsement, Release, SigningKey, Statement }
 import ./messages { Business, Message, Outgoing, to_each, to_one }
 import ./petitions { Petition }
 import ./rosters { Lineup, Name, Roster }
 import ./signers { Signer }
 
 // The work that's in progress under one roster. It starts afresh when the next one takes over.
-type Term { voter: Voter = Voter(), campaign: Campaign? = none, succession: Petition? = none }
+type Term {
+  voter: Voter = Voter(),
+  campaign: Campaign? = none,
+  succession: Petition? = none,
+  release: Petition? = none,
+}
 
 pub type Maintainer {
   signer: Signer,
@@ -20,6 +25,7 @@ pub type Maintainer {
   pub readonly archive: Archive,
   term: Term = Term {},
   proposal: Lineup? = none,
+  own_release: Release? = none,
 }
 
 pub fn Maintainer.new(take key: SigningKey, founders: Lineup, maintainers: [Name]) -> Maintainer {
@@ -33,11 +39,27 @@ pub fn Maintainer.propose(edit self, lineup: Lineup) {
   if edit @term.campaign is some(campaign) { campaign.proposal = lineup }
 }
 
+// Like a proposal, a release waits until this node is on the latest roster.
+pub fn Maintainer.publish(edit self, release: Release) {
+  if is_newer(release, @own_release) { @own_release = release }
+}
+
+fn is_newer(release: Release, other: Release?) -> Bool {
+  if other is some(held) { release.version > held.version } else { true }
+}
+
 pub fn Maintainer.on_timer(edit self) -> List<Outgoing> {
   @timers += 1
   if edit @term.campaign is some(campaign) { campaign.on_timer() }
-  if @latest().has(@signer.name()) { @start_campaign() }
-  @fetch_from_next_peer() + @campaign_requests() + @petition_requests(@term.succession)
+  if @latest().has(@signer.name()) {
+    @start_campaign()
+    @start_release()
+  }
+
+  @fetch_from_next_peer()
+    + @campaign_requests()
+    + @petition_requests(@term.succession)
+    + @petition_requests(@term.release)
 }
 
 pub fn Maintainer.receive(edit self, sender: Name, message: Message) -> List<Outgoing> {
@@ -67,6 +89,24 @@ fn Maintainer.start_campaign(edit self) {
   if @term.campaign is none and @proposal is some(lineup) {
     @term.campaign = Campaign(@signer.name(), @latest().lineup, lineup)
   }
+}
+
+fn Maintainer.start_release(edit self) {
+  if @release_due() is some(release) {
+    if @term.release?.statement != :release(release) {
+      @term.release = Petition(:release(release), @latest().lineup.members)
+    }
+  } else {
+    @term.release = none
+  }
+}
+
+// This node's own release if it's the newest, or else one from a past roster. That has to be
+// renewed, since clients stop trusting it as its backers leave.
+fn Maintainer.release_due(self) -> Release? {
+  if @own_release is some(own) and is_newer(own, @archive.release?.release) { return own }
+  newest = try @archive.release
+  if newest.roster_number < @number() { newest.release } else { none }
 }
 
 fn Maintainer.campaign_requests(self) -> List<Outgoing> {
@@ -118,12 +158,27 @@ fn Maintainer.count_reply(edit self, voter: Name, reply: Reply) -> List<Outgoing
 }
 
 fn Maintainer.collect(edit self, endorsement: Endorsement) -> List<Outgoing> {
-  :succession(outgoing, incoming) = endorsement.statement else return []
-  edit petition = @term.succession else return []
-  if not petition.add(endorsement) { return [] }
+  match endorsement.statement {
+    :succession(outgoing, incoming) => {
+      edit petition = @term.succession else return []
+      if not petition.add(endorsement) { return [] }
 
-  handover = Frozen.of(Handover { roster: incoming, endorsements: petition.endorsements })
-  @announce(Bundle { handovers: [handover] }, outgoing.lineup.members_with(incoming.lineup))
+      handover = Frozen.of(Handover { roster: incoming, endorsements: petition.endorsements })
+      @announce(Bundle { handovers: [handover] }, outgoing.lineup.members_with(incoming.lineup))
+    }
+    :release(release) => {
+      edit petition = @term.release else return []
+      if not petition.add(endorsement) { return [] }
+
+      signed = SignedRelease {
+        release,
+        endorsements: petition.endorsements,
+        roster_number: @number(),
+      }
+
+      @announce(Bundle { release: Frozen.of(signed) }, @latest().lineup.members)
+    }
+  }
 }
 
 // The archive makes the usual checks, so nothing is sent until there are enough endorsements.

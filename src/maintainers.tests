@@ -1,4 +1,4 @@
-import ./fixtures { founders, names, roster, second, third, to_second }
+import ./fixtures { alder, birch, founders, names, roster, second, third, to_second }
 
 type Team { nodes: Map<Name, Maintainer> }
 
@@ -92,4 +92,27 @@ test "business under a past roster is answered with the news" {
   expect cy.receive("dee", :update(news)).is_empty()
   expect cy.receive("ann", :business(1, :endorse(:succession(founders, roster(2, "ann")))))
     == to_one("ann", :update(news))
+}
+
+test "a release needs a threshold of sitting members, and a sitting member to ask" {
+  var team = new_team()
+  team.nodes["ann"].publish(alder)
+  team.nodes["dee"].publish(birch)
+  team.run("ann dee eve fay")
+  expect team.nodes["ann"].archive.release is none
+
+  team.run()
+  expect team.nodes["fay"].archive.release?.release == alder
+}
+
+test "a new roster renews the newest release, even if it shares no member with the old" {
+  var team = new_team()
+  team.nodes["ann"].publish(birch)
+  team.nodes[each("ann", "bo")].publish(alder)
+  team.run()
+  team.nodes["ann"].propose(third.lineup)
+  team.run()
+
+  signed = team.nodes["fay"].archive.release else panic("birch was published")
+  expect signed.release == birch and signed.backing(third).is_enough()
 }
