@@ -1,0 +1,68 @@
+// Puts what each client accepted and rejected into words.
+import ./chains { Refusal }
+import ./clients { Client }
+import ./endorsements { Release, Tally }
+import ./rosters { Roster }
+import ./simulation { World }
+import ./verifiers { Rejection, ReleaseRefusal, Verifier }
+
+pub fn render(world: World) -> Text {
+  sections = world.clients.map((name, client) => {
+    "client {name}\n" + client_lines(client).map(line => "  {line}\n").join("")
+  })
+
+  sections.join("\n")
+}
+
+fn client_lines(client: Client) -> List<Text> {
+  verifier = client.verifier
+  var lines = verifier.chain.steps.map(step => "accepted {roster_text(step.roster)}")
+  if verifier.fork is some(fork) {
+    lines.push("halted at a fork between {roster_text(fork.one)} and {roster_text(fork.other)}")
+  }
+
+  lines.push(trust_line(verifier))
+  lines + client.rejections.map(rejection_line)
+}
+
+fn trust_line(verifier: Verifier) -> Text {
+  if verifier.trusted_release() is some(release) { return "trusts {release_text(release)}" }
+  signed = verifier.accepted else return "trusts no release"
+  "no longer trusts {release_text(signed.release)}"
+}
+
+fn rejection_line(rejection: Rejection) -> Text {
+  (what, why) = match rejection.rejected {
+    :roster(roster, reason) => (roster_text(roster), roster_reason(reason))
+    :release(release, reason) => (release_text(release), release_reason(reason))
+  }
+
+  "rejected {what} from {rejection.mirror}: {why}"
+}
+
+fn roster_reason(reason: Refusal) -> Text {
+  match reason {
+    :not_newer(latest) => "not newer than roster {latest}"
+    :skips(missing) => "skips roster {missing}"
+    :too_few_outgoing(tally) => shortfall(tally, "outgoing")
+    :too_few_incoming(tally) => shortfall(tally, "incoming")
+  }
+}
+
+fn release_reason(reason: ReleaseRefusal) -> Text {
+  match reason {
+    :too_few_backers(tally, []) => shortfall(tally, "current")
+    :too_few_backers(tally, departed) => {
+      "{shortfall(tally, "current")} (departed: {departed.join(" ")})"
+    }
+    :not_newer(accepted) => "not newer than release {accepted}"
+    :chain_is_forked => "the chain is forked"
+  }
+}
+
+fn shortfall(tally: Tally, group: Str) -> Text {
+  "has {tally.backers} of the {tally.needed} {group} members needed"
+}
+
+fn roster_text(roster: Roster) -> Text { "roster {roster.number} ({roster.lineup})" }
+fn release_text(release: Release) -> Text { "release {release.version} ({release.name})" }

@@ -1,0 +1,100 @@
+// Runs a scenario's nodes on the simulated network, a tick at a time.
+import random
+import ./clients { Client }
+import ./endorsements { SigningKey }
+import ./maintainers { Maintainer }
+import ./messages { Message, Outgoing }
+import ./mirrors { Mirror }
+import ./networks { Network }
+import ./rosters { Name }
+import ./scenario { Action, Scenario }
+
+pub type World {
+  pub readonly maintainers: Map<Name, Maintainer> = Map(),
+  pub readonly clients: Map<Name, Client> = Map(),
+  mirrors: Map<Name, Mirror> = Map(),
+  network: Network,
+}
+
+// The same scenario and seed always give the same result.
+pub fn run(plan: Scenario, seed: Int) -> World {
+  // A timer leaves time for a reply, so nothing is sent again unless it was lost.
+  timer_period = 2 * plan.conditions.max_delay + 1
+  var world = World(plan, seed), next_event = 0
+  for now in 0..=plan.end {
+    while plan.events.get(next_event) is some(event) and event.at == now {
+      world.apply(event.action)
+      next_event += 1
+    }
+
+    world.deliver_messages(now)
+    if now % timer_period == 0 { world.fire_timers(now) }
+  }
+
+  world
+}
+
+fn World.new(plan: Scenario, seed: Int) -> World {
+  var world = World { network: Network(plan.conditions, random.stream(seed, 0)) }
+  for name in plan.maintainers {
+    world.maintainers[name] = Maintainer(SigningKey.issue(name), plan.founders, plan.maintainers)
+  }
+
+  for setup in plan.mirrors {
+    world.mirrors[setup.name] = Mirror(plan.founders, plan.maintainers, setup.lag)
+  }
+
+  for setup in plan.clients {
+    world.clients[setup.name] = Client(plan.founders, setup.mirrors)
+  }
+
+  world
+}
+
+fn World.apply(edit self, action: Action) {
+  match action {
+    :sleep(node) => @network.disconnect(node)
+    :wake(node) => {
+      @network.reconnect(node)
+      if edit @clients.get(node) is some(client) { client.on_return() }
+    }
+    :propose(maintainer, lineup) => @maintainers[maintainer].propose(lineup)
+    :release(maintainer, release) => @maintainers[maintainer].publish(release)
+    :split(island) => @network.split(island)
+    :heal => @network.split([])
+  }
+}
+
+fn World.deliver_messages(edit self, now: Int) {
+  while @network.next_arrival(now) is some(delivery) {
+    replies = @hand_to(delivery.recipient, now, delivery.sender, delivery.message)
+    @network.send(now, delivery.recipient, replies)
+  }
+}
+
+fn World.hand_to(
+  edit self,
+  node: Name,
+  now: Int,
+  sender: Name,
+  message: Message,
+) -> List<Outgoing> {
+  if edit @maintainers.get(node) is some(maintainer) { return maintainer.receive(sender, message) }
+  if edit @mirrors.get(node) is some(mirror) { return mirror.receive(now, sender, message) }
+  @clients[node].receive(sender, message)
+  []
+}
+
+fn World.fire_timers(edit self, now: Int) {
+  for name, edit maintainer in @maintainers {
+    if @network.is_online(name) { @network.send(now, name, maintainer.on_timer()) }
+  }
+
+  for name, mirror in @mirrors {
+    if @network.is_online(name) { @network.send(now, name, mirror.on_timer()) }
+  }
+
+  for name, edit client in @clients {
+    if @network.is_online(name) { @network.send(now, name, client.on_timer()) }
+  }
+}
