@@ -6,4 +6,4 @@ limits src/main.stet
 
   // This is what makes endorsements unforgeable: a node only has the keys that it's handed.
   only src/simulation may use src/endorsements.SigningKey.issue
-  only src/signers may use src/endorsements.SigningKey.sign
+  only src/signers, src/liars may use src/endorsements.SigningKey.sign

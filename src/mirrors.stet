@@ -1,6 +1,8 @@
-// A mirror copies the maintainers' archive, and serves it to clients after its lag.
+// A mirror copies the maintainers' archive, and serves it to clients after its lag, perhaps with
+// lies.
 import ./archives { Archive }
 import ./bundles { Bundle }
+import ./liars { Liar }
 import ./messages { Message, Outgoing, to_each, to_one }
 import ./rosters { Lineup, Name }
 
@@ -12,10 +14,16 @@ pub type Mirror {
   fetched: Archive,
   delayed: Deque<Delayed> = Deque(),
   served: Archive,
+  pub liar: Liar,
 }
 
-pub fn Mirror.new(founders: Lineup, take maintainers: List<Name>, lag: Size) -> Mirror {
-  Mirror { maintainers, lag, fetched: Archive(founders), served: Archive(founders) }
+pub fn Mirror.new(
+  founders: Lineup,
+  take maintainers: List<Name>,
+  lag: Size,
+  take liar: Liar,
+) -> Mirror {
+  Mirror { maintainers, lag, fetched: Archive(founders), served: Archive(founders), liar }
 }
 
 pub fn Mirror.on_timer(self) -> List<Outgoing> {
@@ -30,7 +38,7 @@ pub fn Mirror.receive(edit self, now: Int, sender: Name, message: Message) -> Li
     }
     :query(poll, after) => {
       @catch_up(now)
-      to_one(sender, :answer(poll, @served.bundle(after)))
+      to_one(sender, :answer(poll, @liar.answer(@served, after)))
     }
     else => []
   }

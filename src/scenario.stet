@@ -1,9 +1,10 @@
 // A scenario says which nodes there are, and what happens to them. README.md gives its syntax.
 import ./endorsements { Release }
+import ./liars { Lie }
 import ./networks { Conditions, Delay, Percent }
 import ./rosters { Lineup, Name }
 
-pub data MirrorSetup { name: Name, lag: Size = 0 }
+pub data MirrorSetup { name: Name, lag: Size = 0, lies: List<Lie> = [] }
 pub data ClientSetup { name: Name, mirrors: List<Name> }
 
 pub type Action =
@@ -11,6 +12,7 @@ pub type Action =
   | wake(node: Name)
   | propose(maintainer: Name, Lineup)
   | release(maintainer: Name, Release)
+  | steal(mirror: Name, victims: List<Name>)
   | split(island: List<Name>)
   | heal
 
@@ -106,8 +108,19 @@ fn mirror_setup(name: Str, words: [Str]) -> MirrorSetup {
   match words {
     [] => MirrorSetup { name }
     ["lags", ticks] => MirrorSetup { name, lag: number(ticks) }
-    else => fail error("expected `lags TICKS` after the mirror's name")
+    ["lies", _, ..] => MirrorSetup { name, lies: words[1..].map(lie) }
+    ["lags", ticks, "lies", _, ..] => MirrorSetup {
+      name,
+      lag: number(ticks),
+      lies: words[3..].map(lie),
+    }
+    else => fail error("expected `mirror NAME [lags TICKS] [lies LIE...]`")
   }
+}
+
+fn lie(word: Str) -> Lie {
+  Lie.from_name(word)
+    else fail error("`{word}` isn't one of the lies: {Lie.all.map(known => known.name).join(" ")}")
 }
 
 fn Draft.action(edit self, words: [Str]) -> Action {
@@ -120,6 +133,7 @@ fn Draft.action(edit self, words: [Str]) -> Action {
       if not @versions.add(version) { fail error("version {version} is released twice") }
       :release(@node(name, :maintainer), Release { version, name: printable(title) })
     }
+    [name, "steals", _, ..] => :steal(@node(name, :mirror), @nodes(words[2..], :maintainer))
     ["network", "splits", _, ..] => :split(@nodes(words[2..]))
     ["network", "heals"] => :heal
     else => fail error("can't understand the event `{words.join(" ")}`")

@@ -8,7 +8,7 @@ test "every kind of line is read, and events are put in order" {
     founders 2 of cy bo ann
 
     mirror fast
-    mirror slow lags 40
+    mirror slow lags 40 lies skip pad
     client laptop uses slow fast
     network delay 3
     network loss 10%
@@ -19,13 +19,17 @@ test "every kind of line is read, and events are put in order" {
     at 5 bo releases 1 alder
     at 6 network splits ann fast
     at 7 network heals
+    at 8 slow steals ann bo
     end 9
     """)
 
   expect scenario == Scenario {
     maintainers: names("ann bo cy dee eve"),
     founders: founders.lineup,
-    mirrors: [MirrorSetup { name: "fast" }, MirrorSetup { name: "slow", lag: 40 }],
+    mirrors: [
+      MirrorSetup { name: "fast" },
+      MirrorSetup { name: "slow", lag: 40, lies: [:skip, :pad] },
+    ],
     clients: [ClientSetup { name: "laptop", mirrors: names("slow fast") }],
     conditions: Conditions { max_delay: 3, loss: 10, repeats: 5 },
     events: [
@@ -34,6 +38,7 @@ test "every kind of line is read, and events are put in order" {
       Event { at: 5, action: :release("bo", alder) },
       Event { at: 6, action: :split(names("ann fast")) },
       Event { at: 7, action: :heal },
+      Event { at: 8, action: :steal("slow", names("ann bo")) },
       Event { at: 9, action: :wake("laptop") },
     ],
     end: 9,
@@ -63,6 +68,7 @@ test line_complaint {
   "founders ann"          => "expected a roster such as `2 of ann bo cy`"
   "founders 1 of zed"     => "zed hasn't been declared"
   "founders 1 of hub"     => "hub is a mirror, and not a maintainer"
+  "mirror m lies"         => "expected `mirror NAME [lags TICKS] [lies LIE...]`"
   "mirror ann"            => "ann is already a maintainer"
   "mirror a\u{1b}b"       => "a name has a control character"
   "client pc uses"        => "can't understand `client pc uses`"
@@ -70,4 +76,9 @@ test line_complaint {
   "network delay 0"       => "a delay is at least 1 tick"
   "network loss 101%"     => "expected a chance from 0% to 100%, but found `101%`"
   "end -1"                => "expected a whole number from 0 to 2^56, but found `-1`"
+}
+
+test "an unknown lie is answered with the known ones" {
+  expect line_complaint("mirror m lies skip fib")
+    == "`fib` isn't one of the lies: freeze rewind skip tamper pad strip usurp backdoor"
 }

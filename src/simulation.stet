@@ -2,6 +2,7 @@
 import random
 import ./clients { Client }
 import ./endorsements { SigningKey }
+import ./liars { Liar }
 import ./maintainers { Maintainer }
 import ./messages { Message, Outgoing }
 import ./mirrors { Mirror }
@@ -40,8 +41,9 @@ fn World.new(plan: Scenario, seed: Int) -> World {
     world.maintainers[name] = Maintainer(SigningKey.issue(name), plan.founders, plan.maintainers)
   }
 
-  for setup in plan.mirrors {
-    world.mirrors[setup.name] = Mirror(plan.founders, plan.maintainers, setup.lag)
+  for index, setup in plan.mirrors {
+    liar = Liar(SigningKey.issue(setup.name), setup.lies, random.stream(seed, index + 1))
+    world.mirrors[setup.name] = Mirror(plan.founders, plan.maintainers, setup.lag, liar)
   }
 
   for setup in plan.clients {
@@ -60,6 +62,9 @@ fn World.apply(edit self, action: Action) {
     }
     :propose(maintainer, lineup) => @maintainers[maintainer].propose(lineup)
     :release(maintainer, release) => @maintainers[maintainer].publish(release)
+    :steal(mirror, victims) => for victim in victims {
+      @mirrors[mirror].liar.steal(SigningKey.issue(victim))
+    }
     :split(island) => @network.split(island)
     :heal => @network.split([])
   }
