@@ -1,4 +1,5 @@
 // An installed machine. It polls all of its mirrors, and judges their answers together.
+import ./endorsements { Release }
 import ./messages { Message, Outgoing, to_each }
 import ./rosters { Lineup, Name }
 import ./verifiers { Answer, Rejection, Verifier }
@@ -15,6 +16,7 @@ pub type Client {
 
   // Each different rejection, in the order that they first happened.
   pub readonly rejections: Set<Rejection> = Set(),
+  pub readonly ever_trusted: Set<Release> = Set(),
 }
 
 pub fn Client.new(founders: Lineup, take mirrors: List<Name>) -> Client {
@@ -56,5 +58,6 @@ fn Client.finish_poll(edit self) {
   claim @verifier.continues(old @verifier)
 
   @rejections.extend(@verifier.review(@poll.answers))
+  if @verifier.trusted_release() is some(release) { @ever_trusted.add(release) }
   @poll = Poll { id: @poll.id + 1 }
 }

@@ -1,6 +1,7 @@
 import cli
 import io
 import system
+import ./audit { Truth }
 import ./report
 import ./scenario
 import ./simulation
@@ -29,6 +30,10 @@ fn main() -> u8 {
   plan = scenario.parse(text) catch e { return complain(2, e.message) }
 
   world = simulation.run(plan, options.seed)
-  io.write_stdout(report.render(world)) catch e { return complain(3, "output was lost: {e}") }
-  0
+  truth = Truth(plan, world)
+  io.write_stdout(report.render(world, truth)) catch e {
+    return complain(3, "output was lost: {e}")
+  }
+
+  if world.clients.any((_, client) => truth.judge(client).is_deceived()) { 1 } else { 0 }
 }

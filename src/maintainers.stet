@@ -24,7 +24,7 @@ pub type Maintainer {
   timers: Int = 0,
   pub readonly archive: Archive,
   term: Term = Term {},
-  proposal: Lineup? = none,
+  pub readonly proposal: Lineup? = none,
   own_release: Release? = none,
 }
 

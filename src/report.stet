@@ -1,4 +1,5 @@
 // Puts what each client accepted and rejected into words.
+import ./audit { Truth, Verdict }
 import ./chains { Refusal }
 import ./clients { Client }
 import ./endorsements { Release, Tally }
@@ -6,12 +7,41 @@ import ./rosters { Roster }
 import ./simulation { World }
 import ./verifiers { Rejection, ReleaseRefusal, Verifier }
 
-pub fn render(world: World) -> Text {
-  sections = world.clients.map((name, client) => {
-    "client {name}\n" + client_lines(client).map(line => "  {line}\n").join("")
-  })
+pub fn render(world: World, truth: Truth) -> Text {
+  var sections: List<Text> = [section("maintainers", maintainer_lines(world, truth))]
+  for name, client in world.clients {
+    heading = "client {name}: {verdict_text(truth.judge(client))}"
+    sections.push(section(heading, client_lines(client)))
+  }
 
   sections.join("\n")
+}
+
+fn section(heading: Str, lines: [Text]) -> Text {
+  "{heading}\n" + lines.map(line => "  {line}\n").join("")
+}
+
+fn maintainer_lines(world: World, truth: Truth) -> List<Text> {
+  var lines: List<Text> = ["reached {roster_text(truth.archive.chain.latest())}"]
+  if truth.archive.release is some(signed) {
+    lines.push("published {release_text(signed.release)}")
+  }
+
+  for name, maintainer in world.maintainers {
+    if maintainer.proposal is some(lineup) { lines.push("{name} still proposes {lineup}") }
+  }
+
+  lines
+}
+
+fn verdict_text(verdict: Verdict) -> Text {
+  match verdict {
+    :up_to_date => "up to date"
+    :behind => "behind"
+    :halted => "halted"
+    :false_roster(roster) => "DECEIVED into accepting {roster_text(roster)}"
+    :false_release(release) => "DECEIVED into trusting {release_text(release)}"
+  }
 }
 
 fn client_lines(client: Client) -> List<Text> {
