@@ -44,9 +44,7 @@ type Phase =
 // One member's attempt to get a successor chosen. The winner may be someone else's proposal.
 pub type Campaign {
   sitting: Lineup,
-
-  // This can change at any time, since it's only read as a ballot starts accepting.
-  pub proposal: Lineup,
+  pub readonly proposal: Lineup,
   ballot: Ballot,
   phase: Phase = :preparing(none),
   answered: Set<Name> = Set(),
@@ -55,6 +53,14 @@ pub type Campaign {
 
 pub fn Campaign.new(proposer: Name, sitting: Lineup, proposal: Lineup) -> Campaign {
   Campaign { sitting, proposal, ballot: Ballot { round: 1, proposer } }
+}
+
+// This is safe in any phase, since the proposal is only read as a ballot starts accepting.
+pub fn Campaign.replace_proposal(edit self, lineup: Lineup) {
+  @proposal = lineup
+
+  // All whom it needs may have promised already, and then no further reply would come.
+  _ = @start_accepting()
 }
 
 pub fn Campaign.decision(self) -> Lineup? {
@@ -97,9 +103,14 @@ pub fn Campaign.receive(edit self, voter: Name, reply: Reply) -> Bool {
 
 fn Campaign.count_promise(edit self, voter: Name, earlier: Vote?) -> Bool {
   :preparing(known) = @phase else return false
-  latest = later_vote(known, earlier)
-  @phase = :preparing(latest)
+  @phase = :preparing(later_vote(known, earlier))
   @answered.add(voter)
+  @start_accepting()
+}
+
+// Returns false if there aren't enough promises.
+fn Campaign.start_accepting(edit self) -> Bool {
+  :preparing(latest) = @phase else return false
   if not @has_heard_from(@sitting) { return false }
 
   // An earlier vote may already have won, so it comes before the campaign's own proposal.

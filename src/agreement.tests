@@ -27,6 +27,14 @@ test "a later campaign finishes the proposal that already has votes" {
   expect rival.decision() == second.lineup
 }
 
+test "a replacement goes ahead when all whom it needs have already promised" {
+  var voters = Voters(), campaign = Campaign("ann", founders.lineup, second.lineup)
+  campaign.canvass(edit voters, "ann bo cy")
+  campaign.replace_proposal(roster(2, "ann bo").lineup)
+  campaign.canvass(edit voters, "ann bo cy")
+  expect campaign.decision() == roster(2, "ann bo").lineup
+}
+
 type InFlight = request(campaign: Int, Name, Request) | reply(campaign: Int, Name, Reply)
 
 test "rival campaigns decide the same, however messages are lost, repeated or late" (seed: u32) {

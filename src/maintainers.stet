@@ -36,7 +36,7 @@ pub fn Maintainer.new(take key: SigningKey, founders: Lineup, maintainers: [Name
 // Replaces any proposal that's still pending. It waits until this node is on the latest roster.
 pub fn Maintainer.propose(edit self, lineup: Lineup) {
   @proposal = lineup
-  if edit @term.campaign is some(campaign) { campaign.proposal = lineup }
+  if edit @term.campaign is some(campaign) { campaign.replace_proposal(lineup) }
 }
 
 // Like a proposal, a release waits until this node is on the latest roster.
