@@ -37,14 +37,17 @@ test "a replacement goes ahead when all whom it needs have already promised" {
 
 type InFlight = request(campaign: Int, Name, Request) | reply(campaign: Int, Name, Reply)
 
-test "rival campaigns decide the same, however messages are lost, repeated or late" (seed: u32) {
+fn expect_agreement(seed: Int) {
   var rng = random.new(seed), voters = Voters(), in_flight = List<InFlight>()
   var campaigns =
     names("ann bo cy").map(name => { Campaign(name, founders.lineup, roster(2, name).lineup) })
 
-  for _ in 0..20_000 {
+  // In the storm, timers outrun deliveries, so delays keep growing and rivals may never finish.
+  // After it, a timer only fires once the backlog is gone, as in the simulator.
+  for step in 0..40_000 {
+    is_stormy = step < 20_000
     if campaigns.all(campaign => campaign.decision() is not none) { break }
-    if in_flight.is_empty() or rng.chance(0.3) {
+    if in_flight.is_empty() or (is_stormy and rng.chance(0.3)) {
       at = rng.below(campaigns.size)
       campaigns[at].on_timer()
       for (name, request) in campaigns[at].requests() {
@@ -67,4 +70,12 @@ test "rival campaigns decide the same, however messages are lost, repeated or la
 
   expect campaigns[0].decision() is not none
   expect campaigns.all(campaign => campaign.decision() == campaigns[0].decision())
+}
+
+test "rival campaigns decide the same, however messages are lost, repeated or late" (seed: u32) {
+  expect_agreement(seed)
+}
+
+test "rivals who outbid each other all through the storm finish after it" {
+  expect_agreement(2114227708)
 }
