@@ -36,6 +36,13 @@ pub fn Signer.name(self) -> read Name { @key.owner }
 pub fn Signer.endorse(edit self, statement: Statement) -> Endorsement? {
   claim if result is some(given) { @endorsed == old @endorsed + [given.statement] }
   claim if result is none { @endorsed == old @endorsed }
+  claim if result is some(given) { given.signer == @name() and given.statement == statement }
+
+  // It only refuses a rival to the successor that it's bound to.
+  claim (result is none)
+    == (statement is :succession(outgoing, incoming)
+      and (old @successors).get(outgoing.number) is some(chosen)
+      and chosen != incoming)
 
   if statement is :succession(outgoing, incoming) {
     if @successors.get_or_insert(outgoing.number, incoming) != incoming { return none }

@@ -41,13 +41,16 @@ pub fn Verifier.trusted_release(self) -> Release? {
     }
   }
 
+  claim if @fork is not none { result is none }
+
   signed = try @accepted
   if @fork is none and signed.backing(@chain.latest()).is_enough() { signed.release } else { none }
 }
 
-// Nothing that was accepted has been replaced by something older.
+// Nothing that was accepted has been replaced by something older, and a halt is for good.
 pub spec fn Verifier.continues(self, earlier: Verifier) -> Bool {
   @chain.continues(earlier.chain)
+    and (earlier.fork is none or self == earlier)
     and if earlier.accepted is some(before) {
       @accepted is some(now) and now.release.version >= before.release.version
     }
@@ -98,7 +101,7 @@ fn Verifier.follow_chain(edit self, answers: [Answer]) -> List<Rejection> {
 
 // Takes the next step if these valid handovers agree on it, and otherwise halts for good.
 fn Verifier.advance(edit self, valid: [Frozen<Handover>]) {
-  require valid.size > 0
+  require valid.size > 0, @fork is none
   claim @continues(old self)
 
   next = valid[0]
