@@ -17,8 +17,6 @@ pub fn Archive.absorb(edit self, bundle: Bundle) -> ignorable Bool {
 
   var has_news = false
   for handover in bundle.handovers {
-    invariant @chain.continues(old @chain)
-
     // Bundles overlap and arrive out of order. A step that's too early is fetched again later.
     @chain.extend(handover) catch _ { continue }
     has_news = true

@@ -84,6 +84,7 @@ pub proof fn a_fork_needs_a_double_endorsement(outgoing: Roster, one: Handover, 
       and has_endorsed(member, :succession(outgoing, other.roster), other.endorsements)
   }
 
+  // Each successor has a majority of the same roster, and two majorities overlap.
   counts_overlap(
     outgoing.lineup.members,
     member => has_endorsed(member, :succession(outgoing, one.roster), one.endorsements),

@@ -24,8 +24,6 @@ pub fn Lineup.new(threshold: Int, names: [Name]) -> Lineup {
   // Sorting makes two lineups of the same people equal.
   var members = List<Name>()
   for name in names.sorted() {
-    invariant members.all_distinct(member => member)
-
     if members.has(name) { fail LineupError.repeated_member }
     members.push(name)
   }

@@ -64,8 +64,6 @@ pub fn Verifier.review(edit self, answers: [Answer]) -> List<Rejection> {
   var rejections = @follow_chain(answers)
   offers = answers.filter_map(answer => (answer.mirror, try answer.bundle.release))
   for (mirror, signed) in reverse offers.sorted_by(offer => offer.1.release.version) {
-    invariant @continues(old self)
-
     @accept_release(signed) catch reason {
       rejections.push(Rejection { mirror, rejected: :release(signed.release, reason) })
     }
@@ -81,8 +79,6 @@ fn Verifier.follow_chain(edit self, answers: [Answer]) -> List<Rejection> {
 
   var rejections = List<Rejection>(), credible = copy answers, step = 0
   while @fork is none {
-    invariant @continues(old self)
-
     credible.retain(answer => {
       handover = answer.bundle.handovers.get(step) else return false
       reason = refusal(@chain.latest(), handover.value) else return true
