@@ -51,7 +51,12 @@ pub fn Chain.new(take founders: Lineup) -> Chain {
   Chain { steps: [Frozen.of(first)] }
 }
 
-pub fn Chain.latest(self) -> read Roster { @steps[@steps.size - 1].roster }
+pub fn Chain.latest(self) -> read Roster {
+  claim any step in @steps { step.roster == result }
+  claim every step in @steps { step.roster.number <= result.number }
+
+  @steps[@steps.size - 1].roster
+}
 
 // Whether this maintainer was on an earlier roster, and isn't on the latest.
 pub fn Chain.has_lost(self, name: Name) -> Bool {
