@@ -8,6 +8,9 @@
   expire would narrow this gap, but SPEC.md gives them no lifetime, so they have none.
 - **How many is "enough"?** Each roster names its own threshold, which has to be more than half of
   its members. With less, two halves could each approve a successor with nobody endorsing twice.
+- **What should a client do about a fork?** If one poll brings two valid successors to its latest
+  roster, keys were stolen and it can't tell which is real. It halts for good and trusts no release,
+  which leaves the choice to its owner. A client that has already passed that roster carries on.
 
 ## Rules that must always hold
 1. My machine never skips a roster, and never returns to an older one.
@@ -21,3 +24,21 @@
 6. Nobody can make an endorsement without that maintainer's key.
 7. Lost messages, rival proposals and mirrors that lie without stolen keys only delay things. With
    enough maintainers online and one honest mirror in reach, my machine catches up.
+
+## Other rules
+- Maintainer nodes follow the rules, and approve whatever a sitting member asks for. A dishonest
+  maintainer is modeled as a mirror that holds their key.
+- A proposal or a release waits until its maintainer is on the latest roster.
+- A maintainer's new proposal replaces its pending one, though one that already has votes may still
+  win. A proposal that loses to a rival is put to the next roster.
+- A proposal only goes to a vote once a threshold of its members have answered. Once it's chosen,
+  the chain waits for them, and for a member with a proposal to collect the endorsements.
+- Only the highest version is passed on, and a scenario can't release one version twice.
+- A client stops trusting a release when too few of its backers remain, until it's renewed. It takes
+  no lower version in the meantime, even if the higher one was made with stolen keys.
+- Once one mirror has answered, a client asks a silent one eight more times before it decides
+  without it.
+- A client drops the rest of a mirror's handovers at the first bad one. It still judges that
+  mirror's release, and asks it again next time.
+- Each different rejection is printed once, in the order that they first happened.
+- A new network split replaces the one before it.
