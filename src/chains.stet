@@ -47,6 +47,8 @@ pub type Chain { pub readonly steps: List<Frozen<Handover>> }
   claim every at in 1..@steps.size { follows(@steps[at - 1].roster, @steps[at].value) }
 
 pub fn Chain.new(take founders: Lineup) -> Chain {
+  claim result.steps.size == 1 and result.starts_with(old founders)
+
   first = Handover { roster: Roster { number: 1, lineup: founders }, endorsements: [] }
   Chain { steps: [Frozen.of(first)] }
 }
@@ -66,6 +68,10 @@ pub fn Chain.has_lost(self, name: Name) -> Bool {
 // What a node whose latest roster has this number is missing.
 pub fn Chain.after(self, number: Size) -> [Frozen<Handover>] {
   if number < @steps.size { @steps[number..] } else { [] }
+}
+
+pub spec fn Chain.starts_with(self, founders: Lineup) -> Bool {
+  @steps[0].roster.lineup == founders
 }
 
 // Every step of `earlier` is still there, in its place.

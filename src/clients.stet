@@ -18,14 +18,16 @@ pub type Client {
   pub readonly rejections: Set<Rejection> = Set(),
   pub readonly ever_trusted: Set<Release> = Set(),
 }
+  // Nothing that a client does takes it backward.
+  claim every method { @verifier.continues(old @verifier) }
 
 pub fn Client.new(founders: Lineup, take mirrors: List<Name>) -> Client {
+  claim result.verifier.knows_only(founders)
+
   Client { mirrors, verifier: Verifier(founders) }
 }
 
 pub fn Client.on_timer(edit self) -> List<Outgoing> {
-  claim @verifier.continues(old @verifier)
-
   if @poll.retries == max_retries { @finish_poll() }
 
   // An outage mustn't use up the retries, or the first mirror to get through would be heard alone.
@@ -34,8 +36,6 @@ pub fn Client.on_timer(edit self) -> List<Outgoing> {
 }
 
 pub fn Client.receive(edit self, sender: Name, message: Message) {
-  claim @verifier.continues(old @verifier)
-
   :answer(poll, bundle) = message else return
   if poll != @poll.id or not @silent_mirrors().has(sender) { return }
 
@@ -55,8 +55,6 @@ fn Client.silent_mirrors(self) -> List<Name> {
 }
 
 fn Client.finish_poll(edit self) {
-  claim @verifier.continues(old @verifier)
-
   @rejections.extend(@verifier.review(@poll.answers))
   if @verifier.trusted_release() is some(release) { @ever_trusted.add(release) }
   @poll = Poll { id: @poll.id + 1 }

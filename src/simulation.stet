@@ -7,7 +7,7 @@ import ./maintainers { Maintainer }
 import ./messages { Message, Outgoing }
 import ./mirrors { Mirror }
 import ./networks { Network }
-import ./rosters { Name }
+import ./rosters { Lineup, Name }
 import ./scenario { Action, Scenario }
 
 pub type World {
@@ -15,10 +15,24 @@ pub type World {
   pub readonly clients: Map<Name, Client> = Map(),
   mirrors: Map<Name, Mirror> = Map(),
   network: Network,
+  founders: ProofOnly<Lineup>,
 }
+  claim every _, client in @clients { client.verifier.chain.starts_with(@founders) }
+  claim every method { @founders == old @founders }
+
+  // No client is dropped, or replaced by one that has forgotten what it accepted.
+  claim every method {
+    every name, earlier in old @clients {
+      @clients.get(name) is some(client) and client.verifier.continues(earlier.verifier)
+    }
+  }
 
 // The same scenario and seed always give the same result.
 pub fn run(plan: Scenario, seed: Int) -> World {
+  // Every client is there at the end, and its trust starts from the scenario's founders.
+  claim every setup in plan.clients { result.clients.has(setup.name) }
+  claim every _, client in result.clients { client.verifier.chain.starts_with(plan.founders) }
+
   // A timer leaves time for a reply, so nothing is sent again unless it was lost.
   timer_period = 2 * plan.conditions.max_delay + 1
   var world = World(plan, seed), next_event = 0
@@ -36,7 +50,11 @@ pub fn run(plan: Scenario, seed: Int) -> World {
 }
 
 fn World.new(plan: Scenario, seed: Int) -> World {
-  var world = World { network: Network(plan.conditions, random.stream(seed, 0)) }
+  claim result.founders == plan.founders
+  claim every setup in plan.clients { result.clients.has(setup.name) }
+
+  network = Network(plan.conditions, random.stream(seed, 0))
+  var world = World { network, founders: proof_only(plan.founders) }
   for name in plan.maintainers {
     world.maintainers[name] = Maintainer(SigningKey.issue(name), plan.founders, plan.maintainers)
   }

@@ -25,7 +25,15 @@ pub type Verifier {
   pub readonly accepted: Frozen<SignedRelease>? = none,
 }
 
-pub fn Verifier.new(take founders: Lineup) -> Verifier { Verifier { chain: Chain(founders) } }
+pub fn Verifier.new(take founders: Lineup) -> Verifier {
+  claim result.knows_only(old founders)
+
+  Verifier { chain: Chain(founders) }
+}
+
+pub spec fn Verifier.knows_only(self, founders: Lineup) -> Bool {
+  @chain.starts_with(founders) and @chain.steps.size == 1 and @fork is none and @accepted is none
+}
 
 pub fn Verifier.trusted_release(self) -> Release? {
   // A threshold of the newest roster endorsed it.
