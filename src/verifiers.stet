@@ -1,10 +1,34 @@
 // What a client believes, and how it judges the answers of its mirrors.
 import ./bundles { Bundle, SignedRelease }
-import ./chains { Chain, Handover, Refusal, refusal }
+import ./chains { Chain, Handover, Refusal, follows, refusal }
 import ./endorsements { Release, Tally }
 import ./rosters { Lineup, Name, Roster }
 
 pub data Answer { mirror: Name, bundle: Bundle }
+
+// Its handovers up to and including the one at `last` are a valid chain from `start`.
+pub spec fn Answer.is_valid_through(self, start: Roster, last: Int) -> Bool {
+  handovers = @bundle.handovers
+  0 <= last < handovers.size
+    and follows(start, handovers[0].value)
+    and every at in 1..=last { follows(handovers[at - 1].roster, handovers[at].value) }
+}
+
+proof fn a_valid_chain_has_valid_beginnings(answer: Answer, start: Roster, last: Int, at: Int) {
+  about answer.is_valid_through(start, last), answer.is_valid_through(start, at)
+  claim if answer.is_valid_through(start, last) and 0 <= at <= last {
+    answer.is_valid_through(start, at)
+  }
+}
+
+// One of the answers has a valid handover between these rosters.
+pub spec fn is_offered(answers: [Answer], outgoing: Roster, incoming: Roster) -> Bool {
+  any answer in answers {
+    any handover in answer.bundle.handovers {
+      handover.roster == incoming and follows(outgoing, handover.value)
+    }
+  }
+}
 
 // Two successors to one roster that both pass the check, which shows that keys were stolen.
 pub data Fork { one: Roster, other: Roster }
@@ -51,6 +75,11 @@ pub fn Verifier.trusted_release(self) -> Release? {
 
   claim if @fork is not none { result is none }
 
+  // There's no other reason to withhold trust.
+  claim if @fork is none and @accepted is some(signed) and signed.is_backed_by(@chain.latest()) {
+    result == signed.release
+  }
+
   signed = try @accepted
   if @fork is none and signed.backing(@chain.latest()).is_enough() { signed.release } else { none }
 }
@@ -64,14 +93,85 @@ pub spec fn Verifier.continues(self, earlier: Verifier) -> Bool {
     }
 }
 
+// If it has newly halted, the answers held two different valid successors to its latest roster.
+pub spec fn Verifier.only_halted_at_a_fork(self, earlier: Verifier, answers: [Answer]) -> Bool {
+  if earlier.fork is none and @fork is some(fork) {
+    fork.one != fork.other
+      and is_offered(answers, @chain.latest(), fork.one)
+      and is_offered(answers, @chain.latest(), fork.other)
+  }
+}
+
+// Unless it has halted, it has followed each answer as far as that's valid, whatever the others
+// say. So two valid chains that differ always halt it.
+pub spec fn Verifier.took_every_valid_step(self, earlier: Verifier, answers: [Answer]) -> Bool {
+  every answer in answers {
+    every at, handover in answer.bundle.handovers {
+      if @fork is none and answer.is_valid_through(earlier.chain.latest(), at) {
+        place = earlier.chain.steps.size + at
+        place < @chain.steps.size and @chain.steps[place].roster == handover.roster
+      }
+    }
+  }
+}
+
+// The accepted release may come again, with the endorsements of a later roster.
+pub spec fn Verifier.is_no_rollback(self, release: Release) -> Bool {
+  if @accepted is some(held) {
+    release == held.release or release.version > held.release.version
+  }
+}
+
+// Unless it has halted, it trusts a release that's as new as any good one among the answers.
+pub spec fn Verifier.took_the_best_release(self, earlier: Verifier, answers: [Answer]) -> Bool {
+  every answer in answers {
+    if @fork is none
+        and answer.bundle.release is some(offer)
+        and offer.is_backed_by(@chain.latest())
+        and earlier.is_no_rollback(offer.release) {
+      @trusts_at_least(offer.release.version)
+    }
+  }
+}
+
+pub spec fn Verifier.trusts_at_least(self, version: Int) -> Bool {
+  @accepted is some(held) and held.is_backed_by(@chain.latest()) and held.release.version >= version
+}
+
 // Judges the answers to one question, which asked for the rosters after the latest. The whole chain
 // comes first, so that a single honest answer exposes a release whose backers have since left.
 pub fn Verifier.review(edit self, answers: [Answer]) -> List<Rejection> {
   claim @continues(old self)
+  claim @only_halted_at_a_fork(old self, answers)
+  claim @took_every_valid_step(old self, answers)
+  claim @took_the_best_release(old self, answers)
+
+  // A release is only accepted on the word of the roster that the client has ended up at.
+  claim @accepted == old @accepted
+    or (@accepted is some(signed) and signed.is_backed_by(@chain.latest()))
 
   var rejections = @follow_chain(answers)
   offers = answers.filter_map(answer => (answer.mirror, try answer.bundle.release))
-  for (mirror, signed) in reverse offers.sorted_by(offer => offer.1.release.version) {
+  by_version = offers.sorted_by(offer => offer.1.release.version)
+  spec followed = self
+  prove every answer in answers {
+    if answer.bundle.release is some(signed) {
+      any offer in by_version { offer.1 == signed }
+    }
+  }
+
+  for _at, (mirror, signed) in reverse by_version {
+    invariant @chain == followed.chain and @fork == followed.fork and @continues(followed)
+    invariant @accepted == followed.accepted
+      or (@accepted is some(held) and held.is_backed_by(@chain.latest()))
+    invariant every offer in by_version[_at..] {
+      if @fork is none
+          and offer.1.is_backed_by(@chain.latest())
+          and followed.is_no_rollback(offer.1.release) {
+        @trusts_at_least(offer.1.release.version)
+      }
+    }
+
     @accept_release(signed) catch reason {
       rejections.push(Rejection { mirror, rejected: :release(signed.release, reason) })
     }
@@ -83,18 +183,35 @@ pub fn Verifier.review(edit self, answers: [Answer]) -> List<Rejection> {
 // Walks along all the answers together, and drops each at its first bad step. Taking them one after
 // another would let the first mirror decide a fork.
 fn Verifier.follow_chain(edit self, answers: [Answer]) -> List<Rejection> {
-  claim @continues(old self)
+  claim @continues(old self) and @accepted == old @accepted
+  claim @only_halted_at_a_fork(old self, answers)
+  claim @took_every_valid_step(old self, answers)
 
   var rejections = List<Rejection>(), credible = copy answers, step = 0
   while @fork is none {
-    credible.retain(answer => {
-      handover = answer.bundle.handovers.get(step) else return false
-      reason = refusal(@chain.latest(), handover.value) else return true
-      rejected = Rejected.roster(handover.roster, reason)
-      rejections.push(Rejection { mirror: answer.mirror, rejected })
-      false
-    })
+    invariant @continues(old self) and @accepted == old @accepted
+    invariant @only_halted_at_a_fork(old self, answers)
+    invariant step >= 0 and if @fork is none { @chain.steps.size == old @chain.steps.size + step }
+    invariant every answer in credible { answers.has(answer) }
+    invariant every answer in answers {
+      if answer.is_valid_through((old @chain).latest(), step) { credible.has(answer) }
+    }
 
+    invariant every answer in answers {
+      every at, handover in answer.bundle.handovers {
+        if @fork is none and at < step and answer.is_valid_through((old @chain).latest(), at) {
+          @chain.steps[old @chain.steps.size + at].roster == handover.roster
+        }
+      }
+    }
+
+    prove every answer in answers {
+      if answer.is_valid_through((old @chain).latest(), step) {
+        answer.goes_on(@chain.latest(), step)
+      }
+    }
+
+    rejections.append(keep_valid(edit credible, @chain.latest(), step))
     if credible.is_empty() { break }
     @advance(credible.map(answer => answer.bundle.handovers[step]))
     step += 1
@@ -103,10 +220,42 @@ fn Verifier.follow_chain(edit self, answers: [Answer]) -> List<Rejection> {
   rejections
 }
 
+// Keeps the answers whose handover at `step` follows `latest`, and says why the others' don't.
+fn keep_valid(edit answers: List<Answer>, latest: Roster, step: Int) -> List<Rejection> {
+  claim every answer in answers { (old answers).has(answer) and answer.goes_on(latest, step) }
+  claim every answer in old answers {
+    if answer.goes_on(latest, step) { answers.has(answer) }
+  }
+
+  var rejections = List<Rejection>()
+  answers.retain(answer => {
+    handover = answer.bundle.handovers.get(step) else return false
+    reason = refusal(latest, handover.value) else return true
+    rejections.push(Rejection { mirror: answer.mirror, rejected: :roster(handover.roster, reason) })
+    false
+  })
+
+  rejections
+}
+
+spec fn Answer.goes_on(self, latest: Roster, step: Int) -> Bool {
+  0 <= step < @bundle.handovers.size and follows(latest, @bundle.handovers[step].value)
+}
+
 // Takes the next step if these valid handovers agree on it, and otherwise halts for good.
 fn Verifier.advance(edit self, valid: [Frozen<Handover>]) {
   require valid.size > 0, @fork is none
-  claim @continues(old self)
+  proved require every handover in valid { follows(@chain.latest(), handover.value) }
+  claim @continues(old self) and @accepted == old @accepted
+  claim (@fork is none) == every handover in valid { handover.roster == valid[0].roster }
+  claim if @fork is some(fork) {
+    @chain == old @chain
+      and fork.one == valid[0].roster
+      and fork.other != fork.one
+      and any handover in valid { handover.roster == fork.other }
+  } else {
+    @chain.steps == old @chain.steps + [valid[0]]
+  }
 
   next = valid[0]
   if valid.first_where(handover => handover.roster != next.roster) is some(rival) {
@@ -117,11 +266,7 @@ fn Verifier.advance(edit self, valid: [Frozen<Handover>]) {
 }
 
 fn Verifier.accept_release(edit self, signed: Frozen<SignedRelease>) {
-  // The accepted release may come again, with the endorsements of a later roster.
-  spec is_no_rollback = if old @accepted is some(held) {
-    signed.release == held.release or signed.release.version > held.release.version
-  }
-
+  spec is_no_rollback = (old self).is_no_rollback(signed.release)
   claim succeeds == (@fork is none and signed.is_backed_by(@chain.latest()) and is_no_rollback)
   claim self == if succeeds { Verifier { ..old self, accepted: signed } } else { old self }
 
