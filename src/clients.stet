@@ -18,6 +18,8 @@ pub type Client {
   pub readonly rejections: Set<Rejection> = Set(),
   pub readonly ever_trusted: Set<Release> = Set(),
 }
+  claim 0 <= @poll.retries <= max_retries
+
   // Nothing that a client does takes it backward.
   claim every method { @verifier.continues(old @verifier) }
 
@@ -28,6 +30,15 @@ pub fn Client.new(founders: Lineup, take mirrors: List<Name>) -> Client {
 }
 
 pub fn Client.on_timer(edit self) -> List<Outgoing> {
+  // A silent mirror can only hold up the others' answers for so long.
+  claim if old @poll.retries == max_retries {
+    @verifier.has_judged(old @verifier, old @poll.answers)
+  } else {
+    @verifier == old @verifier
+      and @poll.answers == old @poll.answers
+      and (@poll.answers.is_empty() or @poll.retries > old @poll.retries)
+  }
+
   if @poll.retries == max_retries { @finish_poll() }
 
   // An outage mustn't use up the retries, or the first mirror to get through would be heard alone.
@@ -36,6 +47,18 @@ pub fn Client.on_timer(edit self) -> List<Outgoing> {
 }
 
 pub fn Client.receive(edit self, sender: Name, message: Message) {
+  // Each mirror's first answer to the poll is kept, and they're judged together once all are in.
+  claim if message is :answer(poll, bundle) and poll == old @poll.id and (old self).awaits(sender) {
+    answers = old @poll.answers + [Answer { mirror: sender, bundle }]
+    if any mirror in @mirrors { mirror != sender and (old self).awaits(mirror) } {
+      @poll.answers == answers and @poll.retries == old @poll.retries and @verifier == old @verifier
+    } else {
+      @verifier.has_judged(old @verifier, answers)
+    }
+  } else {
+    identical(self, old self)
+  }
+
   :answer(poll, bundle) = message else return
   if poll != @poll.id or not @silent_mirrors().has(sender) { return }
 
@@ -50,11 +73,22 @@ pub fn Client.on_return(edit self) {
   @poll = Poll { id: @poll.id + 1 }
 }
 
+spec fn Client.awaits(self, mirror: Name) -> Bool {
+  @mirrors.has(mirror) and every answer in @poll.answers { answer.mirror != mirror }
+}
+
 fn Client.silent_mirrors(self) -> List<Name> {
+  claim every mirror in result { @awaits(mirror) }
+  claim every mirror in @mirrors {
+    if @awaits(mirror) { result.has(mirror) }
+  }
+
   @mirrors.filter(mirror => not @poll.answers.any(answer => answer.mirror == mirror))
 }
 
 fn Client.finish_poll(edit self) {
+  claim @verifier.has_judged(old @verifier, old @poll.answers)
+
   @rejections.extend(@verifier.review(@poll.answers))
   if @verifier.trusted_release() is some(release) { @ever_trusted.add(release) }
   @poll = Poll { id: @poll.id + 1 }

@@ -93,6 +93,15 @@ pub spec fn Verifier.continues(self, earlier: Verifier) -> Bool {
     }
 }
 
+// How a verifier stands to its `earlier` self once it has reviewed these answers.
+pub spec fn Verifier.has_judged(self, earlier: Verifier, answers: [Answer]) -> Bool {
+  @continues(earlier)
+    and @only_halted_at_a_fork(earlier, answers)
+    and @took_every_valid_step(earlier, answers)
+    and @took_the_best_release(earlier, answers)
+    and @took_no_stale_release(earlier)
+}
+
 // If it has newly halted, the answers held two different valid successors to its latest roster.
 pub spec fn Verifier.only_halted_at_a_fork(self, earlier: Verifier, answers: [Answer]) -> Bool {
   if earlier.fork is none and @fork is some(fork) {
@@ -134,6 +143,11 @@ pub spec fn Verifier.took_the_best_release(self, earlier: Verifier, answers: [An
   }
 }
 
+// A newly accepted release is backed by the roster that it has ended up at, not one that it passed.
+pub spec fn Verifier.took_no_stale_release(self, earlier: Verifier) -> Bool {
+  @accepted == earlier.accepted or (@accepted is some(held) and held.is_backed_by(@chain.latest()))
+}
+
 pub spec fn Verifier.trusts_at_least(self, version: Int) -> Bool {
   @accepted is some(held) and held.is_backed_by(@chain.latest()) and held.release.version >= version
 }
@@ -141,14 +155,7 @@ pub spec fn Verifier.trusts_at_least(self, version: Int) -> Bool {
 // Judges the answers to one question, which asked for the rosters after the latest. The whole chain
 // comes first, so that a single honest answer exposes a release whose backers have since left.
 pub fn Verifier.review(edit self, answers: [Answer]) -> List<Rejection> {
-  claim @continues(old self)
-  claim @only_halted_at_a_fork(old self, answers)
-  claim @took_every_valid_step(old self, answers)
-  claim @took_the_best_release(old self, answers)
-
-  // A release is only accepted on the word of the roster that the client has ended up at.
-  claim @accepted == old @accepted
-    or (@accepted is some(signed) and signed.is_backed_by(@chain.latest()))
+  claim @has_judged(old self, answers)
 
   var rejections = @follow_chain(answers)
   offers = answers.filter_map(answer => (answer.mirror, try answer.bundle.release))
@@ -162,8 +169,7 @@ pub fn Verifier.review(edit self, answers: [Answer]) -> List<Rejection> {
 
   for _at, (mirror, signed) in reverse by_version {
     invariant @chain == followed.chain and @fork == followed.fork and @continues(followed)
-    invariant @accepted == followed.accepted
-      or (@accepted is some(held) and held.is_backed_by(@chain.latest()))
+    invariant @took_no_stale_release(followed)
     invariant every offer in by_version[_at..] {
       if @fork is none
           and offer.1.is_backed_by(@chain.latest())
