@@ -20,8 +20,22 @@ pub type Client {
 }
   claim 0 <= @poll.retries <= max_retries
 
+  // The audit rests on `ever_trusted`. It has whatever is trusted at any moment, loses nothing, and
+  // gains nothing else.
+  claim if @verifier.trusted_release() is some(release) { @ever_trusted.has(release) }
+  claim every method {
+    every release in @ever_trusted {
+      (old @ever_trusted).has(release) or @verifier.trusted_release() == release
+    }
+  }
+
   // Nothing that a client does takes it backward.
-  claim every method { @verifier.continues(old @verifier) }
+  claim every method { @continues(old self) }
+
+pub spec fn Client.continues(self, earlier: Client) -> Bool {
+  @verifier.continues(earlier.verifier)
+    and every release in earlier.ever_trusted { @ever_trusted.has(release) }
+}
 
 pub fn Client.new(founders: Lineup, take mirrors: List<Name>) -> Client {
   claim result.verifier.knows_only(founders)

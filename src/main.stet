@@ -24,6 +24,15 @@ fn read_input(file: cli.FileOrDash) -> List<u8> {
 }
 
 fn main() -> u8 {
+  // Once the report is written, the exit code is 1 if a client was deceived, and otherwise 0.
+  claim if result < 2 {
+    any report.render(world, truth) returned _ {
+      (result == 1) == any _, client in world.clients { truth.contradicts(client) }
+    }
+  }
+
+  claim (result < 2) == (io.write_stdout returned _)
+
   options = cli.read<Options>("roster") catch e { return cli.report(e) }
   input = read_input(options.file) catch e { return complain(2, "{e}") }
   text = input.utf8() else return complain(2, "the scenario isn't UTF-8")

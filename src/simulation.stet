@@ -23,7 +23,7 @@ pub type World {
   // No client is dropped, or replaced by one that has forgotten what it accepted.
   claim every method {
     every name, earlier in old @clients {
-      @clients.get(name) is some(client) and client.verifier.continues(earlier.verifier)
+      @clients.get(name) is some(client) and client.continues(earlier)
     }
   }
 
