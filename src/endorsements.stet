@@ -14,6 +14,8 @@ pub unique type SigningKey { pub readonly owner: Name }
 pub fn SigningKey.issue(take owner: Name) -> SigningKey { SigningKey { owner } }
 
 pub fn SigningKey.sign(self, take statement: Statement) -> Endorsement {
+  claim result.signer == @owner and result.statement == old statement
+
   Endorsement { signer: @owner, statement }
 }
 

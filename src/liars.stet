@@ -5,7 +5,7 @@ import ./archives { Archive }
 import ./bundles { Bundle, SignedRelease }
 import ./chains { Handover }
 import ./endorsements { Endorsement, Release, SigningKey, Statement }
-import ./rosters { Lineup, Roster }
+import ./rosters { Lineup, Name, Roster }
 
 pub type Lie =
   | freeze    // serves no handovers, and the oldest release that it has served
@@ -24,6 +24,9 @@ pub type Liar {
   itself: Lineup,
   oldest_release: Frozen<SignedRelease>? = none,
 }
+  claim every method except [steal] { @key_owners() == (old self).key_owners() }
+
+pub spec fn Liar.key_owners(self) -> [Name] { @keys.map(key => key.owner) }
 
 // With no lies to choose from, it tells the truth.
 pub fn Liar.new(take own_key: SigningKey, take lies: List<Lie>, take rng: random.Rng) -> Liar {

@@ -19,7 +19,7 @@ type Term {
 }
 
 pub type Maintainer {
-  signer: Signer,
+  pub readonly signer: Signer,
   peers: List<Name>,
   timers: Int = 0,
   pub readonly archive: Archive,
@@ -27,8 +27,16 @@ pub type Maintainer {
   pub readonly proposal: Lineup? = none,
   own_release: Release? = none,
 }
+  claim every method { @continues(old self) }
+
+// It has kept its signer, with the record of what that has endorsed, and its chain.
+pub spec fn Maintainer.continues(self, earlier: Maintainer) -> Bool {
+  @signer.continues(earlier.signer) and @archive.chain.continues(earlier.archive.chain)
+}
 
 pub fn Maintainer.new(take key: SigningKey, founders: Lineup, maintainers: [Name]) -> Maintainer {
+  claim result.signer.name() == (old key).owner and result.archive.chain.starts_with(founders)
+
   peers = maintainers.filter(name => name != key.owner)
   Maintainer { signer: Signer(key), peers, archive: Archive(founders) }
 }
@@ -63,6 +71,13 @@ pub fn Maintainer.on_timer(edit self) -> List<Outgoing> {
 }
 
 pub fn Maintainer.receive(edit self, sender: Name, message: Message) -> List<Outgoing> {
+  // Each endorsement that it gives is on its signer's record.
+  claim every sent in result {
+    if sent.message is :business(_, :endorsed(given)) {
+      given.signer == @signer.name() and @signer.has_signed(given.statement)
+    }
+  }
+
   match message {
     :fetch(after) => to_one(sender, :update(@archive.bundle(after)))
     :update(bundle) => {

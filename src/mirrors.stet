@@ -5,6 +5,7 @@ import ./bundles { Bundle }
 import ./liars { Liar }
 import ./messages { Message, Outgoing, to_each, to_one }
 import ./rosters { Lineup, Name }
+import ./endorsements { SigningKey }
 
 type Delayed { due: Int, bundle: Bundle }
 
@@ -14,8 +15,10 @@ pub type Mirror {
   fetched: Archive,
   delayed: Deque<Delayed> = Deque(),
   served: Archive,
-  pub liar: Liar,
+  pub readonly liar: Liar,
 }
+  // No message brings it a key.
+  claim every method except [steal] { @liar.key_owners() == (old @liar).key_owners() }
 
 pub fn Mirror.new(
   founders: Lineup,
@@ -24,6 +27,12 @@ pub fn Mirror.new(
   take liar: Liar,
 ) -> Mirror {
   Mirror { maintainers, lag, fetched: Archive(founders), served: Archive(founders), liar }
+}
+
+pub fn Mirror.steal(edit self, take key: SigningKey) {
+  claim @liar.key_owners() == (old @liar).key_owners() + [(old key).owner]
+
+  @liar.steal(key)
 }
 
 pub fn Mirror.on_timer(self) -> List<Outgoing> {

@@ -26,6 +26,15 @@ pub unique type Signer {
     if statement is :succession(outgoing, incoming) { @successors.get(outgoing.number) == incoming }
   }
 
+  claim every method { @continues(old self) }
+
+pub spec fn Signer.has_signed(self, statement: Statement) -> Bool { @endorsed.has(statement) }
+
+// It has the same key as `earlier`, and has forgotten nothing.
+pub spec fn Signer.continues(self, earlier: Signer) -> Bool {
+  @key.owner == earlier.key.owner and every statement in earlier.endorsed { @has_signed(statement) }
+}
+
 pub fn Signer.new(take key: SigningKey) -> Signer {
   Signer { key, successors: Map(), endorsed: proof_only([]) }
 }

@@ -9,6 +9,7 @@ import ./mirrors { Mirror }
 import ./networks { Network }
 import ./rosters { Lineup, Name }
 import ./scenario { Action, Scenario }
+import ./signers { Signer }
 
 pub type World {
   pub readonly maintainers: Map<Name, Maintainer> = Map(),
@@ -27,22 +28,65 @@ pub type World {
     }
   }
 
+  // Each maintainer has its own key, in the one signer that it keeps for the whole run.
+  claim every name, maintainer in @maintainers { maintainer.signer.name() == name }
+  claim every method {
+    every name, earlier in old @maintainers {
+      @maintainers.get(name) is some(maintainer) and maintainer.continues(earlier)
+    }
+  }
+
+  // A mirror only gains a key by an event.
+  claim every method except [apply] {
+    every name, mirror in @mirrors {
+      every owner in mirror.liar.key_owners() { (old self).holds_key(name, owner) }
+    }
+  }
+
+spec fn World.holds_key(self, mirror: Name, owner: Name) -> Bool {
+  @mirrors.get(mirror) is some(holder) and holder.liar.key_owners().has(owner)
+}
+
+spec fn is_theft(action: Action, mirror: Name, owner: Name) -> Bool {
+  action is :steal(thief, victims) and thief == mirror and victims.has(owner)
+}
+
+// A mirror holds only its own key, and those that the scenario has it steal.
+spec fn World.accounts_for_every_key(self, plan: Scenario) -> Bool {
+  every name, mirror in @mirrors {
+    every owner in mirror.liar.key_owners() {
+      owner == name or any event in plan.events { is_theft(event.action, name, owner) }
+    }
+  }
+}
+
 // The same scenario and seed always give the same result.
 pub fn run(plan: Scenario, seed: Int) -> World {
   // Every client is there at the end, and its trust starts from the scenario's founders.
   claim every setup in plan.clients { result.clients.has(setup.name) }
   claim every _, client in result.clients { client.verifier.chain.starts_with(plan.founders) }
 
+  claim result.accounts_for_every_key(plan)
+
+  // The world is never started afresh, and no signer is made later.
+  claim World.new.calls.size <= 1
+  claim never uses Signer.new except [World.new]
+
   // A timer leaves time for a reply, so nothing is sent again unless it was lost.
   timer_period = 2 * plan.conditions.max_delay + 1
   var world = World(plan, seed), next_event = 0
   for now in 0..=plan.end {
+    invariant world.accounts_for_every_key(plan)
+
     while plan.events.get(next_event) is some(event) and event.at == now {
+      invariant world.accounts_for_every_key(plan)
+
       world.apply(event.action)
       next_event += 1
     }
 
     world.deliver_messages(now)
+    prove world.accounts_for_every_key(plan)
     if now % timer_period == 0 { world.fire_timers(now) }
   }
 
@@ -51,6 +95,7 @@ pub fn run(plan: Scenario, seed: Int) -> World {
 
 fn World.new(plan: Scenario, seed: Int) -> World {
   claim result.founders == plan.founders
+  claim every name, mirror in result.mirrors { mirror.liar.key_owners() == [name] }
   claim every setup in plan.clients { result.clients.has(setup.name) }
 
   network = Network(plan.conditions, random.stream(seed, 0))
@@ -72,6 +117,12 @@ fn World.new(plan: Scenario, seed: Int) -> World {
 }
 
 fn World.apply(edit self, action: Action) {
+  claim every name, mirror in @mirrors {
+    every owner in mirror.liar.key_owners() {
+      (old self).holds_key(name, owner) or is_theft(action, name, owner)
+    }
+  }
+
   match action {
     :sleep(node) => @network.disconnect(node)
     :wake(node) => {
@@ -81,7 +132,7 @@ fn World.apply(edit self, action: Action) {
     :propose(maintainer, lineup) => @maintainers[maintainer].propose(lineup)
     :release(maintainer, release) => @maintainers[maintainer].publish(release)
     :steal(mirror, victims) => for victim in victims {
-      @mirrors[mirror].liar.steal(SigningKey.issue(victim))
+      @mirrors[mirror].steal(SigningKey.issue(victim))
     }
     :split(island) => @network.split(island)
     :heal => @network.split([])
