@@ -11,11 +11,53 @@ pub data Vote { ballot: Ballot, lineup: Lineup }
 pub type Request = prepare(Ballot) | accept(Vote)
 pub type Reply = promised(Ballot, earlier: Vote?) | accepted(Ballot) | outbid(Ballot)
 
-pub type Voter { promised: Ballot? = none, vote: Vote? = none }
+pub type Voter {
+  promised: Ballot? = none,
+  vote: Vote? = none,
+  votes: ProofOnly<List<Vote>> = proof_only([]),
+}
+  // It remembers the latest of all the votes that it has cast.
+  claim every cast in @votes { is_no_later(cast, @vote) }
+  claim if @vote is some(latest) {
+    @votes.has(latest) and @promised is some(promised) and latest.ballot <= promised
+  }
+
+spec fn is_no_later(one: Vote?, other: Vote?) -> Bool {
+  if one is some(a) { other is some(b) and a.ballot <= b.ballot }
+}
+
+pub spec fn Voter.has_cast(self, vote: Vote) -> Bool { @votes.has(vote) }
+
+// What the reply says is true of this voter. A promise says that it takes no more votes in lower
+// ballots, and that it has cast none there that's later than `earlier`.
+pub spec fn Voter.stands_by(self, reply: Reply) -> Bool {
+  match reply {
+    :promised(ballot, earlier) => {
+      (@promised is some(promised) and ballot <= promised)
+        and (if earlier is some(vote) { @has_cast(vote) })
+        and every cast in @votes {
+          if cast.ballot < ballot { is_no_later(cast, earlier) }
+        }
+    }
+    :accepted(ballot) => any cast in @votes { cast.ballot == ballot }
+    :outbid(_) => true
+  }
+}
 
 pub fn Voter.new() -> Voter { Voter {} }
 
 pub fn Voter.answer(edit self, request: Request) -> Reply {
+  // It tells the truth, and never goes back on its word.
+  claim @stands_by(result)
+  claim every reply: Reply {
+    if (old self).stands_by(reply) { @stands_by(reply) }
+  }
+
+  // It only votes as it's asked to.
+  claim every vote: Vote {
+    if @has_cast(vote) { (old self).has_cast(vote) or request == :accept(vote) }
+  }
+
   ballot = match request {
     :prepare(prepared) => prepared
     :accept(vote) => vote.ballot
@@ -27,6 +69,7 @@ pub fn Voter.answer(edit self, request: Request) -> Reply {
     :prepare(_) => :promised(ballot, @vote)
     :accept(vote) => {
       @vote = vote
+      @votes = proof_only(@votes + [vote])
       :accepted(ballot)
     }
   }
