@@ -84,6 +84,11 @@ type Phase =
   | backing_off(timers_left: Int)
   | decided(Lineup)
 
+// A vote that a campaign has asked for, with who had promised, and the latest vote that they knew.
+spec data Motion { vote: Vote, promisers: Set<Name>, latest: Vote? }
+
+data Heard { voter: Name, reply: Reply }
+
 // One member's attempt to get a successor chosen. The winner may be someone else's proposal.
 pub type Campaign {
   sitting: Lineup,
@@ -92,6 +97,81 @@ pub type Campaign {
   phase: Phase = :preparing(none),
   answered: Set<Name> = Set(),
   defeats: Int = 0,
+  motions: ProofOnly<List<Motion>> = proof_only([]),
+  heard: ProofOnly<List<Heard>> = proof_only([]),
+}
+  // It asks for one lineup in each ballot, and only in its own ballots.
+  claim every motion in @motions {
+    motion.vote.ballot.proposer == @ballot.proposer
+      and motion.vote.ballot.round <= @ballot.round
+      and if @phase is :preparing(_) | :backing_off(_) { motion.vote.ballot.round < @ballot.round }
+  }
+
+  claim every one in @motions {
+    every other in @motions {
+      if one.vote.ballot == other.vote.ballot { one.vote == other.vote }
+    }
+  }
+
+  // It first has a threshold's promises, and takes up the latest vote that they report.
+  claim every motion in @motions {
+    @sitting.members.count(member => motion.promisers.has(member)) >= @sitting.threshold
+      and sums_up(@heard, motion.vote.ballot, motion.promisers, motion.latest)
+      and if motion.latest is some(latest) { latest.lineup == motion.vote.lineup }
+  }
+
+  claim if @phase is :preparing(latest) { sums_up(@heard, @ballot, @answered, latest) }
+
+  // It only decides on a motion that a threshold has accepted.
+  claim if @phase is :accepting(lineup) | :decided(lineup) {
+    any motion in @motions { motion.vote == Vote { ballot: @ballot, lineup } }
+  }
+
+  claim if @phase is :accepting(_) {
+    every voter in @answered { @heard.has(Heard { voter, reply: :accepted(@ballot) }) }
+  }
+
+  claim if @phase is :decided(_) {
+    @sitting.members.count(voter => @heard.has(Heard { voter, reply: :accepted(@ballot) }))
+      >= @sitting.threshold
+  }
+
+  claim every method { @continues(old self) }
+  claim every method except [receive] { @heard == old @heard }
+
+// Each of the promisers was heard to promise, and `latest` is the latest vote that was reported.
+spec fn sums_up(heard: [Heard], ballot: Ballot, promisers: Set<Name>, latest: Vote?) -> Bool {
+  (every voter in promisers {
+    any each in heard {
+      each.voter == voter and is_promise(each.reply, ballot, latest)
+    }
+  })
+    and if latest is some(vote) {
+      vote.ballot < ballot and any each in heard { each.reply == :promised(ballot, latest) }
+    }
+}
+
+spec fn is_promise(reply: Reply, ballot: Ballot, latest: Vote?) -> Bool {
+  reply is :promised(promised, earlier) and promised == ballot and is_no_later(earlier, latest)
+}
+
+pub spec fn Campaign.is_run_by(self, proposer: Name, sitting: Lineup) -> Bool {
+  @ballot.proposer == proposer and @sitting == sitting
+}
+
+pub spec fn Campaign.has_moved(self, vote: Vote) -> Bool {
+  any motion in @motions { motion.vote == vote }
+}
+
+pub spec fn Campaign.has_heard(self, voter: Name, reply: Reply) -> Bool {
+  @heard.has(Heard { voter, reply })
+}
+
+// It has forgotten no motion, and a decision is final.
+pub spec fn Campaign.continues(self, earlier: Campaign) -> Bool {
+  @is_run_by(earlier.ballot.proposer, earlier.sitting)
+    and (every motion in earlier.motions { @has_moved(motion.vote) })
+    and if earlier.phase is :decided(_) { @phase == earlier.phase }
 }
 
 pub fn Campaign.new(proposer: Name, sitting: Lineup, proposal: Lineup) -> Campaign {
@@ -125,19 +205,23 @@ fn Campaign.ask(self, voters: [Name], request: Request) -> List<(Name, Request)>
 
 pub fn Campaign.on_timer(edit self) {
   if @phase is :backing_off(left) {
-    @enter(if left > 1 { :backing_off(left - 1) } else { :preparing(none) })
+    @phase = if left > 1 { :backing_off(left - 1) } else { :preparing(none) }
+    @answered.clear()
   }
 }
 
 // Returns whether the reply moved the campaign to another phase.
 pub fn Campaign.receive(edit self, voter: Name, reply: Reply) -> Bool {
+  claim @heard == old @heard + [Heard { voter, reply }]
+
+  @heard = proof_only(@heard + [Heard { voter, reply }])
   match reply {
     :promised(ballot, earlier) if ballot == @ballot => @count_promise(voter, earlier)
     :accepted(ballot) if ballot == @ballot => @count_vote(voter)
     :outbid(rival) if rival > @ballot and @phase is not :decided(_) => {
       @ballot.round = rival.round + 1
       @defeats += 1
-      @enter(:backing_off(@defeats * timers_per_defeat))
+      @phase = :backing_off(@defeats * timers_per_defeat)
       true
     }
     else => false
@@ -145,7 +229,12 @@ pub fn Campaign.receive(edit self, voter: Name, reply: Reply) -> Bool {
 }
 
 fn Campaign.count_promise(edit self, voter: Name, earlier: Vote?) -> Bool {
+  proved require @has_heard(voter, :promised(@ballot, earlier))
+
   :preparing(known) = @phase else return false
+
+  // Only a vote from a lower ballot is an earlier one.
+  if earlier is some(vote) and vote.ballot >= @ballot { return false }
   @phase = :preparing(later_vote(known, earlier))
   @answered.add(voter)
   @start_accepting()
@@ -156,15 +245,14 @@ fn Campaign.start_accepting(edit self) -> Bool {
   :preparing(latest) = @phase else return false
   if not @has_heard_from(@sitting) { return false }
 
-  // An earlier vote may already have won, so it comes before the campaign's own proposal.
-  if latest is some(vote) {
-    @enter(:accepting(vote.lineup))
-    return true
-  }
-
   // The choice is final, so successors who aren't there to take over mustn't be chosen.
-  if not @has_heard_from(@proposal) { return false }
-  @enter(:accepting(@proposal))
+  if latest is none and not @has_heard_from(@proposal) { return false }
+
+  // An earlier vote may already have won, so it comes before the campaign's own proposal.
+  vote = Vote { ballot: @ballot, lineup: latest?.lineup else @proposal }
+  @motions = proof_only(@motions + [Motion { vote, promisers: @answered, latest }])
+  @phase = :accepting(vote.lineup)
+  @answered.clear()
   true
 }
 
@@ -173,18 +261,15 @@ fn later_vote(one: Vote?, other: Vote?) -> Vote? {
 }
 
 fn Campaign.count_vote(edit self, voter: Name) -> Bool {
+  proved require @has_heard(voter, :accepted(@ballot))
+
   :accepting(lineup) = @phase else return false
   @answered.add(voter)
   if not @has_heard_from(@sitting) { return false }
-  @enter(:decided(lineup))
+  @phase = :decided(lineup)
   true
 }
 
 fn Campaign.has_heard_from(self, lineup: Lineup) -> Bool {
   lineup.members.count(member => @answered.has(member)) >= lineup.threshold
-}
-
-fn Campaign.enter(edit self, take phase: Phase) {
-  @phase = phase
-  @answered.clear()
 }

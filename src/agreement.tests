@@ -35,6 +35,14 @@ test "a replacement goes ahead when all whom it needs have already promised" {
   expect campaign.decision() == roster(2, "ann bo").lineup
 }
 
+test "a promise only counts if the vote that it reports is from a lower ballot" {
+  alone = roster(1, "bo").lineup
+  earlier = Vote { ballot: Ballot { round: 1, proposer: each("ann", "bo", "cy") }, lineup: alone }
+  var campaign = Campaign("bo", alone, alone)
+  expect campaign.receive("bo", :promised(Ballot { round: 1, proposer: "bo" }, earlier))
+    == (earlier.ballot.proposer == "ann")
+}
+
 type InFlight = request(campaign: Int, Name, Request) | reply(campaign: Int, Name, Reply)
 
 fn expect_agreement(seed: Int) {
