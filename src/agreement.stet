@@ -2,6 +2,8 @@
 //
 // An endorsement can't be taken back, so rival proposals that each got a few would block the chain
 // for ever. Votes can change until one proposal wins. Clients never see them or rely on them.
+part consensus
+
 import ./rosters { Lineup, Name }
 
 pub data Ballot { round: Int, proposer: Name }
