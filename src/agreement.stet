@@ -194,6 +194,10 @@ pub fn Campaign.decision(self) -> Lineup? {
 
 // The current request, for each voter who hasn't answered it.
 pub fn Campaign.requests(self) -> List<(Name, Request)> {
+  claim every each in result {
+    if each.1 is :accept(vote) { @has_moved(vote) }
+  }
+
   match @phase {
     :preparing(_) => @ask(@sitting.members_with(@proposal), :prepare(@ballot))
     :accepting(lineup) => @ask(@sitting.members, :accept(Vote { ballot: @ballot, lineup }))

@@ -14,6 +14,7 @@ pub fn Archive.bundle(self, after: Size) -> Bundle {
 // Keeps whatever is both new and valid, and returns whether there was any.
 pub fn Archive.absorb(edit self, bundle: Bundle) -> ignorable Bool {
   claim @chain.continues(old @chain)
+  claim every step in @chain.steps { (old @chain).steps.has(step) or bundle.handovers.has(step) }
 
   var has_news = false
   for handover in bundle.handovers {

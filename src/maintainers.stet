@@ -1,10 +1,11 @@
 // A maintainer's node. It votes on and endorses what sitting members ask for, and drives its own
 // proposals and releases. Whatever goes unanswered is sent again on the next timer.
-import ./agreement { Campaign, Reply, Voter }
+import ./agreement { Campaign, Reply, Seat, Voter }
 import ./archives { Archive }
 import ./bundles { Bundle, SignedRelease }
 import ./chains { Handover }
 import ./endorsements { Endorsement, Release, SigningKey, Statement }
+import ./facts { Fact, bundle_tells, business_tells, tells }
 import ./messages { Business, Message, Outgoing, to_each, to_one }
 import ./petitions { Petition }
 import ./rosters { Lineup, Name, Roster }
@@ -26,8 +27,90 @@ pub type Maintainer {
   term: Term = Term {},
   pub readonly proposal: Lineup? = none,
   own_release: Release? = none,
+  past_terms: ProofOnly<SpecMap<Int, Term>> = proof_only(SpecMap<Int, Term>()),  // by roster number
 }
+  // Each campaign is its own, and counts the members of the roster that it was started under.
+  claim @term.is_under(@archive.chain.latest(), @signer.name())
+  claim every number: Int {
+    if @past_terms.get(number) is some(term) {
+      1 <= number < @archive.chain.steps.size
+        and term.is_under(@archive.chain.steps[number - 1].roster, @signer.name())
+    }
+  }
+
+  // It only collects endorsements for the successor that its campaign has decided on.
+  claim if @term.succession?.statement is some(:succession(_, incoming)) {
+    incoming.number == @archive.chain.steps.size + 1
+      and @term.campaign is some(campaign)
+      and campaign.decision() == incoming.lineup
+  }
+
+  claim if @term.release is some(petition) { petition.statement is :release(_) }
+
   claim every method { @continues(old self) }
+  claim every method {
+    every fact: Fact {
+      if (old self).vouches_for(fact) { @vouches_for(fact) }
+    }
+  }
+
+  // It only comes to rely on what it's told.
+  claim every method except [receive, do_business, count_reply, announce, learn] {
+    every fact: Fact {
+      if @relies_on(fact) { (old self).believes(fact) }
+    }
+  }
+
+spec fn Term.is_under(self, roster: Roster, name: Name) -> Bool {
+  if @campaign is some(campaign) { campaign.is_run_by(name, roster.lineup) }
+}
+
+// Its part in the vote under the roster with this number, which may be long over.
+pub spec fn Maintainer.seat(self, number: Int) -> Seat {
+  term = if number == @archive.chain.steps.size {
+    @term
+  } else {
+    @past_terms.get(number) else Term {}
+  }
+
+  Seat { name: @signer.name(), voter: term.voter, campaign: term.campaign }
+}
+
+// It knows this at first hand.
+pub spec fn Maintainer.vouches_for(self, fact: Fact) -> Bool {
+  match fact {
+    :moved(number, vote) => @seat(number).campaign is some(campaign) and campaign.has_moved(vote)
+    :replied(number, voter, reply) =>
+      voter == @signer.name() and @seat(number).voter.stands_by(reply)
+    :chosen(roster) => {
+      roster.number > 1
+        and @seat(roster.number - 1).campaign is some(campaign)
+        and campaign.decision() == roster.lineup
+    }
+  }
+}
+
+// It has acted on this, by voting, counting a reply, endorsing a successor or adding to its chain.
+pub spec fn Maintainer.relies_on(self, fact: Fact) -> Bool {
+  match fact {
+    :moved(number, vote) => @seat(number).voter.has_cast(vote)
+    :replied(number, voter, reply) =>
+      @seat(number).campaign is some(campaign) and campaign.has_heard(voter, reply)
+    :chosen(roster) => @signer.is_bound_to(roster)
+      or (roster.number > 1 and any step in @archive.chain.steps { step.roster == roster })
+  }
+}
+
+pub spec fn Maintainer.believes(self, fact: Fact) -> Bool { @vouches_for(fact) or @relies_on(fact) }
+
+// It believes all that these messages of its own say.
+pub spec fn Maintainer.means(self, outgoing: [Outgoing]) -> Bool {
+  every sent in outgoing {
+    every fact: Fact {
+      if tells(@signer.name(), sent.message, fact) { @believes(fact) }
+    }
+  }
+}
 
 // It has kept its signer, with the record of what that has endorsed, and its chain.
 pub spec fn Maintainer.continues(self, earlier: Maintainer) -> Bool {
@@ -57,6 +140,8 @@ fn is_newer(release: Release, other: Release?) -> Bool {
 }
 
 pub fn Maintainer.on_timer(edit self) -> List<Outgoing> {
+  claim @means(result)
+
   @timers += 1
   if edit @term.campaign is some(campaign) { campaign.on_timer() }
   if @latest().has(@signer.name()) {
@@ -71,6 +156,11 @@ pub fn Maintainer.on_timer(edit self) -> List<Outgoing> {
 }
 
 pub fn Maintainer.receive(edit self, sender: Name, message: Message) -> List<Outgoing> {
+  claim @means(result)
+  claim every fact: Fact {
+    if @relies_on(fact) { (old self).believes(fact) or tells(sender, message, fact) }
+  }
+
   // Each endorsement that it gives is on its signer's record.
   claim every sent in result {
     if sent.message is :business(_, :endorsed(given)) {
@@ -125,16 +215,27 @@ fn Maintainer.release_due(self) -> Release? {
 }
 
 fn Maintainer.campaign_requests(self) -> List<Outgoing> {
+  claim @means(result)
+
   campaign = @term.campaign else return []
   campaign.requests().map(((to, request)) => Outgoing { to, message: @message(:request(request)) })
 }
 
 fn Maintainer.petition_requests(self, open: Petition?) -> List<Outgoing> {
+  claim if open == @term.succession or open == @term.release { @means(result) }
+
   petition = open else return []
   to_each(petition.awaited, @message(:endorse(petition.statement)))
 }
 
 fn Maintainer.do_business(edit self, sender: Name, business: Business) -> List<Outgoing> {
+  claim @means(result)
+  claim every fact: Fact {
+    if @relies_on(fact) {
+      (old self).believes(fact) or business_tells(sender, (old self).number(), business, fact)
+    }
+  }
+
   match business {
     :request(_) | :endorse(_) if not @latest().has(sender) => []
     :request(request) => {
@@ -163,6 +264,13 @@ fn has_a_say(name: Name, latest: Roster, statement: Statement) -> Bool {
 
 // Endorsements are only asked for once the vote has settled the successor.
 fn Maintainer.count_reply(edit self, voter: Name, reply: Reply) -> List<Outgoing> {
+  claim @means(result)
+  claim every fact: Fact {
+    if @relies_on(fact) {
+      (old self).believes(fact) or fact == :replied(@number(), voter, reply)
+    }
+  }
+
   edit campaign = @term.campaign else return []
   if not campaign.receive(voter, reply) { return [] }
   lineup = campaign.decision() else return @campaign_requests()
@@ -173,6 +281,8 @@ fn Maintainer.count_reply(edit self, voter: Name, reply: Reply) -> List<Outgoing
 }
 
 fn Maintainer.collect(edit self, endorsement: Endorsement) -> List<Outgoing> {
+  claim @means(result)
+
   match endorsement.statement {
     :succession(outgoing, incoming) => {
       edit petition = @term.succession else return []
@@ -198,16 +308,26 @@ fn Maintainer.collect(edit self, endorsement: Endorsement) -> List<Outgoing> {
 
 // The archive makes the usual checks, so nothing is sent until there are enough endorsements.
 fn Maintainer.announce(edit self, news: Bundle, audience: [Name]) -> List<Outgoing> {
+  claim every sent in result { sent.message == :update(news) }
+  claim every fact: Fact {
+    if @relies_on(fact) { (old self).believes(fact) or bundle_tells(news, fact) }
+  }
+
   if @learn(news) { to_each(audience, :update(news)) } else { [] }
 }
 
 // Returns whether the bundle held anything that's new and valid.
 fn Maintainer.learn(edit self, bundle: Bundle) -> ignorable Bool {
+  claim every fact: Fact {
+    if @relies_on(fact) { (old self).believes(fact) or bundle_tells(bundle, fact) }
+  }
+
   known = @number()
   has_news = @archive.absorb(bundle)
   if @archive.chain.after(known).first() is some(successor) {
     // A proposal that lost to a rival stays, and is put to the new roster.
     if @term.campaign?.proposal == successor.roster.lineup { @proposal = none }
+    @past_terms = proof_only(@past_terms.with_entry(known, @term))
     @term = Term {}
   }
 

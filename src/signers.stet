@@ -30,6 +30,12 @@ pub unique type Signer {
 
 pub spec fn Signer.has_signed(self, statement: Statement) -> Bool { @endorsed.has(statement) }
 
+pub spec fn Signer.is_bound_to(self, successor: Roster) -> Bool {
+  any statement in @endorsed {
+    statement is :succession(_, incoming) and incoming == successor
+  }
+}
+
 // It has the same key as `earlier`, and has forgotten nothing.
 pub spec fn Signer.continues(self, earlier: Signer) -> Bool {
   @key.owner == earlier.key.owner and every statement in earlier.endorsed { @has_signed(statement) }
