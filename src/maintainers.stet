@@ -119,6 +119,7 @@ pub spec fn Maintainer.continues(self, earlier: Maintainer) -> Bool {
 
 pub fn Maintainer.new(take key: SigningKey, founders: Lineup, maintainers: [Name]) -> Maintainer {
   claim result.signer.name() == (old key).owner and result.archive.chain.starts_with(founders)
+  claim every fact: Fact { not result.relies_on(fact) }
 
   peers = maintainers.filter(name => name != key.owner)
   Maintainer { signer: Signer(key), peers, archive: Archive(founders) }

@@ -40,6 +40,9 @@ pub fn Mirror.on_timer(self) -> List<Outgoing> {
 }
 
 pub fn Mirror.receive(edit self, now: Int, sender: Name, message: Message) -> List<Outgoing> {
+  // Its lies only go into answers, which maintainers ignore.
+  claim every sent in result { sent.message is :answer(_, _) }
+
   match message {
     :update(bundle) => {
       if @fetched.absorb(bundle) { @delayed.push_back(Delayed { due: now + @lag, bundle }) }

@@ -25,6 +25,16 @@ pub type Network {
   offline: Set<Name> = Set(),
   island: Set<Name> = Set(),
 }
+  // It makes up no messages.
+  claim every pub method except [send] {
+    every delivery: Delivery {
+      if @carries(delivery) { (old self).carries(delivery) }
+    }
+  }
+
+pub spec fn Network.carries(self, delivery: Delivery) -> Bool {
+  any each in @in_flight.items() { each.delivery == delivery }
+}
 
 pub fn Network.new(conditions: Conditions, take rng: random.Rng) -> Network {
   Network { conditions, rng }
@@ -38,6 +48,12 @@ pub fn Network.reconnect(edit self, node: Name) { @offline.swap_remove(node) }
 pub fn Network.split(edit self, island: [Name]) { @island = Set.of(island) }
 
 pub fn Network.send(edit self, now: Int, sender: Name, take outgoing: List<Outgoing>) {
+  claim every delivery: Delivery {
+    if @carries(delivery) and not (old self).carries(delivery) {
+      delivery.sender == sender and any sent in old outgoing { sent.message == delivery.message }
+    }
+  }
+
   for Outgoing { to, message } in take outgoing {
     if not @connects(sender, to) or @happens(@conditions.loss) { continue }
 
@@ -49,6 +65,8 @@ pub fn Network.send(edit self, now: Int, sender: Name, take outgoing: List<Outgo
 
 // The next message that has arrived by now. One whose link is down as it arrives is lost.
 pub fn Network.next_arrival(edit self, now: Int) -> Delivery? {
+  claim if result is some(delivery) { (old self).carries(delivery) }
+
   while @in_flight.peek() is some(first) and first.due <= now {
     InFlight { delivery, .. } = try @in_flight.pop(arrives_first)
     if @connects(delivery.sender, delivery.recipient) { return delivery }
@@ -64,6 +82,10 @@ fn Network.connects(self, one: Name, other: Name) -> Bool {
 fn Network.happens(edit self, chance: Percent) -> Bool { @rng.below(100) < chance }
 
 fn Network.launch(edit self, now: Int, take delivery: Delivery) {
+  claim every each: Delivery {
+    if @carries(each) { (old self).carries(each) or each == old delivery }
+  }
+
   due = now + 1 + @rng.below(@conditions.max_delay)
   @sent += 1
   @in_flight.push(InFlight { due, serial: @sent, delivery }, arrives_first)

@@ -2,14 +2,16 @@
 import random
 import ./clients { Client }
 import ./endorsements { SigningKey }
+import ./facts { Fact, tells }
 import ./liars { Liar }
 import ./maintainers { Maintainer }
 import ./messages { Message, Outgoing }
 import ./mirrors { Mirror }
-import ./networks { Network }
+import ./networks { Delivery, Network }
 import ./rosters { Lineup, Name }
 import ./scenario { Action, Scenario }
 import ./signers { Signer }
+import ./unanimity { are_well_informed, is_true }
 
 pub type World {
   pub readonly maintainers: Map<Name, Maintainer> = Map(),
@@ -36,12 +38,23 @@ pub type World {
     }
   }
 
+  // Nothing false is believed or on its way, and so the maintainers agree (see unanimity.stet).
+  claim are_well_informed(@maintainers)
+  claim every _, maintainer in @maintainers { maintainer.archive.chain.starts_with(@founders) }
+  claim carries_the_truth(@network, @maintainers)
+
   // A mirror only gains a key by an event.
   claim every method except [apply] {
     every name, mirror in @mirrors {
       every owner in mirror.liar.key_owners() { (old self).holds_key(name, owner) }
     }
   }
+
+spec fn carries_the_truth(network: Network, maintainers: Map<Name, Maintainer>) -> Bool {
+  every delivery: Delivery {
+    if network.carries(delivery) { is_true(maintainers, delivery.sender, delivery.message) }
+  }
+}
 
 spec fn World.holds_key(self, mirror: Name, owner: Name) -> Bool {
   @mirrors.get(mirror) is some(holder) and holder.liar.key_owners().has(owner)
@@ -101,6 +114,10 @@ fn World.new(plan: Scenario, seed: Int) -> World {
   network = Network(plan.conditions, random.stream(seed, 0))
   var world = World { network, founders: proof_only(plan.founders) }
   for name in plan.maintainers {
+    invariant every _, maintainer in world.maintainers {
+      every fact: Fact { not maintainer.relies_on(fact) }
+    }
+
     world.maintainers[name] = Maintainer(SigningKey.issue(name), plan.founders, plan.maintainers)
   }
 
@@ -153,6 +170,9 @@ fn World.hand_to(
   sender: Name,
   message: Message,
 ) -> List<Outgoing> {
+  proved require is_true(@maintainers, sender, message)
+  claim every sent in result { is_true(@maintainers, node, sent.message) }
+
   if edit @maintainers.get(node) is some(maintainer) { return maintainer.receive(sender, message) }
   if edit @mirrors.get(node) is some(mirror) { return mirror.receive(now, sender, message) }
   @clients[node].receive(sender, message)
