@@ -11,7 +11,7 @@ import ./networks { Delivery, Network }
 import ./rosters { Lineup, Name }
 import ./scenario { Action, Scenario }
 import ./signers { Signer }
-import ./unanimity { are_well_informed, is_true }
+import ./unanimity { a_sound_team_is_unanimous, are_well_informed, is_true, is_unanimous }
 
 pub type World {
   pub readonly maintainers: Map<Name, Maintainer> = Map(),
@@ -80,6 +80,7 @@ pub fn run(plan: Scenario, seed: Int) -> World {
   claim every _, client in result.clients { client.verifier.chain.starts_with(plan.founders) }
 
   claim result.accounts_for_every_key(plan)
+  claim is_unanimous(result.maintainers)
 
   // The world is never started afresh, and no signer is made later.
   claim World.new.calls.size <= 1
@@ -103,6 +104,7 @@ pub fn run(plan: Scenario, seed: Int) -> World {
     if now % timer_period == 0 { world.fire_timers(now) }
   }
 
+  proof a_sound_team_is_unanimous(world.maintainers, plan.founders)
   world
 }
 
