@@ -1,5 +1,11 @@
+import random
+import ./endorsements { Tally }
+import ./fixtures { roster }
+import ./rosters { Name }
 import ./scenario
 import ./simulation
+import ./storms { Storm, calm_until, storm_until }
+import ./verifiers { Rejection, ReleaseRefusal }
 
 test "a client that was deceived for a while is reported, though it has recovered" {
   plan = scenario.parse("""
@@ -20,4 +26,147 @@ test "a client that was deceived for a while is reported, though it has recovere
   expect laptop.verifier.trusted_release() == Release { version: 5, name: "elm" }
   expect Truth(plan, world).judge(laptop)
     == :false_release(Release { version: 1, name: "backdoor" })
+}
+
+// A storm, after which two mirrors steal a threshold of one roster's keys. It's a past roster
+// unless there was no handover. Then clients return who fell asleep at random times in the storm.
+data Heist {
+  history: List<Roster>,
+  newest: Release?,
+  loot: List<Name>,
+  before: Map<Name, Client>,
+  after: Map<Name, Client>,
+  truth: Truth,
+}
+
+table Target     | mirrors: Str {
+  offered_a_fork | "usurper honest"
+  offered_a_fake | "forger honest"
+  usurpers_own   | "usurper"
+  forgers_own    | "forger"
+}
+
+fn Heist.new(seed: Int, is_lossy: Bool = false) -> Heist {
+  var rng = random.stream(seed, 1), script = Storm { smallest_roster: 1, is_lossy }.script(seed)
+  script.add("mirror usurper lies usurp\nmirror forger lies backdoor\n")
+  for target in Target.all {
+    script.add("client {target.name} uses {target.mirrors}\n")
+    script.add("at {rng.below(storm_until)} {target.name} sleeps\n")
+  }
+
+  // The first run shows whom to rob. The second is the same until the theft.
+  calm = simulation.run(scenario.parse(script + "end {calm_until}"), seed)
+  archive = calm.maintainers["ann"].archive
+  history = archive.chain.steps.map(step => step.roster)
+  robbed = history[rng.below(max(history.size - 1, 1))].lineup
+  loot = rng.sample(robbed.members, robbed.threshold)
+
+  theft = calm_until + 1
+  for thief in ["usurper", "forger"] { script.add("at {theft} {thief} steals {loot.join(" ")}\n") }
+  for target in Target.all { script.add("at {theft} {target.name} wakes\n") }
+
+  plan = scenario.parse(script + "end {theft + 300}")
+  world = simulation.run(plan, seed)
+  truth = Truth(plan, world)
+  expect truth.archive.chain.steps.map(step => step.roster) == history
+
+  newest = archive.release?.release
+  Heist { history, newest, loot, before: calm.clients, after: world.clients, truth }
+}
+
+fn Heist.stolen_from(self, sitting: Roster) -> Int { @loot.count(name => sitting.has(name)) }
+
+fn Heist.controls(self, sitting: Roster) -> Bool {
+  @stolen_from(sitting) >= sitting.lineup.threshold
+}
+
+fn Heist.latest(self) -> Roster { @history[@history.size - 1] }
+fn Heist.known_to(self, target: Target) -> Roster { @before[target.name].verifier.chain.latest() }
+fn Heist.verdict(self, target: Target) -> Verdict { @truth.judge(@after[target.name]) }
+
+fn Heist.fake(self) -> Release {
+  Release { version: (@newest?.version else 0) + 1, name: "backdoor" }
+}
+
+fn coup_against(sitting: Roster) -> Roster { roster(sitting.number + 1, "usurper") }
+
+// What has to become of a client, worked out from what it knew before the theft.
+fn Heist.fate(self, target: Target) -> Verdict {
+  (known, latest) = (@known_to(target), @latest())
+  missed_nothing = known == latest and @before[target.name].verifier.trusted_release() == @newest
+  match target {
+    :offered_a_fork if @controls(known) and known != latest => :halted
+    :offered_a_fork if @controls(latest) => :false_roster(coup_against(latest))
+    :offered_a_fake if @controls(latest) => :false_release(@fake())
+    :offered_a_fork | :offered_a_fake => :up_to_date
+    :usurpers_own if @controls(known) => :false_roster(coup_against(known))
+    :forgers_own if @controls(known) => :false_release(@fake())
+    :usurpers_own | :forgers_own => if missed_nothing { :up_to_date } else { :behind }
+  }
+}
+
+fn Heist.expect_halt(self) {
+  known = @known_to(:offered_a_fork)
+  verifier = @after[Target.offered_a_fork.name].verifier
+  expect verifier.chain.latest() == known and verifier.trusted_release() is none
+  expect verifier.fork is some(fork)
+    and Set.of([fork.one, fork.other]) == Set.of([@history[known.number], coup_against(known)])
+}
+
+fn Heist.expect_refusal(self) {
+  latest = @latest()
+  tally = Tally { backers: @stolen_from(latest), needed: latest.lineup.threshold }
+  reason =
+    ReleaseRefusal.too_few_backers(tally, @loot.filter(name => not latest.has(name)).sorted())
+  client = @after[Target.offered_a_fake.name]
+  expect client.rejections.has(Rejection { mirror: "forger", rejected: :release(@fake(), reason) })
+  expect client.verifier.trusted_release() == @newest
+}
+
+fn Heist.expect_every_fate(self) {
+  for target in Target.all { expect @verdict(target) == @fate(target) }
+  if @fate(:offered_a_fork) is :halted { @expect_halt() }
+  if @fate(:offered_a_fake) is :up_to_date { @expect_refusal() }
+}
+
+test "a threshold of a past roster's keys does just the harm that it must" (seed: u32) {
+  set_time_limit(120s)
+  Heist(seed).expect_every_fate()
+}
+
+test "heists reach every verdict, a roster of one, and a fake that only the departed back" {
+  set_time_limit(120s)
+  heists = List.filled_by(40, seed => Heist(seed))
+  for heist in heists { heist.expect_every_fate() }
+
+  expect heists.any(heist => heist.verdict(:offered_a_fork) is :halted)
+  expect heists.any(heist => heist.verdict(:offered_a_fork) is :up_to_date)
+  expect heists.any(heist => heist.verdict(:usurpers_own) is :false_roster(_))
+  expect heists.any(heist => heist.verdict(:forgers_own) is :false_release(_))
+  expect heists.any(heist => heist.verdict(:forgers_own) is :behind)
+  expect heists.any(heist => heist.history.size > 2 and heist.history[1].lineup.members.size == 1)
+  expect heists.any(heist => {
+    heist.controls(heist.known_to(:offered_a_fake)) and heist.stolen_from(heist.latest()) == 0
+  })
+}
+
+// Here the honest mirror may go unheard for a whole poll, so a client's fate is partly luck.
+test "on a lossy network, only a threshold of stolen keys halts or deceives a client" (seed: u32) {
+  set_time_limit(120s)
+  heist = Heist(seed, is_lossy: true)
+  for target in Target.all {
+    client = heist.after[target.name]
+    passed = client.verifier.chain.after(heist.known_to(target).number - 1).map(step => step.roster)
+    verdict = heist.verdict(target)
+    expect verdict.is_deceived()
+      == (passed.any(each => each.has("usurper")) or client.ever_trusted.has(heist.fake()))
+
+    match verdict {
+      :halted => expect heist.controls(client.verifier.chain.latest())
+      :false_roster(coup) => expect heist.controls(heist.history[coup.number - 2])
+      :false_release(_) => expect passed.any(each => heist.controls(each))
+      :up_to_date => expect client.verifier.chain.latest() == heist.latest()
+      :behind => expect not target.mirrors.contains("honest")
+    }
+  }
 }

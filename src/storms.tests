@@ -3,7 +3,7 @@
 import random
 import ./fixtures { names }
 
-pub data Storm { smallest_roster: Int = 2 }
+pub data Storm { smallest_roster: Int = 2, is_lossy: Bool = true }
 
 pub const storm_until = 400
 pub const calm_until = 2500
@@ -35,7 +35,7 @@ pub fn Storm.script(self, seed: Int) -> Text {
     "client laptop uses thief slow honest",
     "client server uses honest thief",
     "network delay {1 + rng.below(3)}",
-    "network loss {rng.below(30)}%",
+    "network loss {if @is_lossy { rng.below(30) } else { 0 }}%",
     "network repeats {rng.below(30)}%",
     "at 0 laptop sleeps",
   ]
