@@ -42,3 +42,5 @@
   mirror's release, and asks it again next time.
 - Each different rejection is printed once, in the order that they first happened.
 - A new network split replaces the one before it.
+- A client is DECEIVED if it has accepted a roster that the maintainers didn't reach, or has ever
+  trusted a release that they didn't publish. One that was only asked for wasn't published.

@@ -10,26 +10,28 @@ pub type Verdict = up_to_date | behind | halted | false_roster(Roster) | false_r
 
 pub fn Verdict.is_deceived(self) -> Bool { self is :false_roster(_) | :false_release(_) }
 
-pub type Truth { pub readonly archive: Archive, releases: List<Release> }
+pub type Truth { pub readonly archive: Archive, releases: Set<Release> }
 
 pub fn Truth.new(plan: Scenario, world: World) -> Truth {
-  // The real releases are just those that a maintainer asked for.
-  claim every release in result.releases {
-    any event in plan.events { event.action is :release(_, asked) and asked == release }
+  // The real releases are just those that the maintainers published.
+  claim every release: Release {
+    result.releases.has(release)
+      == any _, maintainer in world.maintainers { maintainer.published.has(release) }
   }
 
-  claim every event in plan.events {
-    if event.action is :release(_, asked) { result.releases.has(asked) }
-  }
-
-  var archive = Archive(plan.founders)
+  var archive = Archive(plan.founders), releases = Set<Release>()
   for _, maintainer in world.maintainers {
-    archive.absorb(maintainer.archive.bundle(archive.chain.steps.size))
-  }
+    invariant every release in releases {
+      any _, each in world.maintainers { each.published.has(release) }
+    }
 
-  releases = plan.events.filter_map(event => {
-    if event.action is :release(_, release) { release } else { none }
-  })
+    invariant every name, each in world.maintainers {
+      _rest.has(name) or every release in each.published { releases.has(release) }
+    }
+
+    archive.absorb(maintainer.archive.bundle(archive.chain.steps.size))
+    releases.add_all(maintainer.published)
+  }
 
   Truth { archive, releases }
 }

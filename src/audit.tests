@@ -28,6 +28,21 @@ test "a client that was deceived for a while is reported, though it has recovere
     == :false_release(Release { version: 1, name: "backdoor" })
 }
 
+test "a forgery isn't real just because someone asked for a release of that name" {
+  plan = scenario.parse("""
+    maintainers ann bo
+    founders 1 of ann
+    mirror thief lies backdoor
+    client laptop uses thief
+    at 0 thief steals ann
+    at 0 bo releases 1 backdoor  # bo has no seat, so this is never published
+    end 100
+    """)
+  world = simulation.run(plan, 1)
+  expect Truth(plan, world).judge(world.clients["laptop"])
+    == :false_release(Release { version: 1, name: "backdoor" })
+}
+
 // A storm, after which two mirrors steal a threshold of one roster's keys. It's a past roster
 // unless there was no handover. Then clients return who fell asleep at random times in the storm.
 data Heist {

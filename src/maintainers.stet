@@ -27,6 +27,7 @@ pub type Maintainer {
   term: Term = Term {},
   pub readonly proposal: Lineup? = none,
   own_release: Release? = none,
+  pub readonly published: Set<Release> = Set(),  // every release that its archive has held
   past_terms: ProofOnly<SpecMap<Int, Term>> = proof_only(SpecMap<Int, Term>()),  // by roster number
 }
   // Each campaign is its own, and counts the members of the roster that it was started under.
@@ -46,6 +47,14 @@ pub type Maintainer {
   }
 
   claim if @term.release is some(petition) { petition.statement is :release(_) }
+
+  // A release only counts as published once it's in the archive, which checks its endorsements.
+  claim if @archive.release is some(signed) { @published.has(signed.release) }
+  claim every method {
+    every release in @published {
+      (old @published).has(release) or @archive.release?.release == release
+    }
+  }
 
   claim every method { @continues(old self) }
   claim every method {
@@ -325,6 +334,7 @@ fn Maintainer.learn(edit self, bundle: Bundle) -> ignorable Bool {
 
   known = @number()
   has_news = @archive.absorb(bundle)
+  if has_news and @archive.release is some(signed) { @published.add(signed.release) }
   if @archive.chain.after(known).first() is some(successor) {
     // A proposal that lost to a rival stays, and is put to the new roster.
     if @term.campaign?.proposal == successor.roster.lineup { @proposal = none }
