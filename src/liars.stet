@@ -91,5 +91,7 @@ fn Liar.own_release(self, archive: Archive) -> Frozen<SignedRelease> {
 
 // Each key signs twice, in the hope of being counted twice.
 fn Liar.sign(self, statement: Statement) -> List<Endorsement> {
+  claim every made in result { @key_owners().has(made.signer) }
+
   @keys.flat_map(key => [key.sign(statement), key.sign(statement)])
 }

@@ -21,6 +21,10 @@ pub table LineupError | message: Str {
 }
 
 pub fn Lineup.new(threshold: Int, names: [Name]) -> Lineup {
+  claim if succeeds {
+    result.threshold == threshold and is_permutation(result.members, names)
+  }
+
   // Sorting makes two lineups of the same people equal.
   var members = List<Name>()
   for name in names.sorted() {

@@ -86,6 +86,9 @@ pub fn run(plan: Scenario, seed: Int) -> World {
   claim World.new.calls.size <= 1
   claim never uses Signer.new except [World.new]
 
+  // Every endorsement is on a signer's record, or was made with a key that a mirror holds.
+  claim never uses SigningKey.sign except [Signer.endorse, Liar.sign]
+
   // A timer leaves time for a reply, so nothing is sent again unless it was lost.
   timer_period = 2 * plan.conditions.max_delay + 1
   var world = World(plan, seed), next_event = 0
