@@ -1,6 +1,14 @@
 # Notes
 
 ## Open questions
+- **Should news wait until enough maintainers have it?** Rule 7 doesn't always hold today. Whoever
+  collects the endorsements of a release or a handover serves it to mirrors at once. If it goes
+  offline before any sitting member has that news, nobody renews the release after the handover, and
+  clients can be left trusting nothing though everyone else is online
+  (examples/stranded-release.txt). That lasts until it returns, or for a release, until there's a
+  newer one. Closing the gap needs a new round of acknowledgments in the protocol. Having
+  maintainers take news from mirrors would be simpler, but a thief with a past roster's keys could
+  then get a forged release renewed.
 - **How does a client know that a maintainer has departed?** Only from the chain, so "departed"
   means "not on the newest roster that the client has verified". If every mirror that it reaches
   lags or lies, it can't tell an old roster from the current one. It then trusts that roster's

@@ -3,6 +3,8 @@ import ./endorsements { Endorsement, Statement }
 import ./rosters { Roster }
 import ./storms { Storm, calm_until }
 
+const stranded_release: Str = embed "../examples/stranded-release.txt"
+
 fn stormy_scenario(seed: Int, storm: Storm = Storm {}) -> Scenario {
   scenario.parse(storm.script(seed) + "end {calm_until}")
 }
@@ -71,4 +73,11 @@ test "a run can be repeated" {
   plan = stormy_scenario(7)
   expect run(plan, 7).clients == run(plan, 7).clients
   expect run(plan, 7).clients["laptop"].verifier.chain.steps.size > 2
+}
+
+// NOTES.md asks whether the client should have to wait for these.
+test "a release that only reached a mirror is renewed when its publisher returns, or is replaced" {
+  (rescue, trusted) = each(("ann wakes", "birch"), ("dee releases 3 cedar", "cedar"))
+  plan = scenario.parse("{stranded_release}\nat 900 {rescue}")
+  expect run(plan, 1).clients["laptop"].verifier.trusted_release()?.name == trusted
 }
