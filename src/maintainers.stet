@@ -112,11 +112,15 @@ pub spec fn Maintainer.relies_on(self, fact: Fact) -> Bool {
 
 pub spec fn Maintainer.believes(self, fact: Fact) -> Bool { @vouches_for(fact) or @relies_on(fact) }
 
-// It believes all that these messages of its own say.
+// It believes all that these messages say, and its signer has recorded each endorsement it gives.
 pub spec fn Maintainer.means(self, outgoing: [Outgoing]) -> Bool {
   every sent in outgoing {
-    every fact: Fact {
-      if tells(@signer.name(), sent.message, fact) { @believes(fact) }
+    if sent.message is :business(_, :endorsed(given)) {
+      given.signer == @signer.name() and @signer.has_signed(given.statement)
+    } else {
+      every fact: Fact {
+        if tells(@signer.name(), sent.message, fact) { @believes(fact) }
+      }
     }
   }
 }
@@ -169,13 +173,6 @@ pub fn Maintainer.receive(edit self, sender: Name, message: Message) -> List<Out
   claim @means(result)
   claim every fact: Fact {
     if @relies_on(fact) { (old self).believes(fact) or tells(sender, message, fact) }
-  }
-
-  // Each endorsement that it gives is on its signer's record.
-  claim every sent in result {
-    if sent.message is :business(_, :endorsed(given)) {
-      given.signer == @signer.name() and @signer.has_signed(given.statement)
-    }
   }
 
   match message {
