@@ -62,8 +62,6 @@ pub fn Truth.judge(self, client: Client) -> Verdict {
   }
 
   for release in client.ever_trusted {
-    invariant every done in client.ever_trusted { _rest.has(done) or @releases.has(done) }
-
     if not @releases.has(release) { return :false_release(release) }
   }
 

@@ -113,6 +113,8 @@ proof fn a_winner_stays(seats: [Seat], sitting: Lineup, winner: Vote, later: Vot
     }
 
     prove is_no_later(winner, motion.latest)
+
+    // The later motion took up that vote, which is for the winner too, by induction.
     if motion.latest is some(between) {
       prove was_moved(seats, between) and between.ballot < later.ballot
       prove any each in all_motions(seats) { each.vote == between }

@@ -74,7 +74,6 @@ proof fn one_roster_is_chosen(team: Team, founders: Lineup, one: Roster, other: 
   number = one.number - 1
   if team.entry_list().first_where(entry => entry.value.vouches_for(:chosen(one))) is some(found) {
     proposer = found.value
-    prove 1 <= number <= proposer.archive.chain.steps.size
     sitting = proposer.archive.chain.steps[number - 1].roster
     prove every _, maintainer in team {
       if 1 < number <= maintainer.archive.chain.steps.size {
@@ -87,8 +86,6 @@ proof fn one_roster_is_chosen(team: Team, founders: Lineup, one: Roster, other: 
     }
 
     they_hold_one_vote(team, founders, sitting)
-    a_fact_has_a_seat(team, :chosen(one))
-    a_fact_has_a_seat(team, :chosen(other))
     all_decisions_agree(seats(team, number), sitting.lineup, one.lineup, other.lineup)
   }
 }

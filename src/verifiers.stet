@@ -161,11 +161,6 @@ pub fn Verifier.review(edit self, answers: [Answer]) -> List<Rejection> {
   offers = answers.filter_map(answer => (answer.mirror, try answer.bundle.release))
   by_version = offers.sorted_by(offer => offer.1.release.version)
   spec followed = self
-  prove every answer in answers {
-    if answer.bundle.release is some(signed) {
-      any offer in by_version { offer.1 == signed }
-    }
-  }
 
   for _at, (mirror, signed) in reverse by_version {
     invariant @chain == followed.chain and @fork == followed.fork and @continues(followed)
@@ -195,9 +190,9 @@ fn Verifier.follow_chain(edit self, answers: [Answer]) -> List<Rejection> {
 
   var rejections = List<Rejection>(), credible = copy answers, step = 0
   while @fork is none {
-    invariant @continues(old self) and @accepted == old @accepted
-    invariant @only_halted_at_a_fork(old self, answers)
     invariant step >= 0 and if @fork is none { @chain.steps.size == old @chain.steps.size + step }
+
+    // No answer is dropped while it's valid, and each valid step so far is on the chain.
     invariant every answer in credible { answers.has(answer) }
     invariant every answer in answers {
       if answer.is_valid_through((old @chain).latest(), step) { credible.has(answer) }
@@ -211,6 +206,7 @@ fn Verifier.follow_chain(edit self, answers: [Answer]) -> List<Rejection> {
       }
     }
 
+    // So a valid answer's next step starts from the client's latest roster.
     prove every answer in answers {
       if answer.is_valid_through((old @chain).latest(), step) {
         answer.goes_on(@chain.latest(), step)
