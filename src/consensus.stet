@@ -53,15 +53,15 @@ pub proof fn all_decisions_agree(seats: [Seat], sitting: Lineup, one: Lineup, ot
       }
     }
   } by {
-    if a.campaign is some(x) and b.campaign is some(y) {
-      u = Vote { ballot: x.ballot, lineup: one }
-      v = Vote { ballot: y.ballot, lineup: other }
-      a_decision_has_won(seats, sitting, a, x, u)
-      a_decision_has_won(seats, sitting, b, y, v)
-      if u.ballot <= v.ballot {
-        a_winner_stays(seats, sitting, u, v)
+    if a.campaign is some(first) and b.campaign is some(second) {
+      first_vote = Vote { ballot: first.ballot, lineup: one }
+      second_vote = Vote { ballot: second.ballot, lineup: other }
+      a_decision_has_won(seats, sitting, a, first, first_vote)
+      a_decision_has_won(seats, sitting, b, second, second_vote)
+      if first_vote.ballot <= second_vote.ballot {
+        a_winner_stays(seats, sitting, first_vote, second_vote)
       } else {
-        a_winner_stays(seats, sitting, v, u)
+        a_winner_stays(seats, sitting, second_vote, first_vote)
       }
     }
   }
@@ -99,7 +99,8 @@ proof fn a_winner_stays(seats: [Seat], sitting: Lineup, winner: Vote, later: Vot
   claim later.lineup == winner.lineup
 
   if winner.ballot < later.ballot
-      and seats.first_where(each => each.campaign is some(c) and c.has_moved(later)) is some(seat)
+      and seats.first_where(each => each.campaign is some(candidate) and candidate.has_moved(later))
+        is some(seat)
       and seat.campaign is some(campaign)
       and campaign.motions.first_where(each => each.vote == later) is some(motion) {
     // Someone who voted for the winner also promised the later ballot, and so reported a vote.

@@ -63,7 +63,7 @@ pub type Maintainer {
     }
   }
 
-  // It only comes to rely on what it's told.
+  // It only comes to rely on what it's told. The methods that hear a message have their own claims.
   claim every method except [receive, do_business, count_reply, announce, learn] {
     every fact: Fact {
       if @relies_on(fact) { (old self).believes(fact) }
