@@ -77,28 +77,55 @@ A lying mirror picks one of its lies for each answer:
 
 ## What's proved
 
-Whatever messages arrive:
+Of a client, whatever messages arrive:
 
-- A client never skips a roster, drops or replaces one that it accepted, or accepts a lower release
-  version than it has before.
+- Its first roster is the scenario's founders. It never skips a roster, drops or replaces one that it
+  accepted, or accepts a lower release version than it has before.
 - A chain takes a handover exactly when it has the next number, and a threshold of both the old and
   the new members endorsed that very step.
 - Each maintainer counts once: fewer people than a threshold can't meet it.
-- A maintainer's signer never endorses two successors to one roster, and a roster can only have two
-  valid successors if some member's key endorsed both.
-- A client only trusts a release that a threshold of its newest roster endorsed, so never one that's
+- It only trusts a release that a threshold of its newest roster endorsed, so never one that's
   backed only by those whom it knows to have departed.
-- A client that has halted at a fork accepts and trusts nothing from then on.
+- It only halts if one poll brings two different valid successors to its latest roster, and it always
+  halts if one poll brings two valid chains that disagree. It then accepts and trusts nothing.
+- A bad answer can't hold up a good one. Unless it halts, a client follows every answer to a poll as
+  far as that's valid. It then trusts a release as new as any on offer that its newest roster backs,
+  and that isn't a rollback.
+- It judges a poll once every mirror has answered, or once its retries run out.
+
+Of the maintainers and mirrors, for every scenario and seed:
+
+- The vote never settles on two successors. No two maintainers decide on, endorse or accept different
+  rosters with the same number, however messages are lost, repeated or delayed. So their endorsements
+  are never split. This is about the simulated world, where a node keeps its state while it's
+  offline, the network never misnames a sender, and mirrors only lie to clients.
+- Each maintainer keeps one signer for the whole run, which never endorses two successors to one
+  roster. A roster can only have two valid successors if some member's key endorsed both.
+- A mirror signs only with its own key, and those that the scenario has it steal.
+
+Of the verdicts:
+
+- A client's record of what it has ever trusted has every such release, and no other.
+- A client is judged `DECEIVED` exactly when it has accepted a roster that isn't on the audit's copy
+  of the maintainers' chain, or has ever trusted a release that no maintainer published. Otherwise
+  it's `halted` exactly when it has halted, and `up to date` exactly when it has that copy's whole
+  chain, and trusts its newest release or neither has one. Gathering that copy is only tested.
+- Once the report is written, the exit code is 1 if a client is judged `DECEIVED`, and otherwise 0.
 
 The compiler checks that only a key makes an endorsement, that only the simulator issues keys, and
 that a maintainer can only sign through its signer.
 
 ## What's only tested
 
-That anything gets done: that the vote settles on one successor, that releases are renewed, and that
-clients catch up and notice forks. So are the reasons given for rejections, the network, the lies, the
-verdicts, and reading scenarios and printing reports. The tests include random storms of rival
-proposals, outages and lies.
+That anything gets done: that a vote ever finishes, on something that a sitting member proposed, that
+releases are published and renewed, and that news reaches mirrors and clients. So are the checks that
+maintainers and mirrors make of a release, the reasons given for rejections, the network's losses and
+delays, the lies, and reading scenarios and printing reports.
 
-A client whose reachable mirrors all lag or lie can't know that its roster is out of date. NOTES.md
-has that and the other open questions.
+The tests include random storms of rival proposals, outages and lies, with rosters of one to five.
+After some, thieves get a threshold of a past roster's keys. Where no messages are lost, each client's
+verdict is then compared with the one that it has to get.
+
+A client whose reachable mirrors all lag or lie can't know that its roster is out of date. And one can
+be left waiting for a single absent maintainer, as in examples/stranded-release.txt. NOTES.md has
+those and the other open questions.
