@@ -1,7 +1,9 @@
 // Whole runs in which maintainers are cut off, or leave for good, at an awkward moment.
+import random
 import ./audit { Truth }
 import ./endorsements { Release }
-import ./fixtures { birch }
+import ./fixtures { birch, names, roster }
+import ./rosters { Lineup, Name }
 import ./scenario
 import ./simulation { World }
 
@@ -42,4 +44,72 @@ test "a handover that only a mirror heard of is finished without its proposer" {
     """)
   outcome.expect_clients_up_to_date()
   expect outcome.published() == birch
+}
+
+const everyone = "ann bo cy dee eve fay gus"
+
+// From three to five members, so that at least one can be spared.
+fn draw_lineup(edit rng: random.Rng) -> Lineup {
+  size = rng.between(3, 5)
+  roster(1, rng.sample(names(everyone), size).join(" ")).lineup
+}
+
+// One handover, which begins at tick 60. At some moment of it, an island is cut off. Each side has
+// a mirror and a client.
+data Rift { founders: Lineup, successors: Lineup, delay: Int, at: Int }
+
+fn Rift.new(edit rng: random.Rng) -> Rift {
+  founders = draw_lineup(edit rng)
+  successors = draw_lineup(edit rng)
+  delay = rng.between(1, 3)
+  Rift { founders, successors, delay, at: 62 + rng.below(8 * delay) }
+}
+
+fn Rift.script(self, proposer: Name, island: [Name]) -> Text {
+  """
+    maintainers {everyone}
+    founders {@founders}
+    mirror hub
+    mirror outpost
+    client laptop uses hub
+    client kiosk uses outpost
+    network delay {@delay}
+    at 0 {proposer} releases 1 alder
+    at 60 {proposer} proposes {@successors}
+    at {@at} network splits outpost kiosk {island.join(" ")}
+    end 600
+    """
+}
+
+// As many of these as can leave, in this order, while both rosters keep a threshold.
+fn Rift.spare(self, candidates: [Name]) -> List<Name> {
+  var gone = List<Name>()
+  for name in candidates {
+    can_go = [@founders, @successors].all(lineup => {
+      lineup.members.count(member => member != name and not gone.has(member)) >= lineup.threshold
+    })
+
+    if can_go { gone.push_unique(name) }
+  }
+
+  gone
+}
+
+fn expect_no_one_is_missed(seed: Int) {
+  var rng = random.new(seed)
+  rift = Rift(edit rng)
+  proposer = rng.sample(rift.founders.members, 1)
+  gone = rift.spare(proposer + rng.sample(names(everyone), 3))
+  Outcome(
+    """
+      {rift.script(proposer[0], gone)}
+      {gone.map(name => "at 120 {name} sleeps").join("\n")}
+      at 120 network heals
+      """,
+    seed,
+  ).expect_clients_up_to_date()
+}
+
+test "clients catch up whenever a few maintainers leave for good during a handover" (seed: u32) {
+  expect_no_one_is_missed(seed)
 }
