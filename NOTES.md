@@ -2,10 +2,10 @@
 
 ## Open questions
 - **Should news wait until enough maintainers have it?** Rule 7 doesn't always hold today. Whoever
-  collects the endorsements of a release or a handover serves it to mirrors at once. If it goes
+  collects the endorsements of a release serves it to mirrors at once. If it goes
   offline before any sitting member has that news, nobody renews the release after the handover, and
   clients can be left trusting nothing though everyone else is online
-  (examples/stranded-release.txt). That lasts until it returns, or for a release, until there's a
+  (examples/stranded-release.txt). That lasts until it returns, or until there's a
   newer one. Closing the gap needs a new round of acknowledgments in the protocol. Having
   maintainers take news from mirrors would be simpler, but a thief with a past roster's keys could
   then get a forged release renewed.
@@ -40,7 +40,7 @@
 - A maintainer's new proposal replaces its pending one, though one that already has votes may still
   win. A proposal that loses to a rival is put to the next roster.
 - A proposal only goes to a vote once a threshold of its members have answered. Once it's chosen,
-  the chain waits for them, and for a member with a proposal to collect the endorsements.
+  the chain waits for them. Every sitting member who endorses it collects endorsements for it too.
 - Only the highest version is passed on, and a scenario can't release one version twice.
 - A client stops trusting a release when too few of its backers remain, until it's renewed. It takes
   no lower version in the meantime, even if the higher one was made with stolen keys.

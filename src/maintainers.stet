@@ -1,5 +1,6 @@
 // A maintainer's node. It votes on and endorses what sitting members ask for, and drives its own
-// proposals and releases. Whatever goes unanswered is sent again on the next timer.
+// proposals and releases, and whatever it has endorsed. Anything that goes unanswered is sent again
+// on the next timer.
 import ./agreement { Campaign, Reply, Seat, Voter }
 import ./archives { Archive }
 import ./bundles { Bundle, SignedRelease }
@@ -39,11 +40,10 @@ pub type Maintainer {
     }
   }
 
-  // It only collects endorsements for the successor that its campaign has decided on.
+  // It only collects endorsements for a successor that it has decided on, or has endorsed.
   claim if @term.succession?.statement is some(:succession(_, incoming)) {
     incoming.number == @archive.chain.steps.size + 1
-      and @term.campaign is some(campaign)
-      and campaign.decision() == incoming.lineup
+      and (@term.campaign?.decision() == incoming.lineup or @signer.is_bound_to(incoming))
   }
 
   claim if @term.release is some(petition) { petition.statement is :release(_) }
@@ -64,7 +64,7 @@ pub type Maintainer {
   }
 
   // It only comes to rely on what it's told. The methods that hear a message have their own claims.
-  claim every method except [receive, do_business, count_reply, announce, learn] {
+  claim every method except [receive, do_business, endorse, count_reply, announce, learn] {
     every fact: Fact {
       if @relies_on(fact) { (old self).believes(fact) }
     }
@@ -249,14 +249,35 @@ fn Maintainer.do_business(edit self, sender: Name, business: Business) -> List<O
       reply = @term.voter.answer(request)
       to_one(sender, @message(:reply(reply)))
     }
-    :endorse(statement) => {
-      if not has_a_say(@signer.name(), @latest(), statement) { return [] }
-      endorsement = @signer.endorse(statement) else return []
-      to_one(sender, @message(:endorsed(endorsement)))
-    }
+    :endorse(statement) => @endorse(sender, statement)
     :reply(reply) => @count_reply(sender, reply)
     :endorsed(endorsement) => @collect(endorsement)
   }
+}
+
+fn Maintainer.endorse(edit self, collector: Name, statement: Statement) -> List<Outgoing> {
+  claim @means(result)
+  claim every fact: Fact {
+    if @relies_on(fact) {
+      (old self).believes(fact) or business_tells(collector, @number(), :endorse(statement), fact)
+    }
+  }
+
+  if not has_a_say(@signer.name(), @latest(), statement) { return [] }
+  endorsement = @signer.endorse(statement) else return []
+
+  // The collector may vanish when only a mirror has the result, so its endorsers collect too.
+  if statement is :succession(outgoing, incoming)
+      and outgoing.has(@signer.name())
+      and @term.succession is none {
+    @term.succession = @petition_for(incoming)
+  }
+
+  to_one(collector, @message(:endorsed(endorsement)))
+}
+
+fn Maintainer.petition_for(self, successor: Roster) -> Petition {
+  Petition(:succession(@latest(), successor), @latest().lineup.members_with(successor.lineup))
 }
 
 fn has_a_say(name: Name, latest: Roster, statement: Statement) -> Bool {
@@ -282,8 +303,7 @@ fn Maintainer.count_reply(edit self, voter: Name, reply: Reply) -> List<Outgoing
   if not campaign.receive(voter, reply) { return [] }
   lineup = campaign.decision() else return @campaign_requests()
 
-  statement = Statement.succession(@latest(), Roster { number: @number() + 1, lineup })
-  @term.succession = Petition(statement, @latest().lineup.members_with(lineup))
+  @term.succession = @petition_for(Roster { number: @number() + 1, lineup })
   @petition_requests(@term.succession)
 }
 
