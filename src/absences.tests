@@ -46,6 +46,17 @@ test "a handover that only a mirror heard of is finished without its proposer" {
   expect outcome.published() == birch
 }
 
+test "maintainers who missed the news of their own departure can't publish a release" {
+  outcome = play("""
+    at 0 ann releases 2 birch
+    at 30 ann proposes 2 of dee eve fay
+    at 37 network splits bo cy
+    at 500 bo releases 3 rogue
+    at 600 network heals
+    """)
+  expect outcome.world.clients["laptop"].ever_trusted == Set.of([birch])
+}
+
 const everyone = "ann bo cy dee eve fay gus"
 
 // From three to five members, so that at least one can be spared.
