@@ -2,7 +2,7 @@
 import random
 import ./audit { Truth }
 import ./endorsements { Release }
-import ./fixtures { birch, names, roster }
+import ./fixtures { alder, birch, names, roster }
 import ./rosters { Lineup, Name }
 import ./scenario
 import ./simulation { World }
@@ -123,4 +123,32 @@ fn expect_no_one_is_missed(seed: Int) {
 
 test "clients catch up whenever a few maintainers leave for good during a handover" (seed: u32) {
   expect_no_one_is_missed(seed)
+}
+
+fn expect_departure_is_final(seed: Int) {
+  var rng = random.new(seed)
+  rift = Rift(edit rng)
+  proposer = rng.sample(rift.founders.members, 1)[0]
+
+  // The worst rifts cut most of the founders off from the proposer.
+  island = names(everyone).filter(name => {
+    rng.chance(if name != proposer and rift.founders.members.has(name) { 0.9 } else { 0.1 })
+  })
+
+  script = rift.script(proposer, island)
+
+  // The first run shows who has left, if the rift didn't hold up the handover.
+  chain = Outcome(script, seed).truth.archive.chain
+  var sequel = "at 400 network heals\n"
+  for index, name in rift.founders.members {
+    if chain.has_lost(name) { sequel.add("at 300 {name} releases {index + 2} rogue\n") }
+  }
+
+  outcome = Outcome("{script}\n{sequel}", seed)
+  outcome.expect_clients_up_to_date()
+  expect outcome.published() == alder
+}
+
+test "no rift lets those who have left a roster get a release published" (seed: u32) {
+  expect_departure_is_final(seed)
 }

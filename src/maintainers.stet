@@ -113,10 +113,13 @@ pub spec fn Maintainer.relies_on(self, fact: Fact) -> Bool {
 pub spec fn Maintainer.believes(self, fact: Fact) -> Bool { @vouches_for(fact) or @relies_on(fact) }
 
 // It believes all that these messages say, and its signer has recorded each endorsement it gives.
+// None is for a release, under a roster whose successor it has endorsed.
 pub spec fn Maintainer.means(self, outgoing: [Outgoing]) -> Bool {
   every sent in outgoing {
-    if sent.message is :business(_, :endorsed(given)) {
-      given.signer == @signer.name() and @signer.has_signed(given.statement)
+    if sent.message is :business(number, :endorsed(given)) {
+      given.signer == @signer.name()
+        and @signer.has_signed(given.statement)
+        and not (given.statement is :release(_) and @signer.has_endorsed_a_successor_to(number))
     } else {
       every fact: Fact {
         if tells(@signer.name(), sent.message, fact) { @believes(fact) }

@@ -36,6 +36,12 @@ pub spec fn Signer.is_bound_to(self, successor: Roster) -> Bool {
   }
 }
 
+pub spec fn Signer.has_endorsed_a_successor_to(self, roster_number: Int) -> Bool {
+  any statement in @endorsed {
+    statement is :succession(outgoing, _) and outgoing.number == roster_number
+  }
+}
+
 // It has the same key as `earlier`, and has forgotten nothing.
 pub spec fn Signer.continues(self, earlier: Signer) -> Bool {
   @key.owner == earlier.key.owner and every statement in earlier.endorsed { @has_signed(statement) }
