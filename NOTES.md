@@ -41,6 +41,7 @@
   win. A proposal that loses to a rival is put to the next roster.
 - A proposal only goes to a vote once a threshold of its members have answered. Once it's chosen,
   the chain waits for them. Every sitting member who endorses it collects endorsements for it too.
+- A member who has endorsed its roster's successor endorses no more releases under that roster.
 - Only the highest version is passed on, and a scenario can't release one version twice.
 - A client stops trusting a release when too few of its backers remain, until it's renewed. It takes
   no lower version in the meantime, even if the higher one was made with stolen keys.

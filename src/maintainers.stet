@@ -267,6 +267,9 @@ fn Maintainer.endorse(edit self, collector: Name, statement: Statement) -> List<
   }
 
   if not has_a_say(@signer.name(), @latest(), statement) { return [] }
+
+  // A successor that it has endorsed may have taken over without its hearing.
+  if statement is :release(_) and @signer.successor_to(@number()) is not none { return [] }
   endorsement = @signer.endorse(statement) else return []
 
   // The collector may vanish when only a mirror has the result, so its endorsers collect too.

@@ -53,6 +53,10 @@ pub fn Signer.new(take key: SigningKey) -> Signer {
 
 pub fn Signer.name(self) -> read Name { @key.owner }
 
+pub fn Signer.successor_to(self, roster_number: Int) -> read Roster? {
+  @successors.get(roster_number)
+}
+
 // Returns none for a second successor. Asking for the same one again is fine, as replies get lost.
 pub fn Signer.endorse(edit self, statement: Statement) -> Endorsement? {
   claim if result is some(given) { @endorsed == old @endorsed + [given.statement] }
