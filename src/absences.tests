@@ -7,6 +7,8 @@ import ./rosters { Lineup, Name }
 import ./scenario
 import ./simulation { World }
 
+const stranded_release: Str = embed "../examples/stranded-release.txt"
+
 data Outcome { world: World, truth: Truth }
 
 fn Outcome.new(script: Str, seed: Int = 1) -> Outcome {
@@ -41,6 +43,30 @@ test "a handover that only a mirror heard of is finished without its proposer" {
     at 60 ann sleeps
     at 60 network heals
     at 100 dee releases 2 birch
+    """)
+  outcome.expect_clients_up_to_date()
+  expect outcome.published() == birch
+}
+
+test "a release that only a mirror heard of is renewed without its publisher" {
+  outcome = Outcome(stranded_release)
+  outcome.expect_clients_up_to_date()
+  expect outcome.published() == birch
+}
+
+test "newcomers renew a release though the founders retire as soon as they've handed over" {
+  outcome = play("""
+    at 6 hal sleeps
+    at 6 ida sleeps
+    at 6 dee sleeps
+    at 6 eve sleeps
+    at 6 fay sleeps
+    at 6 gus sleeps
+    at 10 ann releases 2 birch
+    at 99 hal wakes
+    at 99 ida wakes
+    at 99 ann proposes 2 of hal ida
+    at 110 network splits ann bo cy
     """)
   outcome.expect_clients_up_to_date()
   expect outcome.published() == birch
