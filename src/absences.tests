@@ -135,19 +135,22 @@ fn Rift.spare(self, candidates: [Name]) -> List<Name> {
 fn expect_no_one_is_missed(seed: Int) {
   var rng = random.new(seed)
   rift = Rift(edit rng)
-  proposer = rng.sample(rift.founders.members, 1)
-  gone = rift.spare(proposer + rng.sample(names(everyone), 3))
-  Outcome(
-    """
-      {rift.script(proposer[0], gone)}
-      {gone.map(name => "at 120 {name} sleeps").join("\n")}
-      at 120 network heals
-      """,
-    seed,
-  ).expect_clients_up_to_date()
+  proposer = rng.sample(rift.founders.members, 1)[0]
+  gone = rift.spare([proposer] + rng.sample(names(everyone), 3))
+
+  var script = "{rift.script(proposer, gone)}\nat 120 network heals\n"
+  for name in gone { script.add("at 120 {name} sleeps\n") }
+  Outcome(script, seed).expect_clients_up_to_date()
+
+  // The rift catches a release at each of its stages.
+  for lead in 0..5 * rift.delay by rift.delay {
+    release = "at {rift.at - lead} {proposer} releases 2 birch"
+    Outcome(script + release, seed).expect_clients_up_to_date()
+  }
 }
 
-test "clients catch up whenever a few maintainers leave for good during a handover" (seed: u32) {
+test "clients catch up whenever a few maintainers leave during a handover or release" (seed: u32) {
+  set_time_limit(120s)
   expect_no_one_is_missed(seed)
 }
 
