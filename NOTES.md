@@ -1,14 +1,6 @@
 # Notes
 
 ## Open questions
-- **Should news wait until enough maintainers have it?** Rule 7 doesn't always hold today. Whoever
-  collects the endorsements of a release serves it to mirrors at once. If it goes
-  offline before any sitting member has that news, nobody renews the release after the handover, and
-  clients can be left trusting nothing though everyone else is online
-  (examples/stranded-release.txt). That lasts until it returns, or until there's a
-  newer one. Closing the gap needs a new round of acknowledgments in the protocol. Having
-  maintainers take news from mirrors would be simpler, but a thief with a past roster's keys could
-  then get a forged release renewed.
 - **How does a client know that a maintainer has departed?** Only from the chain, so "departed"
   means "not on the newest roster that the client has verified". If every mirror that it reaches
   lags or lies, it can't tell an old roster from the current one. It then trusts that roster's
@@ -42,6 +34,8 @@
 - A proposal only goes to a vote once a threshold of its members have answered. Once it's chosen,
   the chain waits for them. Every sitting member who endorses it collects endorsements for it too.
 - A member who has endorsed its roster's successor endorses no more releases under that roster.
+- A release that a sitting member has endorsed may be published without the one who asked for it, by
+  that roster or the next.
 - Only the highest version is passed on, and a scenario can't release one version twice.
 - A client stops trusting a release when too few of its backers remain, until it's renewed. It takes
   no lower version in the meantime, even if the higher one was made with stolen keys.

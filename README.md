@@ -126,6 +126,5 @@ The tests include random storms of rival proposals, outages and lies, with roste
 After some, thieves get a threshold of a past roster's keys. Where no messages are lost, each client's
 verdict is then compared with the one that it has to get.
 
-A client whose reachable mirrors all lag or lie can't know that its roster is out of date. And one can
-be left waiting for a single absent maintainer, as in examples/stranded-release.txt. NOTES.md has
-those and the other open questions.
+A client whose reachable mirrors all lag or lie can't know that its roster is out of date.
+NOTES.md has that and the other open questions.

@@ -1,5 +1,5 @@
-# ann is cut off just as she publishes birch, so only the mirror hears of it. Nobody renews it after
-# the handover, and the laptop won't go back to alder.
+# ann is cut off just as she publishes birch, so only the mirror hears of it. The laptop won't go
+# back to alder, so those who endorsed birch have to see it through, for their successors to renew.
 maintainers ann bo cy dee eve
 founders 2 of ann bo cy
 

@@ -1,9 +1,16 @@
 // The chain of rosters, and the check that every node makes before it adds a step.
-import ./endorsements { Endorsement, Statement, Tally, approves, has_endorsed, tally }
+import ./endorsements { Endorsement, Release, Statement, Tally, approves, has_endorsed, tally }
 import ./rosters { Lineup, Name, Roster }
 
 // A roster, with what's offered as evidence that it took over. Anyone can make one up.
-pub data Handover { roster: Roster, endorsements: List<Endorsement> }
+pub data Handover {
+  roster: Roster,
+  endorsements: List<Endorsement>,
+
+  // The newest release that earlier rosters may have published, which this one has to publish in
+  // turn. Nobody signs this, so it's only believed when one maintainer has it from another.
+  owed: Release? = none,
+}
 
 pub type Refusal =
   | not_newer(latest: Int)

@@ -23,7 +23,7 @@ pub spec fn business_tells(sender: Name, number: Int, business: Business, fact: 
     :request(request) => request is :accept(vote) and fact == :moved(number, vote)
     :reply(reply) => fact == :replied(number, sender, reply)
     :endorse(statement) => statement is :succession(_, incoming) and fact == :chosen(incoming)
-    :endorsed(_) => false
+    :endorsed(_, _) => false
   }
 }
 

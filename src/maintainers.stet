@@ -18,6 +18,9 @@ type Term {
   campaign: Campaign? = none,
   succession: Petition? = none,
   release: Petition? = none,
+
+  // The newest release that clients may have, even if no maintainer who's online has it.
+  owed: Release? = none,
 }
 
 pub type Maintainer {
@@ -116,7 +119,7 @@ pub spec fn Maintainer.believes(self, fact: Fact) -> Bool { @vouches_for(fact) o
 // None is for a release, under a roster whose successor it has endorsed.
 pub spec fn Maintainer.means(self, outgoing: [Outgoing]) -> Bool {
   every sent in outgoing {
-    if sent.message is :business(number, :endorsed(given)) {
+    if sent.message is :business(number, :endorsed(given, _)) {
       given.signer == @signer.name()
         and @signer.has_signed(given.statement)
         and not (given.statement is :release(_) and @signer.has_endorsed_a_successor_to(number))
@@ -149,7 +152,11 @@ pub fn Maintainer.propose(edit self, lineup: Lineup) {
 
 // Like a proposal, a release waits until this node is on the latest roster.
 pub fn Maintainer.publish(edit self, release: Release) {
-  if is_newer(release, @own_release) { @own_release = release }
+  @own_release = newer(@own_release, release)
+}
+
+fn newer(held: Release?, offered: Release?) -> Release? {
+  if offered is some(release) and is_newer(release, held) { offered } else { held }
 }
 
 fn is_newer(release: Release, other: Release?) -> Bool {
@@ -216,10 +223,11 @@ fn Maintainer.start_release(edit self) {
   }
 }
 
-// This node's own release if it's the newest, or else one from a past roster. That has to be
-// renewed, since clients stop trusting it as its backers leave.
+// A release that's owed or is this node's own, if it's the newest, or else one from a past roster.
+// That has to be renewed, since clients stop trusting it as its backers leave.
 fn Maintainer.release_due(self) -> Release? {
-  if @own_release is some(own) and is_newer(own, @archive.release?.release) { return own }
+  wanted = newer(@term.owed, @own_release)
+  if wanted is some(release) and is_newer(release, @archive.release?.release) { return release }
   newest = try @archive.release
   if newest.roster_number < @number() { newest.release } else { none }
 }
@@ -254,7 +262,7 @@ fn Maintainer.do_business(edit self, sender: Name, business: Business) -> List<O
     }
     :endorse(statement) => @endorse(sender, statement)
     :reply(reply) => @count_reply(sender, reply)
-    :endorsed(endorsement) => @collect(endorsement)
+    :endorsed(endorsement, owed) => @collect(endorsement, owed)
   }
 }
 
@@ -273,13 +281,15 @@ fn Maintainer.endorse(edit self, collector: Name, statement: Statement) -> List<
   endorsement = @signer.endorse(statement) else return []
 
   // The collector may vanish when only a mirror has the result, so its endorsers collect too.
-  if statement is :succession(outgoing, incoming)
-      and outgoing.has(@signer.name())
-      and @term.succession is none {
-    @term.succession = @petition_for(incoming)
+  match statement {
+    :succession(outgoing, incoming) => {
+      is_sitting = outgoing.has(@signer.name())
+      if is_sitting and @term.succession is none { @term.succession = @petition_for(incoming) }
+    }
+    :release(release) => @term.owed = newer(@term.owed, release)
   }
 
-  to_one(collector, @message(:endorsed(endorsement)))
+  to_one(collector, @message(:endorsed(endorsement, @term.owed)))
 }
 
 fn Maintainer.petition_for(self, successor: Roster) -> Petition {
@@ -313,7 +323,7 @@ fn Maintainer.count_reply(edit self, voter: Name, reply: Reply) -> List<Outgoing
   @petition_requests(@term.succession)
 }
 
-fn Maintainer.collect(edit self, endorsement: Endorsement) -> List<Outgoing> {
+fn Maintainer.collect(edit self, endorsement: Endorsement, owed: Release?) -> List<Outgoing> {
   claim @means(result)
 
   match endorsement.statement {
@@ -321,7 +331,11 @@ fn Maintainer.collect(edit self, endorsement: Endorsement) -> List<Outgoing> {
       edit petition = @term.succession else return []
       if not petition.add(endorsement) { return [] }
 
-      handover = Frozen.of(Handover { roster: incoming, endorsements: petition.endorsements })
+      // Any published release has a backer among a handover's outgoing endorsers, who backed it
+      // before endorsing the handover. So the newest that they report is at least as new.
+      @term.owed = newer(@term.owed, owed)
+      endorsements = petition.endorsements
+      handover = Frozen.of(Handover { roster: incoming, endorsements, owed: @term.owed })
       @announce(Bundle { handovers: [handover] }, outgoing.lineup.members_with(incoming.lineup))
     }
     :release(release) => {
@@ -362,7 +376,7 @@ fn Maintainer.learn(edit self, bundle: Bundle) -> ignorable Bool {
     // A proposal that lost to a rival stays, and is put to the new roster.
     if @term.campaign?.proposal == successor.roster.lineup { @proposal = none }
     @past_terms = proof_only(@past_terms.with_entry(known, @term))
-    @term = Term {}
+    @term = Term { owed: @archive.chain.steps.last()?.owed }
   }
 
   has_news

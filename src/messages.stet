@@ -1,7 +1,7 @@
 // What nodes say to each other. A node's rules only return messages, and the network carries them.
 import ./agreement { Reply, Request }
 import ./bundles { Bundle }
-import ./endorsements { Endorsement, Statement }
+import ./endorsements { Endorsement, Release, Statement }
 import ./rosters { Name }
 
 pub type Message =
@@ -16,7 +16,11 @@ pub type Message =
   // Maintainers only do business when they have the same latest roster.
   | business(roster_number: Size, Business)
 
-pub type Business = request(Request) | reply(Reply) | endorse(Statement) | endorsed(Endorsement)
+pub type Business =
+  | request(Request)
+  | reply(Reply)
+  | endorse(Statement)
+  | endorsed(Endorsement, owed: Release?)  // with the newest release that may have been published
 
 pub data Outgoing { to: Name, message: Message }
 

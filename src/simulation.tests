@@ -75,8 +75,7 @@ test "a run can be repeated" {
   expect run(plan, 7).clients["laptop"].verifier.chain.steps.size > 2
 }
 
-// NOTES.md asks whether the client should have to wait for these.
-test "a release that only reached a mirror is renewed when its publisher returns, or is replaced" {
+test "a release that only reached a mirror survives its publisher's return, or is replaced" {
   (rescue, trusted) = each(("ann wakes", "birch"), ("dee releases 3 cedar", "cedar"))
   plan = scenario.parse("{stranded_release}\nat 900 {rescue}")
   expect run(plan, 1).clients["laptop"].verifier.trusted_release()?.name == trusted
