@@ -83,6 +83,18 @@ test "maintainers who missed the news of their own departure can't publish a rel
   expect outcome.world.clients["laptop"].ever_trusted == Set.of([birch])
 }
 
+test "an answer from someone who has long since left doesn't get a roster chosen" {
+  last_straw = each("ann proposes 1 of dee", "eve wakes")
+  outcome = play("""
+    at 0 eve sleeps
+    at 10 ann proposes 2 of dee eve
+    at 100 dee sleeps
+    at 500 {last_straw}
+    at 700 bo proposes 2 of ann bo
+    """)
+  expect outcome.truth.archive.chain.latest() == roster(2, "ann bo")
+}
+
 const everyone = "ann bo cy dee eve fay gus"
 
 // From three to five members, so that at least one can be spared.
