@@ -193,3 +193,40 @@ fn expect_departure_is_final(seed: Int) {
 test "no rift lets those who have left a roster get a release published" (seed: u32) {
   expect_departure_is_final(seed)
 }
+
+// Maintainers come and go, but only while nothing is happening, so nobody leaves in mid-vote.
+fn expect_only_the_present_are_chosen(seed: Int) {
+  var rng = random.new(seed), online = List<Name>()
+  founders = draw_lineup(edit rng)
+  var script = "maintainers {everyone}\nfounders {founders}\nend 1000\n"
+  for at in 0..1000 by 200 {
+    online = rng.sample(names(everyone), 4)
+    for name in names(everyone) {
+      script.add("at {at} {name} {if online.has(name) { "wakes" } else { "sleeps" }}\n")
+    }
+
+    for name in founders.members {
+      pair = rng.sample(names(everyone), 2).join(" ")
+      if rng.chance(0.3) { script.add("at {at} {name} proposes 2 of {pair}\n") }
+    }
+  }
+
+  outcome = Outcome(script, seed)
+  reached = outcome.truth.archive.chain.latest()
+  for name, maintainer in outcome.world.maintainers {
+    // Whoever was chosen has taken over, and no proposal is waiting that could go ahead.
+    expect maintainer.signer.successor_to(reached.number) is none
+    sitting = maintainer.archive.chain.latest()
+    if online.has(name) and sitting.has(name) and maintainer.proposal is some(proposal) {
+      expect not (is_quorate(sitting.lineup, online) and is_quorate(proposal, online))
+    }
+  }
+}
+
+fn is_quorate(lineup: Lineup, present: [Name]) -> Bool {
+  lineup.members.count(member => present.has(member)) >= lineup.threshold
+}
+
+test "a roster is chosen just when enough of its members are there to take over" (seed: u32) {
+  expect_only_the_present_are_chosen(seed)
+}
