@@ -31,8 +31,10 @@
 - A proposal or a release waits until its maintainer is on the latest roster.
 - A maintainer's new proposal replaces its pending one, though one that already has votes may still
   win. A proposal that loses to a rival is put to the next roster.
-- A proposal only goes to a vote once a threshold of its members have answered. Once it's chosen,
-  the chain waits for them. Every sitting member who endorses it collects endorsements for it too.
+- A proposal only goes to a vote once a threshold of its members have answered it within two
+  retries. If they took longer, they're all asked again, with twice the allowance.
+- Once a roster is chosen, the chain waits for its members. Every sitting member who endorses it
+  collects endorsements for it too.
 - A member who has endorsed its roster's successor endorses no more releases under that roster.
 - A release that a sitting member has endorsed may be published without the one who asked for it, by
   that roster or the next.

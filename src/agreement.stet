@@ -80,6 +80,10 @@ pub fn Voter.answer(edit self, request: Request) -> Reply {
 // A campaign waits this many more timers after each defeat, so that a rival has time to finish.
 const timers_per_defeat = 4
 
+// Promises only show who's there if they all came within this many timers. The allowance doubles
+// each time that it's missed, so that a lossy network only delays a proposal.
+const first_allowance = 2
+
 type Phase =
   | preparing(latest_vote: Vote?)
   | accepting(Lineup)
@@ -99,6 +103,8 @@ pub type Campaign {
   phase: Phase = :preparing(none),
   answered: Set<Name> = Set(),
   defeats: Int = 0,
+  timers_preparing: Int = 0,
+  allowance: Int = first_allowance,
   motions: ProofOnly<List<Motion>> = proof_only([]),
   heard: ProofOnly<List<Heard>> = proof_only([]),
 }
@@ -183,9 +189,10 @@ pub fn Campaign.new(proposer: Name, sitting: Lineup, proposal: Lineup) -> Campai
 // This is safe in any phase, since the proposal is only read as a ballot starts accepting.
 pub fn Campaign.replace_proposal(edit self, lineup: Lineup) {
   @proposal = lineup
+  @allowance = first_allowance
 
-  // All whom it needs may have promised already, and then no further reply would come.
-  _ = @start_accepting()
+  // Those who have promised may have left since.
+  if @phase is :preparing(_) { @start_preparing() }
 }
 
 pub fn Campaign.decision(self) -> Lineup? {
@@ -210,13 +217,23 @@ fn Campaign.ask(self, voters: [Name], request: Request) -> List<(Name, Request)>
 }
 
 pub fn Campaign.on_timer(edit self) {
-  if @phase is :backing_off(left) {
-    @phase = if left > 1 { :backing_off(left - 1) } else { :preparing(none) }
-    @answered.clear()
+  match @phase {
+    :preparing(_) => @timers_preparing += 1
+    :backing_off(left) if left > 1 => @phase = :backing_off(left - 1)
+    :backing_off(_) => @start_preparing()
+    :accepting(_) | :decided(_) => {}
   }
 }
 
-// Returns whether the reply moved the campaign to another phase.
+fn Campaign.start_preparing(edit self) {
+  proved require @phase is :preparing(_) | :backing_off(_)
+
+  @phase = :preparing(none)
+  @answered.clear()
+  @timers_preparing = 0
+}
+
+// Returns whether the reply made the campaign start a phase.
 pub fn Campaign.receive(edit self, voter: Name, reply: Reply) -> Bool {
   claim @heard == old @heard + [Heard { voter, reply }]
 
@@ -252,7 +269,14 @@ fn Campaign.start_accepting(edit self) -> Bool {
   if not @has_heard_from(@sitting) { return false }
 
   // The choice is final, so successors who aren't there to take over mustn't be chosen.
-  if latest is none and not @has_heard_from(@proposal) { return false }
+  if latest is none {
+    if not @has_heard_from(@proposal) { return false }
+    if @timers_preparing > @allowance {
+      @allowance *= 2
+      @start_preparing()
+      return true
+    }
+  }
 
   // An earlier vote may already have won, so it comes before the campaign's own proposal.
   vote = Vote { ballot: @ballot, lineup: latest?.lineup else @proposal }
