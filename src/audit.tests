@@ -43,6 +43,27 @@ test "a forgery isn't real just because someone asked for a release of that name
     == :false_release(Release { version: 1, name: "backdoor" })
 }
 
+test "waking a client that's already awake doesn't make it forget an honest answer" {
+  plan = scenario.parse("""
+    maintainers ann bo
+    founders 1 of ann
+    mirror honest
+    mirror thief lies backdoor
+    client laptop uses honest thief
+    at 0 laptop sleeps
+    at 0 thief sleeps
+    at 10 ann proposes 1 of bo
+    at 50 thief steals ann
+    at 99 laptop wakes
+    at 105 honest sleeps
+    at 105 thief wakes
+    at 105 laptop wakes
+    end 300
+    """)
+  world = simulation.run(plan, 1)
+  expect Truth(plan, world).judge(world.clients["laptop"]) == :up_to_date
+}
+
 // A storm, after which two mirrors steal a threshold of one roster's keys. It's a past roster
 // unless there was no handover. Then clients return who fell asleep at random times in the storm.
 data Heist {
