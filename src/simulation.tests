@@ -1,7 +1,7 @@
 // Whole runs of random scenarios, judged by rules that are written out from SPEC.md.
 import ./endorsements { Endorsement, Statement }
 import ./rosters { Roster }
-import ./storms { Storm, calm_until }
+import ./storms { Storm, calm_until, storm_until }
 
 const stranded_release: Str = embed "../examples/stranded-release.txt"
 
@@ -73,6 +73,24 @@ test "a run can be repeated" {
   plan = stormy_scenario(7)
   expect run(plan, 7).clients == run(plan, 7).clients
   expect run(plan, 7).clients["laptop"].verifier.chain.steps.size > 2
+}
+
+test "telling a node to be as it already is changes nothing" (seed: u32) {
+  set_time_limit(120s)
+  var rng = random.stream(seed, 1), script = Storm {}.script(seed) + "end {storm_until}\n"
+  plan = scenario.parse(script)
+  nodes =
+    plan.maintainers + plan.mirrors.map(each => each.name) + plan.clients.map(each => each.name)
+  for node in nodes {
+    at = rng.below(storm_until)
+    latest = plan.events.last_where(event => {
+      event.at <= at and (event.action == :sleep(node) or event.action == :wake(node))
+    })
+
+    script.add("at {at} {node} {if latest?.action == :sleep(node) { "sleeps" } else { "wakes" }}\n")
+  }
+
+  expect run(scenario.parse(script), seed).clients == run(plan, seed).clients
 }
 
 test "a release that only reached a mirror survives its publisher's return, or is replaced" {
