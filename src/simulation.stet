@@ -147,6 +147,7 @@ fn World.apply(edit self, action: Action) {
 
   match action {
     :sleep(node) => @network.disconnect(node)
+    :wake(node) if @network.is_online(node) => {}
     :wake(node) => {
       @network.reconnect(node)
       if edit @clients.get(node) is some(client) { client.on_return() }
