@@ -1,6 +1,16 @@
 # Notes
 
 ## Open questions
+- **Should there be a way out if chosen successors never come?** If they leave in the moment between
+  answering a proposal and endorsing it, there's no further roster or release until they return. The
+  sitting members can't endorse a second successor, or tell that the first hasn't taken over.
+- **Should mirrors only get a handover once its newcomers have it?** They get it at once, so that
+  clients stop trusting the departed as soon as possible. If only a mirror has heard when fewer than
+  a threshold of the old roster are left online, its clients trust nothing until enough return.
+- **How long should a client wait for a silent mirror?** Once one mirror has answered, it asks the
+  rest eight more times, and it starts again after a sleep. So with one dead mirror, a machine that's
+  never awake for that long never catches up. Waiting less would let a thief be heard alone more
+  often, which heavy loss already allows.
 - **How does a client know that a maintainer has departed?** Only from the chain, so "departed"
   means "not on the newest roster that the client has verified". If every mirror that it reaches
   lags or lies, it can't tell an old roster from the current one. It then trusts that roster's
@@ -23,7 +33,8 @@
    by departed maintainers is refused.
 6. Nobody can make an endorsement without that maintainer's key.
 7. Lost messages, rival proposals and mirrors that lie without stolen keys only delay things. With
-   enough maintainers online and one honest mirror in reach, my machine catches up.
+   enough maintainers online and one honest mirror in reach, my machine catches up if it stays awake
+   for a poll. Until a handover's newcomers have heard of it, that takes enough of both rosters.
 
 ## Other rules
 - Maintainer nodes follow the rules, and approve whatever a sitting member asks for. A dishonest
@@ -31,6 +42,8 @@
 - A proposal or a release waits until its maintainer is on the latest roster.
 - A maintainer's new proposal replaces its pending one, though one that already has votes may still
   win. A proposal that loses to a rival is put to the next roster.
+- A proposal is for the successor to the latest roster that its maintainer knows. If that turns out
+  to have had the same lineup, the proposal is done, even if the chain has since moved on.
 - A proposal only goes to a vote once a threshold of its members have answered it within two
   retries. If they took longer, they're all asked again, with twice the allowance.
 - Once a roster is chosen, the chain waits for its members. Every sitting member who endorses it
@@ -41,8 +54,6 @@
 - Only the highest version is passed on, and a scenario can't release one version twice.
 - A client stops trusting a release when too few of its backers remain, until it's renewed. It takes
   no lower version in the meantime, even if the higher one was made with stolen keys.
-- Once one mirror has answered, a client asks a silent one eight more times before it decides
-  without it.
 - A client drops the rest of a mirror's handovers at the first bad one. It still judges that
   mirror's release, and asks it again next time.
 - Each different rejection is printed once, in the order that they first happened.

@@ -5,7 +5,8 @@ machine that was offline for years finds out whom to trust.
 
 - **Maintainers** vote on each roster's successor (by Paxos), and only then endorse it, so rival
   proposals can't split their endorsements. A handover needs a threshold of both the old and the new
-  members. Each new roster endorses the newest release again.
+  members. Each new roster endorses the newest release again. Sitting members see through whatever
+  they've endorsed, even if the one who asked for it leaves.
 - **Mirrors** copy the chain and the newest release. They may lag, lie or hold stolen keys.
 - **Clients** start out knowing only the founders. They poll all their mirrors, check every step, and
   then judge releases by the newest roster that they've verified.
@@ -91,7 +92,8 @@ Of a client, whatever messages arrive:
 - A bad answer can't hold up a good one. Unless it halts, a client follows every answer to a poll as
   far as that's valid. It then trusts a release as new as any on offer that its newest roster backs,
   and that isn't a rollback.
-- It judges a poll once every mirror has answered, or once its retries run out.
+- It judges a poll once every mirror has answered, or once its retries run out. If it sleeps and
+  wakes before then, the poll is dropped.
 
 Of the maintainers and mirrors, for every scenario and seed:
 
@@ -101,6 +103,7 @@ Of the maintainers and mirrors, for every scenario and seed:
   offline, the network never misnames a sender, and mirrors only lie to clients.
 - Each maintainer keeps one signer for the whole run, which never endorses two successors to one
   roster. A roster can only have two valid successors if some member's key endorsed both.
+- Once a maintainer has endorsed a roster's successor, it endorses no release under that roster.
 - A mirror signs only with its own key, and those that the scenario has it steal.
 
 Of the verdicts:
@@ -121,6 +124,9 @@ That anything gets done: that a vote ever finishes, on something that a sitting 
 releases are published and renewed, and that news reaches mirrors and clients. So are the checks that
 maintainers and mirrors make of a release, the reasons given for rejections, the network's losses and
 delays, the lies, and reading scenarios and printing reports.
+
+When maintainers leave or are cut off, it's only tested that the rest finish a handover or a release,
+that a departed roster gets nothing published, and that absent successors aren't chosen.
 
 The tests include random storms of rival proposals, outages and lies, with rosters of one to five.
 After some, thieves get a threshold of a past roster's keys. Where no messages are lost, each client's
