@@ -7,6 +7,9 @@
 - **Should mirrors only get a handover once its newcomers have it?** They get it at once, so that
   clients stop trusting the departed as soon as possible. If only a mirror has heard when fewer than
   a threshold of the old roster are left online, its clients trust nothing until enough return.
+- **Should a new roster review the release that it inherits?** It endorses it unasked, since clients
+  may have it. While a handover's news is cut off, an outgoing member who hasn't endorsed that handover
+  can still back a release. If the others then finish the handover again, the new roster publishes it.
 - **How long should a client wait for a silent mirror?** Once one mirror has answered, it asks the
   rest eight more times, and it starts again after a sleep. So with one dead mirror, a machine that's
   never awake for that long never catches up. Waiting less would let a thief be heard alone more

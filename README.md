@@ -126,7 +126,7 @@ maintainers and mirrors make of a release, the reasons given for rejections, the
 delays, the lies, and reading scenarios and printing reports.
 
 When maintainers leave or are cut off, it's only tested that the rest finish a handover or a release,
-that a departed roster gets nothing published, and that absent successors aren't chosen.
+that a departed roster can't publish one itself, and that absent successors aren't chosen.
 
 The tests include random storms of rival proposals, outages and lies, with rosters of one to five.
 After some, thieves get a threshold of a past roster's keys. Where no messages are lost, each client's
