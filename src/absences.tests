@@ -83,6 +83,22 @@ test "maintainers who missed the news of their own departure can't publish a rel
   expect outcome.world.clients["laptop"].ever_trusted == Set.of([birch])
 }
 
+test "a departed maintainer's release isn't inherited when the handover is finished again" {
+  outcome = play("""
+    at 0 cy sleeps
+    at 0 ann releases 1 alder
+    at 60 ann proposes 2 of dee eve fay
+    at 67 network splits ann hub laptop
+    at 200 bo sleeps
+    at 300 cy wakes
+    at 300 cy releases 2 rogue
+    at 400 bo wakes
+    at 500 network heals
+    """)
+  expect outcome.world.clients["laptop"].ever_trusted == Set.of([alder])
+  outcome.expect_clients_up_to_date()
+}
+
 test "an answer from someone who has long since left doesn't get a roster chosen" {
   last_straw = each("ann proposes 1 of dee", "eve wakes")
   outcome = play("""
