@@ -1,0 +1,105 @@
+// Maintainers on a network that's worse than a scenario can describe: any message may be lost or
+// held back on its own, and whoever has just finished something tends to vanish with the news.
+// The rules are checked after each message.
+import random
+import ./archives { Archive }
+import ./endorsements { Release, SigningKey }
+import ./fixtures { founders, names, roster }
+import ./maintainers { Maintainer }
+import ./messages { Outgoing }
+import ./rosters { Name }
+
+const everyone = names("ann bo cy dee eve fay")
+
+// Who asked for a release, and the number of the newest roster that had taken over by then.
+data Asking { name: Name, roster_number: Size }
+
+type Melee {
+  rng: random.Rng,
+  nodes: Map<Name, Maintainer> = Map(),
+  in_flight: List<(Name, Outgoing)> = [],
+  away: Map<Name, Int> = Map(),  // for how many more rounds
+  asked: Map<Release, Asking> = Map(),
+  truth: Archive = Archive(founders.lineup),  // all that any maintainer has collected
+}
+
+fn Melee.new(seed: Int) -> Melee {
+  var melee = Melee { rng: random.new(seed) }
+  for name in everyone {
+    melee.nodes[name] = Maintainer(SigningKey.issue(name), founders.lineup, everyone)
+  }
+
+  melee
+}
+
+// Versions tend to rise, but not in order.
+fn Melee.ask_for_a_release(edit self, name: Name) {
+  release = Release { version: 1000 * (@asked.size + @rng.below(3)) + @asked.size, name }
+  @asked[release] = Asking { name, roster_number: @truth.chain.steps.size }
+  @nodes[name].publish(release)
+}
+
+fn Melee.propose(edit self, name: Name) {
+  size = @rng.between(1, 5)
+  @nodes[name].propose(roster(1, @rng.sample(everyone, size).join(" ")).lineup)
+}
+
+// Fires the timers, and then tries the messages in any order. Some may be left for a later round.
+fn Melee.round(edit self, trouble: F64) {
+  for name in everyone.filter(name => not @away.has(name)) {
+    for sent in @nodes[name].on_timer() { @in_flight.push((name, sent)) }
+  }
+
+  while not @in_flight.is_empty() and not @rng.chance(trouble / 10.0) {
+    (sender, sent) = @in_flight.swap_remove(@rng.below(@in_flight.size))
+    if @away.has(sender) or @away.has(sent.to) or @rng.chance(trouble) { continue }
+    if @deliver(sender, sent) and @rng.chance(5.0 * trouble) {
+      @away[sent.to] = @rng.between(1, 20)
+    }
+  }
+
+  for _, edit rounds in @away { rounds -= 1 }
+  @away.retain((_, rounds) => rounds > 0)
+}
+
+// Returns whether the message completed a handover or a release.
+fn Melee.deliver(edit self, sender: Name, sent: Outgoing) -> Bool {
+  edit node = @nodes[sent.to]
+  for reply in node.receive(sender, sent.message) { @in_flight.push((sent.to, reply)) }
+  news = node.archive.bundle(@truth.chain.steps.size)
+  is_news = @truth.absorb(news)
+  if news.release is some(signed) { @expect_a_seat_behind(signed.release) }
+  is_news
+}
+
+// Whoever asked for it was on the newest roster then, or has been on one since.
+fn Melee.expect_a_seat_behind(self, release: Release) {
+  asking = @asked[release]
+  expect @truth.chain.after(asking.roster_number - 1).any(step => step.roster.has(asking.name))
+}
+
+fn Melee.fight(edit self) {
+  for _ in 0..200 {
+    for name in everyone {
+      if @rng.chance(0.05) { @propose(name) }
+      if @rng.chance(if @truth.chain.has_lost(name) { 0.3 } else { 0.03 }) {
+        @ask_for_a_release(name)
+      }
+    }
+
+    @round(trouble: 0.15)
+  }
+}
+
+// Once everyone is back, the newest roster has published something as new as all that came before.
+fn Melee.expect_renewal(edit self) {
+  for _ in 0..100 { @round(trouble: 0.0) }
+  if @truth.release is some(newest) { expect newest.roster_number == @truth.chain.steps.size }
+}
+
+test "nobody who has left starts a release, and the newest is renewed" (seed: u32) {
+  set_time_limit(120s)
+  var melee = Melee(seed)
+  melee.fight()
+  melee.expect_renewal()
+}
