@@ -7,9 +7,6 @@
 - **Should mirrors only get a handover once its newcomers have it?** They get it at once, so that
   clients stop trusting the departed as soon as possible. If only a mirror has heard when fewer than
   a threshold of the old roster are left online, its clients trust nothing until enough return.
-- **Should a new roster review the release that it inherits?** It endorses it unasked, since clients
-  may have it. While a handover's news is cut off, an outgoing member who hasn't endorsed that handover
-  can still back a release. If the others then finish the handover again, the new roster publishes it.
 - **How long should a client wait for a silent mirror?** Once one mirror has answered, it asks the
   rest eight more times, and it starts again after a sleep. So with one dead mirror, a machine that's
   never awake for that long never catches up. Waiting less would let a thief be heard alone more
@@ -38,6 +35,8 @@
 7. Lost messages, rival proposals and mirrors that lie without stolen keys only delay things. With
    enough maintainers online and one honest mirror in reach, my machine catches up if it stays awake
    for a poll. Until a handover's newcomers have heard of it, that takes enough of both rosters.
+8. Once a handover is complete, those whom it removed can't start a release that gets published, until
+   they're seated again. It's complete as soon as any maintainer has the endorsements that it needs.
 
 ## Other rules
 - Maintainer nodes follow the rules, and approve whatever a sitting member asks for. A dishonest
@@ -51,9 +50,12 @@
   retries. If they took longer, they're all asked again, with twice the allowance.
 - Once a roster is chosen, the chain waits for its members. Every sitting member who endorses it
   collects endorsements for it too.
-- A member who has endorsed its roster's successor endorses no more releases under that roster.
-- A release that a sitting member has endorsed may be published without the one who asked for it, by
-  that roster or the next.
+- A threshold of the sitting members has to clear a release before any of them endorses it, which
+  takes two more message delays. A renewal needs no clearance.
+- A member who has endorsed its roster's successor clears and endorses no more releases under that
+  roster. So a release that's asked for during a handover may wait for its maintainer's next seat.
+- A release that a sitting member has heard of may be published without the one who asked for it. The
+  next roster only inherits it if it was cleared, and always inherits what a client may hold.
 - Only the highest version is passed on, and a scenario can't release one version twice.
 - A client stops trusting a release when too few of its backers remain, until it's renewed. It takes
   no lower version in the meantime, even if the higher one was made with stolen keys.

@@ -5,8 +5,9 @@ machine that was offline for years finds out whom to trust.
 
 - **Maintainers** vote on each roster's successor (by Paxos), and only then endorse it, so rival
   proposals can't split their endorsements. A handover needs a threshold of both the old and the new
-  members. Each new roster endorses the newest release again. Sitting members see through whatever
-  they've endorsed, even if the one who asked for it leaves.
+  members. A threshold clears a release before anyone endorses it, which shows that it was asked for
+  before they handed over. Each new roster endorses the newest release again. Sitting members see
+  through whatever they've endorsed, even if the one who asked for it leaves.
 - **Mirrors** copy the chain and the newest release. They may lag, lie or hold stolen keys.
 - **Clients** start out knowing only the founders. They poll all their mirrors, check every step, and
   then judge releases by the newest roster that they've verified.
@@ -26,10 +27,10 @@ client laptop: up to date
   accepted roster 2 (2 of cy dee eve)
   accepted roster 3 (3 of dee eve fay gus)
   trusts release 2 (birch)
-  rejected roster 3 (3 of dee eve fay gus) from skipper: skips roster 2
   rejected roster 1 (2 of ann bo cy) from rewinder: not newer than roster 1
+  rejected roster 3 (3 of dee eve fay gus) from skipper: skips roster 2
   rejected roster 2 (2 of cy dee eve) from padder: has 1 of the 2 outgoing members needed
-  rejected roster 2 (2 of cy dee eve) from stripper: has 0 of the 2 incoming members needed
+  rejected roster 2 (2 of cy dee eve) from stripper: has 1 of the 2 incoming members needed
   rejected release 3 (backdoor) from thief: has 0 of the 3 current members needed (departed: ann bo)
   rejected roster 2 (2 of cy dee eve) from rewinder: not newer than roster 3
 ```
@@ -103,7 +104,8 @@ Of the maintainers and mirrors, for every scenario and seed:
   offline, the network never misnames a sender, and mirrors only lie to clients.
 - Each maintainer keeps one signer for the whole run, which never endorses two successors to one
   roster. A roster can only have two valid successors if some member's key endorsed both.
-- Once a maintainer has endorsed a roster's successor, it endorses no release under that roster.
+- Once a maintainer has endorsed a roster's successor, it clears and endorses no release under that
+  roster.
 - A mirror signs only with its own key, and those that the scenario has it steal.
 
 Of the verdicts:

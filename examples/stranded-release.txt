@@ -8,7 +8,7 @@ client laptop uses hub
 
 at 0 ann releases 1 alder
 at 30 ann releases 2 birch
-at 33 network splits ann hub laptop
+at 35 network splits ann hub laptop
 at 60 ann sleeps
 at 60 network heals
 at 70 bo proposes 2 of cy dee eve

@@ -54,6 +54,16 @@ test "a release that only a mirror heard of is renewed without its publisher" {
   expect outcome.published() == birch
 }
 
+test "a release is seen through if its publisher leaves at any stage after it was heard" {
+  outcome = play("""
+    at 30 ann releases 2 birch
+    at {each(32..40)} ann sleeps
+    at 70 bo proposes 2 of dee eve fay
+    """)
+  outcome.expect_clients_up_to_date()
+  expect outcome.published() == birch
+}
+
 test "newcomers renew a release though the founders retire as soon as they've handed over" {
   outcome = play("""
     at 6 hal sleeps
@@ -171,7 +181,7 @@ fn expect_no_one_is_missed(seed: Int) {
   Outcome(script, seed).expect_clients_up_to_date()
 
   // The rift catches a release at each of its stages.
-  for lead in 0..5 * rift.delay by rift.delay {
+  for lead in 0..7 * rift.delay by rift.delay {
     release = "at {rift.at - lead} {proposer} releases 2 birch"
     Outcome(script + release, seed).expect_clients_up_to_date()
   }

@@ -3,8 +3,13 @@ import ./rosters { Name, Roster }
 
 pub data Release { version: Int, name: Text }
 
-// A succession names both rosters in full, so its endorsements are no use for any other step.
-pub type Statement = succession(outgoing: Roster, incoming: Roster) | release(Release)
+pub type Statement =
+  // It names both rosters in full, so its endorsements are no use for any other step.
+  | succession(outgoing: Roster, incoming: Roster)
+
+  // The signer heard this release asked for before it endorsed a successor. Clients never see one.
+  | clearance(Release)
+  | release(Release)
 
 // Anyone can copy an endorsement, but nobody can alter one, and only a key can make one.
 pub type Endorsement { pub readonly signer: Name, pub readonly statement: Statement }

@@ -1,11 +1,15 @@
 // A maintainer's node. It votes on and endorses what sitting members ask for, and drives its own
 // proposals and releases, and whatever it has endorsed. Anything that goes unanswered is sent again
 // on the next timer.
+//
+// A release takes two rounds: a threshold clears it, and then a threshold endorses it. Nobody who
+// has endorsed a successor does either, so once a handover is complete, the old roster clears
+// nothing. The next roster only inherits a release that was cleared.
 import ./agreement { Campaign, Reply, Seat, Voter }
 import ./archives { Archive }
 import ./bundles { Bundle, SignedRelease }
 import ./chains { Handover }
-import ./endorsements { Endorsement, Release, SigningKey, Statement }
+import ./endorsements { Endorsement, Release, SigningKey, Statement, tally }
 import ./facts { Fact, bundle_tells, business_tells, tells }
 import ./messages { Business, Message, Outgoing, to_each, to_one }
 import ./petitions { Petition }
@@ -17,9 +21,13 @@ type Term {
   voter: Voter = Voter(),
   campaign: Campaign? = none,
   succession: Petition? = none,
+  clearance: Petition? = none,
   release: Petition? = none,
 
-  // The newest release that clients may have, even if no maintainer who's online has it.
+  // The newest release that a member has asked it to clear. This lapses with the term.
+  asked: Release? = none,
+
+  // The newest cleared release. Clients may have it, even if no maintainer who's online does.
   owed: Release? = none,
 }
 
@@ -49,6 +57,7 @@ pub type Maintainer {
       and (@term.campaign?.decision() == incoming.lineup or @signer.is_bound_to(incoming))
   }
 
+  claim if @term.clearance is some(petition) { petition.statement is :clearance(_) }
   claim if @term.release is some(petition) { petition.statement is :release(_) }
 
   // A release only counts as published once it's in the archive, which checks its endorsements.
@@ -116,13 +125,14 @@ pub spec fn Maintainer.relies_on(self, fact: Fact) -> Bool {
 pub spec fn Maintainer.believes(self, fact: Fact) -> Bool { @vouches_for(fact) or @relies_on(fact) }
 
 // It believes all that these messages say, and its signer has recorded each endorsement it gives.
-// None is for a release, under a roster whose successor it has endorsed.
+// None clears or backs a release, under a roster whose successor it has endorsed.
 pub spec fn Maintainer.means(self, outgoing: [Outgoing]) -> Bool {
   every sent in outgoing {
     if sent.message is :business(number, :endorsed(given, _)) {
       given.signer == @signer.name()
         and @signer.has_signed(given.statement)
-        and not (given.statement is :release(_) and @signer.has_endorsed_a_successor_to(number))
+        and (given.statement is :succession(_, _)
+          or not @signer.has_endorsed_a_successor_to(number))
     } else {
       every fact: Fact {
         if tells(@signer.name(), sent.message, fact) { @believes(fact) }
@@ -170,12 +180,14 @@ pub fn Maintainer.on_timer(edit self) -> List<Outgoing> {
   if edit @term.campaign is some(campaign) { campaign.on_timer() }
   if @latest().has(@signer.name()) {
     @start_campaign()
+    @start_clearance()
     @start_release()
   }
 
   @fetch_from_next_peer()
     + @campaign_requests()
     + @petition_requests(@term.succession)
+    + @petition_requests(@term.clearance)
     + @petition_requests(@term.release)
 }
 
@@ -213,23 +225,36 @@ fn Maintainer.start_campaign(edit self) {
   }
 }
 
-fn Maintainer.start_release(edit self) {
-  if @release_due() is some(release) {
-    if @term.release?.statement != :release(release) {
-      @term.release = Petition(:release(release), @latest().lineup.members)
-    }
-  } else {
-    @term.release = none
-  }
+fn Maintainer.start_clearance(edit self) {
+  due = @clearance_due()
+  if @term.clearance?.statement != due { @term.clearance = @petition_to_members(due) }
 }
 
-// A release that's owed or is this node's own, if it's the newest, or else one from a past roster.
-// That has to be renewed, since clients stop trusting it as its backers leave.
-fn Maintainer.release_due(self) -> Release? {
-  wanted = newer(@term.owed, @own_release)
-  if wanted is some(release) and is_newer(release, @archive.release?.release) { return release }
+fn Maintainer.start_release(edit self) {
+  due = @release_due()
+  if @term.release?.statement != due { @term.release = @petition_to_members(due) }
+}
+
+fn Maintainer.petition_to_members(self, due: Statement?) -> Petition? {
+  Petition(try due, @latest().lineup.members)
+}
+
+// The newest release that this node or another member asks for, unless one as new was cleared.
+fn Maintainer.clearance_due(self) -> Statement? {
+  wanted = try newer(@term.asked, @own_release)
+  cleared = newer(@term.owed, @archive.release?.release)
+  if is_newer(wanted, cleared) { :clearance(wanted) } else { none }
+}
+
+// The release that's owed, if it's the newest, or else one from a past roster. That has to be
+// renewed, since clients stop trusting it as its backers leave.
+fn Maintainer.release_due(self) -> Statement? {
+  if @term.owed is some(owed) and is_newer(owed, @archive.release?.release) {
+    return :release(owed)
+  }
+
   newest = try @archive.release
-  if newest.roster_number < @number() { newest.release } else { none }
+  if newest.roster_number < @number() { :release(newest.release) } else { none }
 }
 
 fn Maintainer.campaign_requests(self) -> List<Outgoing> {
@@ -240,7 +265,9 @@ fn Maintainer.campaign_requests(self) -> List<Outgoing> {
 }
 
 fn Maintainer.petition_requests(self, open: Petition?) -> List<Outgoing> {
-  claim if open == @term.succession or open == @term.release { @means(result) }
+  claim if open == @term.succession or open == @term.clearance or open == @term.release {
+    @means(result)
+  }
 
   petition = open else return []
   to_each(petition.awaited, @message(:endorse(petition.statement)))
@@ -277,7 +304,10 @@ fn Maintainer.endorse(edit self, collector: Name, statement: Statement) -> List<
   if not has_a_say(@signer.name(), @latest(), statement) { return [] }
 
   // A successor that it has endorsed may have taken over without its hearing.
-  if statement is :release(_) and @signer.successor_to(@number()) is not none { return [] }
+  if statement is not :succession(_, _) and @signer.successor_to(@number()) is not none {
+    return []
+  }
+
   endorsement = @signer.endorse(statement) else return []
 
   // The collector may vanish when only a mirror has the result, so its endorsers collect too.
@@ -286,6 +316,7 @@ fn Maintainer.endorse(edit self, collector: Name, statement: Statement) -> List<
       is_sitting = outgoing.has(@signer.name())
       if is_sitting and @term.succession is none { @term.succession = @petition_for(incoming) }
     }
+    :clearance(release) => @term.asked = newer(@term.asked, release)
     :release(release) => @term.owed = newer(@term.owed, release)
   }
 
@@ -302,7 +333,7 @@ fn has_a_say(name: Name, latest: Roster, statement: Statement) -> Bool {
       is_next_step = outgoing == latest and incoming.number == latest.number + 1
       is_next_step and (outgoing.has(name) or incoming.has(name))
     }
-    :release(_) => latest.has(name)
+    :clearance(_) | :release(_) => latest.has(name)
   }
 }
 
@@ -337,6 +368,17 @@ fn Maintainer.collect(edit self, endorsement: Endorsement, owed: Release?) -> Li
       endorsements = petition.endorsements
       handover = Frozen.of(Handover { roster: incoming, endorsements, owed: @term.owed })
       @announce(Bundle { handovers: [handover] }, outgoing.lineup.members_with(incoming.lineup))
+    }
+    :clearance(release) => {
+      edit petition = @term.clearance else return []
+      if not petition.add(endorsement) { return [] }
+      backing = tally(@archive.chain.latest(), petition.statement, petition.endorsements)
+      if not backing.is_enough() { return [] }
+
+      @term.clearance = none
+      @term.owed = newer(@term.owed, release)
+      @start_release()
+      @petition_requests(@term.release)
     }
     :release(release) => {
       edit petition = @term.release else return []
