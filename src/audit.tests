@@ -28,6 +28,31 @@ test "a client that was deceived for a while is reported, though it has recovere
     == :false_release(Release { version: 1, name: "backdoor" })
 }
 
+test "a handover cures a client that took a forged release, whose version is as high or higher" {
+  (sequel, real) = each(("", "alder"), ("at 350 dee releases 2 birch", "birch"))
+  plan = scenario.parse("""
+    maintainers ann bo cy dee eve
+    founders 2 of ann bo cy
+    mirror hub
+    mirror thief lies backdoor
+    client laptop uses hub thief
+    at 0 laptop sleeps
+    at 10 ann releases 1 alder
+    at 50 bo proposes 2 of cy dee eve
+    at 150 thief steals ann bo
+    at 150 hub sleeps
+    at 160 laptop wakes
+    at 300 hub wakes
+    {sequel}
+    end 500
+    """)
+  world = simulation.run(plan, 1)
+  laptop = world.clients["laptop"]
+  expect laptop.verifier.trusted_release()?.name == real
+  expect Truth(plan, world).judge(laptop)
+    == :false_release(Release { version: 2, name: "backdoor" })
+}
+
 test "a forgery isn't real just because someone asked for a release of that name" {
   plan = scenario.parse("""
     maintainers ann bo
