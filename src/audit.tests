@@ -105,11 +105,12 @@ table Target     | mirrors: Str {
   offered_a_fake | "forger honest"
   usurpers_own   | "usurper"
   forgers_own    | "forger"
+  rescued        | "forger honest_but_late"
 }
 
 fn Heist.new(seed: Int, is_lossy: Bool = false) -> Heist {
   var rng = random.stream(seed, 1), script = Storm { smallest_roster: 1, is_lossy }.script(seed)
-  script.add("mirror usurper lies usurp\nmirror forger lies backdoor\n")
+  script.add("mirror usurper lies usurp\nmirror forger lies backdoor\nmirror honest_but_late\n")
   for target in Target.all {
     script.add("client {target.name} uses {target.mirrors}\n")
     script.add("at {rng.below(storm_until)} {target.name} sleeps\n")
@@ -125,6 +126,7 @@ fn Heist.new(seed: Int, is_lossy: Bool = false) -> Heist {
   theft = calm_until + 1
   for thief in ["usurper", "forger"] { script.add("at {theft} {thief} steals {loot.join(" ")}\n") }
   for target in Target.all { script.add("at {theft} {target.name} wakes\n") }
+  script.add("at {theft} honest_but_late sleeps\nat {theft + 100} honest_but_late wakes\n")
 
   plan = scenario.parse(script + "end {theft + 300}")
   world = simulation.run(plan, seed)
@@ -158,8 +160,9 @@ fn Heist.fate(self, target: Target) -> Verdict {
   match target {
     :offered_a_fork if @controls(known) and known != latest => :halted
     :offered_a_fork if @controls(latest) => :false_roster(coup_against(latest))
-    :offered_a_fake if @controls(latest) => :false_release(@fake())
-    :offered_a_fork | :offered_a_fake => :up_to_date
+    :offered_a_fake | :rescued if @controls(latest) => :false_release(@fake())
+    :rescued if @controls(known) => :false_release(@fake())
+    :offered_a_fork | :offered_a_fake | :rescued => :up_to_date
     :usurpers_own if @controls(known) => :false_roster(coup_against(known))
     :forgers_own if @controls(known) => :false_release(@fake())
     :usurpers_own | :forgers_own => if missed_nothing { :up_to_date } else { :behind }
@@ -188,6 +191,11 @@ fn Heist.expect_every_fate(self) {
   for target in Target.all { expect @verdict(target) == @fate(target) }
   if @fate(:offered_a_fork) is :halted { @expect_halt() }
   if @fate(:offered_a_fake) is :up_to_date { @expect_refusal() }
+
+  // Even if it was deceived first, keys that no longer make a threshold can't hold it back.
+  if not @controls(@latest()) {
+    expect @after[Target.rescued.name].verifier.trusted_release() == @newest
+  }
 }
 
 test "a threshold of a past roster's keys does just the harm that it must" (seed: u32) {
@@ -205,6 +213,9 @@ test "heists reach every verdict, a roster of one, and a fake that only the depa
   expect heists.any(heist => heist.verdict(:usurpers_own) is :false_roster(_))
   expect heists.any(heist => heist.verdict(:forgers_own) is :false_release(_))
   expect heists.any(heist => heist.verdict(:forgers_own) is :behind)
+  expect heists.any(
+    heist => heist.verdict(:rescued).is_deceived() and not heist.controls(heist.latest())
+  )
   expect heists.any(heist => heist.history.size > 2 and heist.history[1].lineup.members.size == 1)
   expect heists.any(heist => {
     heist.controls(heist.known_to(:offered_a_fake)) and heist.stolen_from(heist.latest()) == 0

@@ -99,6 +99,7 @@ pub spec fn Verifier.has_judged(self, earlier: Verifier, answers: [Answer]) -> B
     and @only_halted_at_a_fork(earlier, answers)
     and @took_every_valid_step(earlier, answers)
     and @took_the_best_release(earlier, answers)
+    and @took_any_renewal(answers)
     and @took_no_stale_release(earlier)
 }
 
@@ -138,6 +139,19 @@ pub spec fn Verifier.took_the_best_release(self, earlier: Verifier, answers: [An
         and answer.bundle.release is some(offer)
         and offer.is_backed_by(@chain.latest())
         and earlier.is_no_rollback(offer.release) {
+      @trusts_at_least(offer.release.version)
+    }
+  }
+}
+
+// Whatever it held before, it trusts a release that's as new as any that its newest roster has
+// endorsed under its own number. So nothing that the departed have signed can stand in the way.
+pub spec fn Verifier.took_any_renewal(self, answers: [Answer]) -> Bool {
+  every answer in answers {
+    if @fork is none
+        and answer.bundle.release is some(offer)
+        and offer.roster_number == @chain.steps.size
+        and offer.is_backed_by(@chain.latest()) {
       @trusts_at_least(offer.release.version)
     }
   }
