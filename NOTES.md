@@ -56,6 +56,8 @@
   roster. So a release that's asked for during a handover may wait for its maintainer's next seat.
 - A release that a sitting member has heard of may be published without the one who asked for it. The
   next roster only inherits it if it was cleared, and always inherits what a client may hold.
+- A release's endorsements hold only for the roster that they were given under. A thief signs under
+  the newest roster that the asking client knew.
 - Only the highest version is passed on, and a scenario can't release one version twice.
 - A client stops trusting a release when too few of its backers remain, until it's renewed. It takes
   no lower version in the meantime, even if the higher one was made with stolen keys.

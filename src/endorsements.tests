@@ -1,6 +1,8 @@
-import ./fixtures { roster, signed }
+import ./fixtures { alder, roster, signed }
 
-fn release(version: Int, name: Str) -> Statement { :release(Release { version, name }) }
+fn release(version: Int, name: Str, roster_number: Int = 1) -> Statement {
+  :release(Release { version, name }, roster_number)
+}
 
 fn backers(signers: Str) -> Int {
   tally(roster(1, "ann bo cy"), release(1, "alder"), signed(release(1, "alder"), signers)).backers
@@ -17,7 +19,13 @@ test backers {
 
 test "an endorsement of anything else doesn't count" {
   founders = roster(1, "ann bo cy")
-  other = each(release(2, "alder"), release(1, "birch"), :succession(founders, roster(2, "ann")))
+  other = each(
+    release(2, "alder"),
+    release(1, "birch"),
+    release(1, "alder", 2),
+    :clearance(alder),
+    :succession(founders, roster(2, "ann")),
+  )
   expect tally(founders, release(1, "alder"), signed(other, "ann bo cy"))
     == Tally { backers: 0, needed: 2 }
 }

@@ -33,6 +33,6 @@ pub const alder = Release { version: 1, name: "alder" }
 pub const birch = Release { version: 2, name: "birch" }
 
 pub fn signed_release(release: Release, roster_number: Int, signers: Str) -> Frozen<SignedRelease> {
-  endorsements = signed(:release(release), signers)
+  endorsements = signed(:release(release, roster_number), signers)
   Frozen.of(SignedRelease { release, endorsements, roster_number })
 }

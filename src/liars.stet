@@ -44,7 +44,7 @@ pub fn Liar.answer(edit self, archive: Archive, after: Size) -> Bundle {
 
   release = match lie {
     :freeze | :rewind => @oldest_release
-    :usurp | :backdoor => @own_release(archive)
+    :usurp | :backdoor => @own_release(archive, after)
     :skip | :tamper | :pad | :strip => truth.release
   }
 
@@ -82,11 +82,12 @@ fn alter_first(
   handovers
 }
 
-// Its version is one higher than the real one, to tempt the client.
-fn Liar.own_release(self, archive: Archive) -> Frozen<SignedRelease> {
+// Its version is one higher than the real one, to tempt the client, and it's under the client's
+// latest roster.
+fn Liar.own_release(self, archive: Archive, roster_number: Size) -> Frozen<SignedRelease> {
   release = Release { version: (archive.release?.release.version else 0) + 1, name: "backdoor" }
-  endorsements = @sign(:release(release))
-  Frozen.of(SignedRelease { release, endorsements, roster_number: archive.chain.steps.size })
+  endorsements = @sign(:release(release, roster_number))
+  Frozen.of(SignedRelease { release, endorsements, roster_number })
 }
 
 // Each key signs twice, in the hope of being counted twice.

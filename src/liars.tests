@@ -48,6 +48,13 @@ test "one stolen key isn't enough to usurp" {
   ]
 }
 
+test "a thief signs under the newest roster that the client knows, even one that it doesn't" {
+  var liar = liar_with_anns_key(each(:usurp, :backdoor))
+  known = each(1..=4)
+  forged = liar.answer(full_archive(none), known).release else panic("it always forges one")
+  expect forged.roster_number == known and forged.backing(founders) == one_of_two
+}
+
 test "a client that's up to date can't be rewound" {
   var liar = liar_with_anns_key(:rewind), verifier = Verifier(founders.lineup)
   _ = liar.answer(full_archive(signed_release(alder, 3, "dee eve")), 1)

@@ -58,7 +58,7 @@ pub type Maintainer {
   }
 
   claim if @term.clearance is some(petition) { petition.statement is :clearance(_) }
-  claim if @term.release is some(petition) { petition.statement is :release(_) }
+  claim if @term.release is some(petition) { petition.statement is :release(_, _) }
 
   // A release only counts as published once it's in the archive, which checks its endorsements.
   claim if @archive.release is some(signed) { @published.has(signed.release) }
@@ -125,12 +125,14 @@ pub spec fn Maintainer.relies_on(self, fact: Fact) -> Bool {
 pub spec fn Maintainer.believes(self, fact: Fact) -> Bool { @vouches_for(fact) or @relies_on(fact) }
 
 // It believes all that these messages say, and its signer has recorded each endorsement it gives.
-// None clears or backs a release, under a roster whose successor it has endorsed.
+// It only backs a release under the roster that it's doing business under, and doesn't clear or
+// back one once it has endorsed that roster's successor.
 pub spec fn Maintainer.means(self, outgoing: [Outgoing]) -> Bool {
   every sent in outgoing {
     if sent.message is :business(number, :endorsed(given, _)) {
       given.signer == @signer.name()
         and @signer.has_signed(given.statement)
+        and (if given.statement is :release(_, under) { under == number })
         and (given.statement is :succession(_, _)
           or not @signer.has_endorsed_a_successor_to(number))
     } else {
@@ -250,11 +252,11 @@ fn Maintainer.clearance_due(self) -> Statement? {
 // renewed, since clients stop trusting it as its backers leave.
 fn Maintainer.release_due(self) -> Statement? {
   if @term.owed is some(owed) and is_newer(owed, @archive.release?.release) {
-    return :release(owed)
+    return :release(owed, @number())
   }
 
   newest = try @archive.release
-  if newest.roster_number < @number() { :release(newest.release) } else { none }
+  if newest.roster_number < @number() { :release(newest.release, @number()) } else { none }
 }
 
 fn Maintainer.campaign_requests(self) -> List<Outgoing> {
@@ -317,7 +319,7 @@ fn Maintainer.endorse(edit self, collector: Name, statement: Statement) -> List<
       if is_sitting and @term.succession is none { @term.succession = @petition_for(incoming) }
     }
     :clearance(release) => @term.asked = newer(@term.asked, release)
-    :release(release) => @term.owed = newer(@term.owed, release)
+    :release(release, _) => @term.owed = newer(@term.owed, release)
   }
 
   to_one(collector, @message(:endorsed(endorsement, @term.owed)))
@@ -333,7 +335,8 @@ fn has_a_say(name: Name, latest: Roster, statement: Statement) -> Bool {
       is_next_step = outgoing == latest and incoming.number == latest.number + 1
       is_next_step and (outgoing.has(name) or incoming.has(name))
     }
-    :clearance(_) | :release(_) => latest.has(name)
+    :clearance(_) => latest.has(name)
+    :release(_, roster_number) => roster_number == latest.number and latest.has(name)
   }
 }
 
@@ -380,16 +383,11 @@ fn Maintainer.collect(edit self, endorsement: Endorsement, owed: Release?) -> Li
       @start_release()
       @petition_requests(@term.release)
     }
-    :release(release) => {
+    :release(release, roster_number) => {
       edit petition = @term.release else return []
       if not petition.add(endorsement) { return [] }
 
-      signed = SignedRelease {
-        release,
-        endorsements: petition.endorsements,
-        roster_number: @number(),
-      }
-
+      signed = SignedRelease { release, endorsements: petition.endorsements, roster_number }
       @announce(Bundle { release: Frozen.of(signed) }, @latest().lineup.members)
     }
   }

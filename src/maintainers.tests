@@ -84,6 +84,12 @@ test is_endorsed {
   "bo", "dee", :succession(founders, second)        => false
   "bo", "ann", :succession(founders, third)         => false
   "bo", "ann", :succession(roster(1, "bo"), second) => false
+  "bo", "ann", :release(alder, 1)                   => true
+  "bo", "ann", :release(alder, 2)                   => false
+  "dee", "ann", :release(alder, 1)                  => false
+  "bo", "ann", :clearance(alder)                    => true
+  "dee", "ann", :clearance(alder)                   => false
+  "bo", "dee", :clearance(alder)                    => false
 }
 
 test "business under a past roster is answered with the news" {

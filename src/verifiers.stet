@@ -68,7 +68,7 @@ pub fn Verifier.trusted_release(self) -> Release? {
   // So it never rests on departed maintainers alone.
   claim if result is some(release) and @accepted is some(signed) {
     any endorsement in signed.endorsements {
-      endorsement.statement == :release(release)
+      endorsement.statement == :release(release, signed.roster_number)
         and @chain.latest().lineup.members.has(endorsement.signer)
     }
   }
@@ -305,7 +305,7 @@ fn Verifier.accept_release(edit self, signed: Frozen<SignedRelease>) {
 fn departed_backers(chain: Chain, signed: SignedRelease) -> List<Name> {
   var departed = List<Name>()
   for endorsement in signed.endorsements {
-    if endorsement.statement == :release(signed.release) and chain.has_lost(endorsement.signer) {
+    if endorsement.statement == signed.statement() and chain.has_lost(endorsement.signer) {
       departed.push_unique(endorsement.signer)
     }
   }

@@ -51,6 +51,14 @@ test "trust in a release ends when its backers leave, and returns when it's rene
   expect verifier.offer(birch, "cy dee").is_empty() and verifier.trusted_release() == birch
 }
 
+test "a release's endorsements can't be passed off as a later roster's" {
+  relabeled = SignedRelease { ..signed_release(alder, 1, "cy dee").value, roster_number: 2 }
+  var verifier = Verifier(founders.lineup)
+  reason = ReleaseRefusal.too_few_backers(Tally { backers: 0, needed: 2 }, [])
+  expect verifier.review([answer("liar", [to_second()], Frozen.of(relabeled))])
+    == [Rejection { mirror: "liar", rejected: :release(alder, reason) }]
+}
+
 test "another release with the accepted version is refused" {
   var verifier = Verifier(founders.lineup)
   twin = Release { ..alder, name: "twin" }
