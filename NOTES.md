@@ -37,6 +37,10 @@
    for a poll. Until a handover's newcomers have heard of it, that takes enough of both rosters.
 8. Once a handover is complete, those whom it removed can't start a release that gets published, until
    they're seated again. It's complete as soon as any maintainer has the endorsements that it needs.
+9. Unless keys are stolen, my machine never takes a lower version than it has before, whatever its
+   mirrors do. So no roster may publish a lower version than an earlier roster did.
+10. If my machine has the whole real chain and hasn't halted, nothing signed with departed keys alone
+    keeps it from trusting the newest real release, once that's renewed and a mirror brings it.
 
 ## Other rules
 - Maintainer nodes follow the rules, and approve whatever a sitting member asks for. A dishonest
@@ -59,11 +63,18 @@
 - A release's endorsements hold only for the roster that they were given under. A thief signs under
   the newest roster that the asking client knew.
 - Only the highest version is passed on, and a scenario can't release one version twice.
-- A client stops trusting a release when too few of its backers remain, until it's renewed. It takes
-  no lower version in the meantime, even if the higher one was made with stolen keys.
+- A client stops trusting a release when too few of its backers remain, until it's renewed. It still
+  holds it, to compare others with.
+- A client rejects a release for the first of these: too few of its newest roster back it, it's under
+  a roster that the client hasn't verified (`needs roster 2`), or it's not newer.
+- A release under a later roster than the held one's replaces it, whatever its version. Any other has
+  to have a higher version, or be the same release. A poll's releases are judged from the highest down.
+- A release that a client trusts stays under the latest roster that it was accepted under, even if a
+  mirror replays an earlier roster's endorsements of it.
 - A client drops the rest of a mirror's handovers at the first bad one. It still judges that
   mirror's release, and asks it again next time.
 - Each different rejection is printed once, in the order that they first happened.
 - A new network split replaces the one before it.
 - A client is DECEIVED if it has accepted a roster that the maintainers didn't reach, or has ever
-  trusted a release that they didn't publish. One that was only asked for wasn't published.
+  trusted a release that they didn't publish. One that was only asked for wasn't published. It keeps
+  that verdict after it recovers.

@@ -10,7 +10,8 @@ machine that was offline for years finds out whom to trust.
   through whatever they've endorsed, even if the one who asked for it leaves.
 - **Mirrors** copy the chain and the newest release. They may lag, lie or hold stolen keys.
 - **Clients** start out knowing only the founders. They poll all their mirrors, check every step, and
-  then judge releases by the newest roster that they've verified.
+  then judge releases by the newest roster that they've verified. A release under a later roster
+  replaces one under an earlier roster whatever its version, so a handover cures a forged release.
 
 ## Running it
 
@@ -81,18 +82,23 @@ A lying mirror picks one of its lies for each answer:
 
 Of a client, whatever messages arrive:
 
-- Its first roster is the scenario's founders. It never skips a roster, drops or replaces one that it
-  accepted, or accepts a lower release version than it has before.
+- Its first roster is the scenario's founders. It never skips a roster, or drops or replaces one
+  that it accepted.
 - A chain takes a handover exactly when it has the next number, and a threshold of both the old and
   the new members endorsed that very step.
 - Each maintainer counts once: fewer people than a threshold can't meet it.
 - It only trusts a release that a threshold of its newest roster endorsed, so never one that's
-  backed only by those whom it knows to have departed.
+  backed only by those whom it knows to have departed. The release is under a roster that it has
+  verified, and only endorsements that were given under that roster count.
+- A poll only lowers its version if the lower release is under a later roster than a higher one, and
+  its newest roster backed each when it came. That such a pair takes stolen keys is only tested.
+- Whatever it held before, once a poll brings a release that its newest roster endorsed under its own
+  number, it trusts that version or a higher one, unless it has halted.
 - It only halts if one poll brings two different valid successors to its latest roster, and it always
   halts if one poll brings two valid chains that disagree. It then accepts and trusts nothing.
 - A bad answer can't hold up a good one. Unless it halts, a client follows every answer to a poll as
-  far as that's valid. It then trusts a release as new as any on offer that its newest roster backs,
-  and that isn't a rollback.
+  far as that's valid. It then trusts a release as new as any good one on offer that isn't a rollback:
+  its version is as high, or it's under a later roster.
 - It judges a poll once every mirror has answered, or once its retries run out. If it sleeps and
   wakes before then, the poll is dropped.
 

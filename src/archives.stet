@@ -34,7 +34,7 @@ pub fn Archive.absorb(edit self, bundle: Bundle) -> ignorable Bool {
 // Unlike a client, an archive takes a past roster's release, since its successors have to renew it.
 fn Archive.is_improved_by(self, signed: SignedRelease) -> Bool {
   if @release is some(held) and rank(held.value) >= rank(signed) { return false }
-  if not 1 <= signed.roster_number <= @chain.steps.size { return false }
+  if not @chain.has_roster(signed.roster_number) { return false }
   signed.backing(@chain.steps[signed.roster_number - 1].roster).is_enough()
 }
 

@@ -67,6 +67,8 @@ pub fn Chain.latest(self) -> read Roster {
   @steps[@steps.size - 1].roster
 }
 
+pub fn Chain.has_roster(self, number: Int) -> Bool { 1 <= number <= @steps.size }
+
 // Whether this maintainer was on an earlier roster, and isn't on the latest.
 pub fn Chain.has_lost(self, name: Name) -> Bool {
   not @latest().has(name) and @steps.any(step => step.roster.has(name))

@@ -29,7 +29,7 @@ pub type Client {
     }
   }
 
-  // Nothing that a client does takes it backward.
+  // Nothing that a client does takes its chain backward.
   claim every method { @continues(old self) }
 
 pub spec fn Client.continues(self, earlier: Client) -> Bool {

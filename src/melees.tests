@@ -3,11 +3,13 @@
 // The rules are checked after each message.
 import random
 import ./archives { Archive }
+import ./bundles { Bundle, SignedRelease }
 import ./endorsements { Release, SigningKey }
 import ./fixtures { founders, names, roster }
 import ./maintainers { Maintainer }
 import ./messages { Outgoing }
 import ./rosters { Name }
+import ./verifiers { Answer, Verifier }
 
 const everyone = names("ann bo cy dee eve fay")
 
@@ -20,6 +22,7 @@ type Melee {
   in_flight: List<(Name, Outgoing)> = [],
   away: Map<Name, Int> = Map(),  // for how many more rounds
   asked: Map<Release, Asking> = Map(),
+  published: List<Frozen<SignedRelease>> = [],
   truth: Archive = Archive(founders.lineup),  // all that any maintainer has collected
 }
 
@@ -68,7 +71,11 @@ fn Melee.deliver(edit self, sender: Name, sent: Outgoing) -> Bool {
   for reply in node.receive(sender, sent.message) { @in_flight.push((sent.to, reply)) }
   news = node.archive.bundle(@truth.chain.steps.size)
   is_news = @truth.absorb(news)
-  if news.release is some(signed) { @expect_a_seat_behind(signed.release) }
+  if news.release is some(signed) and not @published.has(signed) {
+    @expect_a_seat_behind(signed.release)
+    @published.push(signed)
+  }
+
   is_news
 }
 
@@ -102,4 +109,27 @@ test "nobody who has left starts a release, and the newest is renewed" (seed: u3
   var melee = Melee(seed)
   melee.fight()
   melee.expect_renewal()
+}
+
+// The client learns the chain a step at a time. At each, a mirror replays releases in any order.
+fn Melee.expect_no_rollback(edit self) {
+  var verifier = Verifier(founders.lineup), versions = List<Int>()
+  for step in @truth.chain.steps {
+    for signed in @rng.sample(@published, @published.size / 2) {
+      bundle = Bundle { handovers: [step], release: signed }
+      _ = verifier.review([Answer { mirror: "liar", bundle }])
+      if verifier.accepted is some(held) { versions.push(held.release.version) }
+    }
+  }
+
+  expect versions.is_sorted()
+}
+
+test "no roster publishes below an earlier one, so no mirror can lower a version" (seed: u32) {
+  set_time_limit(120s)
+  var melee = Melee(seed)
+  melee.fight()
+  ranks = melee.published.map(signed => (signed.roster_number, signed.release.version))
+  expect ranks.sorted().map(rank => rank.1).is_sorted()
+  melee.expect_no_rollback()
 }

@@ -85,6 +85,7 @@ fn release_reason(reason: ReleaseRefusal) -> Text {
     :too_few_backers(tally, departed) => {
       "{shortfall(tally, "current")} (departed: {departed.join(" ")})"
     }
+    :needs_roster(number) => "needs roster {number}"
     :not_newer(accepted) => "not newer than release {accepted}"
     :chain_is_forked => "the chain is forked"
   }

@@ -35,6 +35,7 @@ pub data Fork { one: Roster, other: Roster }
 
 pub type ReleaseRefusal =
   | too_few_backers(Tally, departed: List<Name>)
+  | needs_roster(number: Int)
   | not_newer(accepted: Int)
   | chain_is_forked
 
@@ -45,9 +46,14 @@ pub type Verifier {
   pub readonly chain: Chain,
   pub readonly fork: Fork? = none,
 
-  // This is kept even after its backers have left, so that versions never go down.
+  // This is kept even after its backers have left, so that no mirror can bring back an older one.
   pub readonly accepted: Frozen<SignedRelease>? = none,
 }
+  // What it holds is under a roster that it has verified. If that's the newest, they backed it.
+  claim if @accepted is some(held) {
+    1 <= held.roster_number <= @chain.steps.size
+      and (held.roster_number < @chain.steps.size or held.is_backed_by(@chain.latest()))
+  }
 
 pub fn Verifier.new(take founders: Lineup) -> Verifier {
   claim result.knows_only(old founders)
@@ -84,13 +90,11 @@ pub fn Verifier.trusted_release(self) -> Release? {
   if @fork is none and signed.backing(@chain.latest()).is_enough() { signed.release } else { none }
 }
 
-// Nothing that was accepted has been replaced by something older, and a halt is for good.
+// No roster has been replaced, it still holds a release if it did, and a halt is for good.
 pub spec fn Verifier.continues(self, earlier: Verifier) -> Bool {
   @chain.continues(earlier.chain)
     and (earlier.fork is none or self == earlier)
-    and if earlier.accepted is some(before) {
-      @accepted is some(now) and now.release.version >= before.release.version
-    }
+    and (earlier.accepted is none or @accepted is not none)
 }
 
 // How a verifier stands to its `earlier` self once it has reviewed these answers.
@@ -101,6 +105,7 @@ pub spec fn Verifier.has_judged(self, earlier: Verifier, answers: [Answer]) -> B
     and @took_the_best_release(earlier, answers)
     and @took_any_renewal(answers)
     and @took_no_stale_release(earlier)
+    and @only_fell_for_a_later_roster(earlier, answers)
 }
 
 // If it has newly halted, the answers held two different valid successors to its latest roster.
@@ -125,21 +130,29 @@ pub spec fn Verifier.took_every_valid_step(self, earlier: Verifier, answers: [An
   }
 }
 
-// The accepted release may come again, with the endorsements of a later roster.
-pub spec fn Verifier.is_no_rollback(self, release: Release) -> Bool {
+// A threshold of its newest roster backs the offer, which is under a roster that it has verified.
+pub spec fn Verifier.can_rely_on(self, offer: SignedRelease) -> Bool {
+  @fork is none
+    and offer.is_backed_by(@chain.latest())
+    and 1 <= offer.roster_number <= @chain.steps.size
+}
+
+// The offer is under a later roster than the accepted release, is that release, or is a higher one.
+pub spec fn Verifier.is_no_rollback(self, offer: SignedRelease) -> Bool {
   if @accepted is some(held) {
-    release == held.release or release.version > held.release.version
+    offer.roster_number > held.roster_number
+      or offer.release == held.release
+      or offer.release.version > held.release.version
   }
 }
 
 // Unless it has halted, it trusts a release that's as new as any good one among the answers.
 pub spec fn Verifier.took_the_best_release(self, earlier: Verifier, answers: [Answer]) -> Bool {
   every answer in answers {
-    if @fork is none
-        and answer.bundle.release is some(offer)
-        and offer.is_backed_by(@chain.latest())
-        and earlier.is_no_rollback(offer.release) {
-      @trusts_at_least(offer.release.version)
+    if answer.bundle.release is some(offer)
+        and @can_rely_on(offer.value)
+        and earlier.is_no_rollback(offer.value) {
+      @trusts_as_new_as(offer.value)
     }
   }
 }
@@ -162,8 +175,34 @@ pub spec fn Verifier.took_no_stale_release(self, earlier: Verifier) -> Bool {
   @accepted == earlier.accepted or (@accepted is some(held) and held.is_backed_by(@chain.latest()))
 }
 
+// Its version only falls if a higher one that it held or was offered is under an earlier roster
+// than the new one. That takes stolen keys, as no roster publishes below those before it.
+pub spec fn Verifier.only_fell_for_a_later_roster(
+  self,
+  earlier: Verifier,
+  answers: [Answer],
+) -> Bool {
+  if earlier.accepted is some(before)
+      and @accepted is some(now)
+      and now.release.version < before.release.version {
+    before.roster_number < now.roster_number or any answer in answers {
+      answer.bundle.release is some(offer)
+        and @can_rely_on(offer.value)
+        and offer.roster_number < now.roster_number
+        and offer.release.version > now.release.version
+    }
+  }
+}
+
 pub spec fn Verifier.trusts_at_least(self, version: Int) -> Bool {
   @accepted is some(held) and held.is_backed_by(@chain.latest()) and held.release.version >= version
+}
+
+// It trusts a version that's at least as high, or else a release that's under a later roster.
+pub spec fn Verifier.trusts_as_new_as(self, offer: SignedRelease) -> Bool {
+  @accepted is some(held)
+    and held.is_backed_by(@chain.latest())
+    and (held.release.version >= offer.release.version or held.roster_number > offer.roster_number)
 }
 
 // Judges the answers to one question, which asked for the rosters after the latest. The whole chain
@@ -178,12 +217,18 @@ pub fn Verifier.review(edit self, answers: [Answer]) -> List<Rejection> {
 
   for _at, (mirror, signed) in reverse by_version {
     invariant @chain == followed.chain and @fork == followed.fork and @continues(followed)
-    invariant @took_no_stale_release(followed)
-    invariant every offer in by_version[_at..] {
-      if @fork is none
-          and offer.1.is_backed_by(@chain.latest())
-          and followed.is_no_rollback(offer.1.release) {
-        @trusts_at_least(offer.1.release.version)
+    invariant @took_no_stale_release(followed) and @only_fell_for_a_later_roster(followed, answers)
+
+    // Once it has taken an offer, the rest are no higher, so only a later roster's can displace it.
+    invariant @accepted == followed.accepted
+      or any (_, offer) in by_version[_at..] { @accepted == offer }
+    invariant every (_, offer) in by_version[_at..] {
+      if @can_rely_on(offer.value)
+          and (followed.is_no_rollback(offer.value) or offer.roster_number == @chain.steps.size) {
+        @trusts_as_new_as(offer.value)
+          and @accepted is some(held)
+          and held.roster_number >= offer.roster_number
+          and held.release.version >= by_version[_at].1.release.version
       }
     }
 
@@ -282,9 +327,13 @@ fn Verifier.advance(edit self, valid: [Frozen<Handover>]) {
 }
 
 fn Verifier.accept_release(edit self, signed: Frozen<SignedRelease>) {
-  spec is_no_rollback = (old self).is_no_rollback(signed.release)
-  claim succeeds == (@fork is none and signed.is_backed_by(@chain.latest()) and is_no_rollback)
-  claim self == if succeeds { Verifier { ..old self, accepted: signed } } else { old self }
+  claim succeeds == (@can_rely_on(signed.value) and (old self).is_no_rollback(signed.value))
+  claim self
+    == if succeeds and not (old self).has_renewed(signed.value) {
+      Verifier { ..old self, accepted: signed }
+    } else {
+      old self
+    }
 
   if @fork is not none { fail ReleaseRefusal.chain_is_forked }
 
@@ -293,13 +342,26 @@ fn Verifier.accept_release(edit self, signed: Frozen<SignedRelease>) {
     fail ReleaseRefusal.too_few_backers(backing, departed_backers(@chain, signed.value))
   }
 
+  if not @chain.has_roster(signed.roster_number) {
+    fail ReleaseRefusal.needs_roster(signed.roster_number)
+  }
+
+  // A later roster overrides any version, or a thief's high one would outlast the handover.
   if @accepted is some(held)
+      and signed.roster_number <= held.roster_number
       and signed.release != held.release
       and signed.release.version <= held.release.version {
     fail ReleaseRefusal.not_newer(held.release.version)
   }
 
-  @accepted = signed
+  if not @has_renewed(signed.value) { @accepted = signed }
+}
+
+// It already trusts this release under a later roster, which a replay mustn't make it forget.
+fn Verifier.has_renewed(self, signed: SignedRelease) -> Bool {
+  @accepted is some(held)
+    and held.roster_number > signed.roster_number
+    and @trusted_release() == signed.release
 }
 
 fn departed_backers(chain: Chain, signed: SignedRelease) -> List<Name> {

@@ -10,8 +10,8 @@ fn answer(
   Answer { mirror, bundle: Bundle { handovers, release } }
 }
 
-fn Verifier.offer(edit self, release: Release, signers: Str) -> List<Rejected> {
-  @review([answer("m", [], signed_release(release, 1, signers))]).map(each => each.rejected)
+fn Verifier.offer(edit self, release: Release, signers: Str, under: Int = 1) -> List<Rejected> {
+  @review([answer("m", [], signed_release(release, under, signers))]).map(each => each.rejected)
 }
 
 test "one honest answer exposes a release by departed maintainers, whichever comes first" {
@@ -59,11 +59,49 @@ test "a release's endorsements can't be passed off as a later roster's" {
     == [Rejection { mirror: "liar", rejected: :release(alder, reason) }]
 }
 
+// This roster keeps a threshold of the founders, so their endorsements satisfy both.
+fn verifier_at_an_overlapping_roster() -> Verifier {
+  var verifier = Verifier(founders.lineup)
+  step = handover(founders, roster(2, "ann bo dee"), "ann bo")
+  expect verifier.review([answer("m", [step])]).is_empty()
+  verifier
+}
+
+const twin = Release { ..birch, name: "twin" }
+
+// What a client that holds birch under one roster makes of an offer.
+fn against_birch(held_under: Int, release: Release, under: Int, signers: Str) -> ReleaseRefusal? {
+  var verifier = verifier_at_an_overlapping_roster()
+  expect verifier.offer(birch, "ann bo", held_under).is_empty()
+  rejected = verifier.offer(release, signers, under)
+  expect verifier.trusted_release() == if rejected.is_empty() { release } else { birch }
+  if rejected.first() is some(:release(_, reason)) { reason } else { none }
+}
+
+test against_birch {
+  1, alder, 2, "ann bo"                                 => none
+  1, twin, 2, "ann bo"                                  => none
+  1, alder, 1, "ann bo"                                 => :not_newer(2)
+  2, alder, 2, "ann bo"                                 => :not_newer(2)
+  2, twin, 1, "ann bo"                                  => :not_newer(2)
+  2, birch, 1, "ann bo"                                 => none
+  2, Release { version: 3, name: "cedar" }, 1, "ann bo" => none
+  1, alder, 3, "ann bo"                                 => :needs_roster(3)
+  1, birch, 9, "ann bo"                                 => :needs_roster(9)
+  1, birch, 0, "ann bo"                                 => :needs_roster(0)
+  1, alder, 3, "bo cy"                                  => :too_few_backers(Tally { backers: 1, needed: 2 }, ["cy"])
+}
+
+test "replaying a release from before its renewal doesn't let a lower version in" {
+  var verifier = verifier_at_an_overlapping_roster()
+  for under in [2, 1] { expect verifier.offer(birch, "ann bo", under).is_empty() }
+  expect verifier.offer(alder, "ann bo", 2) == [:release(alder, :not_newer(2))]
+}
+
 test "another release with the accepted version is refused" {
   var verifier = Verifier(founders.lineup)
-  twin = Release { ..alder, name: "twin" }
-  expect verifier.offer(alder, "ann bo").is_empty()
-  expect verifier.offer(twin, "ann bo") == [:release(twin, :not_newer(1))]
+  expect verifier.offer(birch, "ann bo").is_empty()
+  expect verifier.offer(twin, "ann bo") == [:release(twin, :not_newer(2))]
 }
 
 test "two valid successors halt the client for good" {
