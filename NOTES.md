@@ -73,6 +73,8 @@
   mirror replays an earlier roster's endorsements of it.
 - A client drops the rest of a mirror's handovers at the first bad one. It still judges that
   mirror's release, and asks it again next time.
+- The report lists pending proposals, and then unpublished releases, with the maintainers in the order
+  declared. A release is only listed under the one who asked for it.
 - Each different rejection is printed once, in the order that they first happened.
 - A new network split replaces the one before it.
 - A client is DECEIVED if it has accepted a roster that the maintainers didn't reach, or has ever

@@ -39,6 +39,14 @@ client laptop: up to date
 `--seed N` picks another run, and `-` reads the scenario from standard input. examples/handovers.txt
 has a lagging mirror, and examples/stolen-keys.txt shows where the protection ends.
 
+The `maintainers` section also says what's stuck, in this order:
+
+| Line | Meaning |
+|-|-|
+| `waiting for roster 2 (2 of cy dee eve)` | Someone has endorsed this successor, and it hasn't taken over |
+| `ann still proposes 2 of cy dee eve` | Her proposal is pending |
+| `bo still asks for release 3 (cedar)` | His highest version is above the published one, or none is published |
+
 Each client's heading is the simulator's own verdict: `up to date`, `behind`, `halted` or `DECEIVED`.
 The exit code is 1 if a client was deceived, 2 for bad input, 3 if output was lost, and otherwise 0.
 

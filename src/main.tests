@@ -86,6 +86,115 @@ test "a threshold of stolen keys only deceives a client that hears nobody else" 
   })
 }
 
+fn expect_run(input: Str, expected: CommandResult) {
+  with_tool(() => { expect run_command("-", input: input) == expected })
+}
+
+test "a stuck handover is reported, with the releases that wait for it" with scenarios {
+  input = """
+    maintainers ann bo cy dee eve fay
+    founders 2 of ann bo cy
+    mirror hub
+    client laptop uses hub
+    at 0 ann releases 1 alder
+    at 60 ann proposes 2 of cy dee eve
+    at 64 dee sleeps
+    at 64 eve sleeps
+    at 200 cy releases 2 birch
+    at 200 bo releases 3 cedar
+    end 400
+    """
+  stdout = """
+    maintainers
+      reached roster 1 (2 of ann bo cy)
+      published release 1 (alder)
+      waiting for roster 2 (2 of cy dee eve)
+      ann still proposes 2 of cy dee eve
+      bo still asks for release 3 (cedar)
+      cy still asks for release 2 (birch)
+
+    client laptop: up to date
+      accepted roster 1 (2 of ann bo cy)
+      trusts release 1 (alder)
+
+    """
+  expect_run(input, CommandResult { stdout })
+}
+
+test "once the handover finishes, only the departed member's release still waits" with scenarios {
+  input = """
+    maintainers ann bo cy dee eve fay
+    founders 2 of ann bo cy
+    mirror hub
+    client laptop uses hub
+    at 0 ann releases 1 alder
+    at 60 ann proposes 2 of cy dee eve
+    at 64 dee sleeps
+    at 64 eve sleeps
+    at 200 cy releases 2 birch
+    at 200 bo releases 3 cedar
+    at 400 laptop sleeps
+    at 450 dee wakes
+    at 600 laptop wakes
+    end 700
+    """
+  stdout = """
+    maintainers
+      reached roster 2 (2 of cy dee eve)
+      published release 2 (birch)
+      bo still asks for release 3 (cedar)
+
+    client laptop: up to date
+      accepted roster 1 (2 of ann bo cy)
+      accepted roster 2 (2 of cy dee eve)
+      trusts release 2 (birch)
+
+    """
+  expect_run(input, CommandResult { stdout })
+}
+
+test "each maintainer's highest unpublished release is listed, in the order declared"
+    with scenarios {
+  input = """
+    maintainers eve dee ann bo cy fay
+    founders 2 of ann bo cy
+    at 0 ann releases 5 elm
+    at 60 bo releases 3 cedar
+    at 60 dee releases 7 gum
+    at 70 dee releases 6 fir
+    at 80 eve releases 9 ivy
+    at 90 fay proposes 1 of fay
+    end 200
+    """
+  stdout = """
+    maintainers
+      reached roster 1 (2 of ann bo cy)
+      published release 5 (elm)
+      fay still proposes 1 of fay
+      eve still asks for release 9 (ivy)
+      dee still asks for release 7 (gum)
+
+    """
+  expect_run(input, CommandResult { stdout })
+}
+
+test "a release that waits is listed when nothing is published" with scenarios {
+  input = """
+    maintainers ann bo
+    founders 2 of ann bo
+    at 0 bo sleeps
+    at 0 ann releases 0 acorn
+    end 100
+    """
+  stdout = """
+    maintainers
+      reached roster 1 (2 of ann bo)
+      ann still asks for release 0 (acorn)
+
+    """
+  expect_run(input, CommandResult { stdout })
+}
+
 fn refused(message: Str) -> CommandResult {
   CommandResult { exit_code: 2, stderr: "roster: {message}\n" }
 }

@@ -167,6 +167,11 @@ pub fn Maintainer.publish(edit self, release: Release) {
   @own_release = newer(@own_release, release)
 }
 
+// Its own highest release, unless the published one is at least as high.
+pub fn Maintainer.still_asks_for(self, published: Release?) -> Release? {
+  if @own_release is some(release) and is_newer(release, published) { release } else { none }
+}
+
 fn newer(held: Release?, offered: Release?) -> Release? {
   if offered is some(release) and is_newer(release, held) { offered } else { held }
 }

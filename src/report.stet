@@ -1,4 +1,4 @@
-// Puts what each client accepted and rejected into words.
+// Puts into words how far the maintainers got, and what each client accepted and rejected.
 import ./audit { Truth, Verdict }
 import ./chains { Refusal }
 import ./clients { Client }
@@ -22,13 +22,27 @@ fn section(heading: Str, lines: [Text]) -> Text {
 }
 
 fn maintainer_lines(world: World, truth: Truth) -> List<Text> {
-  var lines: List<Text> = ["reached {roster_text(truth.archive.chain.latest())}"]
-  if truth.archive.release is some(signed) {
-    lines.push("published {release_text(signed.release)}")
+  reached = truth.archive.chain.latest()
+  published = truth.archive.release?.release
+  var lines: List<Text> = ["reached {roster_text(reached)}"]
+  if published is some(release) { lines.push("published {release_text(release)}") }
+
+  // The maintainers never endorse different successors, so any one of them can say which it is.
+  for _, maintainer in world.maintainers {
+    if maintainer.signer.successor_to(reached.number) is some(successor) {
+      lines.push("waiting for {roster_text(successor)}")
+      break
+    }
   }
 
   for name, maintainer in world.maintainers {
     if maintainer.proposal is some(lineup) { lines.push("{name} still proposes {lineup}") }
+  }
+
+  for name, maintainer in world.maintainers {
+    if maintainer.still_asks_for(published) is some(release) {
+      lines.push("{name} still asks for {release_text(release)}")
+    }
   }
 
   lines
