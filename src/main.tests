@@ -90,6 +90,164 @@ fn expect_run(input: Str, expected: CommandResult) {
   with_tool(() => { expect run_command("-", input: input) == expected })
 }
 
+test "a release that's asked for after a removal stays unpublished" with scenarios {
+  input = """
+    maintainers ann bo cy dee eve fay
+    founders 2 of ann bo cy
+    mirror hub
+    client laptop uses hub
+    at 0 cy sleeps
+    at 0 ann releases 1 alder
+    at 60 ann proposes 2 of dee eve fay
+    at 67 network splits ann hub laptop
+    at 200 bo sleeps
+    at 300 cy wakes
+    at 300 cy releases 2 rogue
+    at 400 bo wakes
+    at 500 network heals
+    end 1000
+    """
+  stdout = """
+    maintainers
+      reached roster 2 (2 of dee eve fay)
+      published release 1 (alder)
+      cy still asks for release 2 (rogue)
+
+    client laptop: up to date
+      accepted roster 1 (2 of ann bo cy)
+      accepted roster 2 (2 of dee eve fay)
+      trusts release 1 (alder)
+      rejected release 1 (alder) from hub: has 0 of the 2 current members needed (departed: ann bo)
+
+    """
+  expect_run(input, CommandResult { stdout })
+}
+
+test "a deceived client recovers to a lower version, and keeps its verdict" with scenarios {
+  input = """
+    maintainers ann bo cy dee eve fay
+    founders 2 of ann bo cy
+    mirror hub
+    mirror thief lies backdoor
+    client laptop uses hub thief
+    at 0 laptop sleeps
+    at 10 ann releases 1 alder
+    at 50 bo proposes 2 of cy dee eve
+    at 150 thief steals ann bo
+    at 150 hub sleeps
+    at 160 laptop wakes
+    at 300 hub wakes
+    end 500
+    """
+  stdout = """
+    maintainers
+      reached roster 2 (2 of cy dee eve)
+      published release 1 (alder)
+
+    client laptop: DECEIVED into trusting release 2 (backdoor)
+      accepted roster 1 (2 of ann bo cy)
+      accepted roster 2 (2 of cy dee eve)
+      trusts release 1 (alder)
+      rejected release 2 (backdoor) from thief: has 0 of the 2 current members needed (departed: ann bo)
+
+    """
+  expect_run(input, CommandResult { exit_code: 1, stdout })
+}
+
+test "a deceived client recovers to the same version, and keeps its verdict" with scenarios {
+  input = """
+    maintainers ann bo cy dee eve fay
+    founders 2 of ann bo cy
+    mirror hub
+    mirror thief lies backdoor
+    client laptop uses hub thief
+    at 0 laptop sleeps
+    at 10 ann releases 1 alder
+    at 50 bo proposes 2 of cy dee eve
+    at 150 thief steals ann bo
+    at 150 hub sleeps
+    at 160 laptop wakes
+    at 290 laptop sleeps
+    at 300 hub wakes
+    at 350 dee releases 2 birch
+    at 450 laptop wakes
+    end 600
+    """
+  stdout = """
+    maintainers
+      reached roster 2 (2 of cy dee eve)
+      published release 2 (birch)
+
+    client laptop: DECEIVED into trusting release 2 (backdoor)
+      accepted roster 1 (2 of ann bo cy)
+      accepted roster 2 (2 of cy dee eve)
+      trusts release 2 (birch)
+      rejected release 3 (backdoor) from thief: has 0 of the 2 current members needed (departed: ann bo)
+
+    """
+  expect_run(input, CommandResult { exit_code: 1, stdout })
+}
+
+test "an old release isn't newer just because the newest roster has its signers" with scenarios {
+  input = """
+    maintainers ann bo cy dee eve fay
+    founders 2 of ann bo cy
+    mirror hub
+    mirror stale lies freeze
+    client laptop uses hub stale
+    at 0 ann sleeps
+    at 0 bo releases 1 alder
+    at 60 cy sleeps
+    at 60 ann wakes
+    at 90 bo releases 2 birch
+    at 150 cy wakes
+    at 180 ann proposes 2 of bo cy dee
+    at 187 network splits ann hub stale laptop
+    end 400
+    """
+  stdout = """
+    maintainers
+      reached roster 2 (2 of bo cy dee)
+      published release 2 (birch)
+
+    client laptop: behind
+      accepted roster 1 (2 of ann bo cy)
+      accepted roster 2 (2 of bo cy dee)
+      no longer trusts release 2 (birch)
+      rejected release 1 (alder) from stale: not newer than release 2
+      rejected release 2 (birch) from hub: has 1 of the 2 current members needed (departed: ann)
+
+    """
+  expect_run(input, CommandResult { stdout })
+}
+
+test "a release under a roster that the client hasn't verified needs that roster" with scenarios {
+  input = """
+    maintainers ann bo cy
+    founders 2 of ann bo
+    mirror skipper lies skip
+    client laptop uses skipper
+    at 0 ann releases 1 alder
+    at 60 laptop sleeps
+    at 90 ann proposes 3 of ann bo cy
+    at 150 cy releases 2 birch
+    at 250 laptop wakes
+    end 400
+    """
+  stdout = """
+    maintainers
+      reached roster 2 (3 of ann bo cy)
+      published release 2 (birch)
+
+    client laptop: behind
+      accepted roster 1 (2 of ann bo)
+      trusts release 1 (alder)
+      rejected release 2 (birch) from skipper: needs roster 2
+
+    """
+  expect_run(input, CommandResult { stdout })
+}
+
 test "a stuck handover is reported, with the releases that wait for it" with scenarios {
   input = """
     maintainers ann bo cy dee eve fay
