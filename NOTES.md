@@ -1,26 +1,7 @@
 # Notes
 
 ## Open questions
-- **Should there be a way out if chosen successors never come?** If they leave in the moment between
-  answering a proposal and endorsing it, there's no further roster or release until they return. The
-  sitting members can't endorse a second successor, or tell that the first hasn't taken over.
-- **Should mirrors only get a handover once its newcomers have it?** They get it at once, so that
-  clients stop trusting the departed as soon as possible. If only a mirror has heard when fewer than
-  a threshold of the old roster are left online, its clients trust nothing until enough return.
-- **How long should a client wait for a silent mirror?** Once one mirror has answered, it asks the
-  rest eight more times, and it starts again after a sleep. So with one dead mirror, a machine that's
-  never awake for that long never catches up. Waiting less would let a thief be heard alone more
-  often, which heavy loss already allows.
-- **How does a client know that a maintainer has departed?** Only from the chain, so "departed"
-  means "not on the newest roster that the client has verified". If every mirror that it reaches
-  lags or lies, it can't tell an old roster from the current one. It then trusts that roster's
-  releases, and a thief who holds a threshold of that roster's keys can deceive it. Rosters that
-  expire would narrow this gap, but SPEC.md gives them no lifetime, so they have none.
-- **How many is "enough"?** Each roster names its own threshold, which has to be more than half of
-  its members. With less, two halves could each approve a successor with nobody endorsing twice.
-- **What should a client do about a fork?** If one poll brings two valid successors to its latest
-  roster, keys were stolen and it can't tell which is real. It halts for good and trusts no release,
-  which leaves the choice to its owner. A client that has already passed that roster carries on.
+None.
 
 ## Rules that must always hold
 1. My machine never skips a roster, and never returns to an older one.
@@ -43,17 +24,21 @@
     keeps it from trusting the newest real release, once that's renewed and a mirror brings it.
 
 ## Other rules
+- A threshold is more than half of its roster's members.
+- "Departed" means not on the newest roster that the client has verified. Rosters don't expire.
 - Maintainer nodes follow the rules, and approve whatever a sitting member asks for. A dishonest
   maintainer is modeled as a mirror that holds their key.
 - A proposal or a release waits until its maintainer is on the latest roster.
 - A maintainer's new proposal replaces its pending one, though one that already has votes may still
   win. A proposal that loses to a rival is put to the next roster.
 - A proposal is for the successor to the latest roster that its maintainer knows. If that turns out
-  to have had the same lineup, the proposal is done, even if the chain has since moved on.
+  to have had the same lineup, the proposal is done, even if the chain has since moved on. So a
+  returning maintainer's proposal is done if it equals the first handover that it missed.
 - A proposal only goes to a vote once a threshold of its members have answered it within two
   retries. If they took longer, they're all asked again, with twice the allowance.
-- Once a roster is chosen, the chain waits for its members. Every sitting member who endorses it
-  collects endorsements for it too.
+- Once a roster is chosen, the chain waits for its members, with no way out if they never come. Every
+  sitting member who endorses it collects endorsements for it too.
+- Mirrors get a handover at once, even before its newcomers have it.
 - A threshold of the sitting members has to clear a release before any of them endorses it, which
   takes two more message delays. A renewal needs no clearance.
 - A member who has endorsed its roster's successor clears and endorses no more releases under that
@@ -71,6 +56,9 @@
   to have a higher version, or be the same release. A poll's releases are judged from the highest down.
 - A release that a client trusts stays under the latest roster that it was accepted under, even if a
   mirror replays an earlier roster's endorsements of it.
+- Once one mirror has answered a poll, a silent one gets eight retries. Sleeping drops the poll.
+- If one poll brings two valid successors to a client's latest roster, it halts for good and trusts no
+  release. A client that has already passed that roster carries on.
 - A client drops the rest of a mirror's handovers at the first bad one. It still judges that
   mirror's release, and asks it again next time.
 - The report lists pending proposals, and then unpublished releases, with the maintainers in the order

@@ -148,5 +148,25 @@ The tests include random storms of rival proposals, outages and lies, with roste
 After some, thieves get a threshold of a past roster's keys. Where no messages are lost, each client's
 verdict is then compared with the one that it has to get.
 
-A client whose reachable mirrors all lag or lie can't know that its roster is out of date.
-NOTES.md has that and the other open questions.
+## Limits
+
+These follow from rules in NOTES.md, and are meant to stay.
+
+- **Chosen successors are waited for, with no way out.** If they leave between answering a proposal
+  and endorsing it, there's no further roster or release until they return. The sitting members can't
+  endorse a second successor, or tell that the first hasn't taken over.
+- **Mirrors get a handover at once.** If only a mirror has heard when fewer than a threshold of the old
+  roster are left online, its clients may trust nothing until enough return.
+- **A silent mirror gets eight retries, and sleeping drops a poll.** With one dead mirror, a machine
+  that's never awake for that long never catches up. Under heavy loss, eight can be too few, and a
+  thief is then heard alone.
+- **A client only knows who has departed from the chain that it has verified.** If every mirror that it
+  reaches lags or lies, it can't tell an old roster from the current one. It then trusts that roster's
+  releases, and a thief with a threshold of that roster's keys can deceive it. It recovers from a forged
+  release once it has the true chain, but never from a forged roster.
+- **A threshold is a majority,** so a roster that loses half of its members for good can't hand over.
+  With less, two halves could each approve a successor with nobody endorsing twice.
+- **A fork halts a client for good.** It can't tell which successor is real, so it trusts no release,
+  and a thief with a threshold of its latest roster's keys can stop it in that way.
+- **A returning maintainer's proposal is done if it equals the first handover that it missed,** even if
+  the chain has moved on since. It has to propose that lineup again once it has caught up.
