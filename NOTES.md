@@ -43,8 +43,9 @@ None.
   takes two more message delays. A renewal needs no clearance.
 - A member who has endorsed its roster's successor clears and endorses no more releases under that
   roster. So a release that's asked for during a handover may wait for its maintainer's next seat.
-- A release that a sitting member has heard of may be published without the one who asked for it. The
-  next roster only inherits it if it was cleared, and always inherits what a client may hold.
+- A release that a sitting member has heard of may be published without the one who asked for it, after
+  one retry's wait. The next roster only inherits it if it was cleared, and always inherits what a
+  client may hold.
 - A release's endorsements hold only for the roster that they were given under. A thief signs under
   the newest roster that the asking client knew.
 - Only the highest version is passed on, and a scenario can't release one version twice.

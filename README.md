@@ -28,10 +28,10 @@ client laptop: up to date
   accepted roster 2 (2 of cy dee eve)
   accepted roster 3 (3 of dee eve fay gus)
   trusts release 2 (birch)
-  rejected roster 1 (2 of ann bo cy) from rewinder: not newer than roster 1
   rejected roster 3 (3 of dee eve fay gus) from skipper: skips roster 2
+  rejected roster 2 (2 of cy dee eve) from stripper: has 0 of the 2 incoming members needed
   rejected roster 2 (2 of cy dee eve) from padder: has 1 of the 2 outgoing members needed
-  rejected roster 2 (2 of cy dee eve) from stripper: has 1 of the 2 incoming members needed
+  rejected roster 1 (2 of ann bo cy) from rewinder: not newer than roster 1
   rejected release 3 (backdoor) from thief: has 0 of the 3 current members needed (departed: ann bo)
   rejected roster 2 (2 of cy dee eve) from rewinder: not newer than roster 3
 ```

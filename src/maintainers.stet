@@ -29,6 +29,10 @@ type Term {
 
   // The newest cleared release. Clients may have it, even if no maintainer who's online does.
   owed: Release? = none,
+
+  // It has heard of a newer one of those since its last timer. Whoever is collecting for that gets
+  // a timer to finish, or every member would collect for every release.
+  is_giving_way: Bool = false,
 }
 
 pub type Maintainer {
@@ -188,7 +192,8 @@ pub fn Maintainer.on_timer(edit self) -> List<Outgoing> {
   if @latest().has(@signer.name()) {
     @start_campaign()
     @start_clearance()
-    @start_release()
+    if not @term.is_giving_way { @start_release() }
+    @term.is_giving_way = false
   }
 
   @fetch_from_next_peer()
@@ -248,7 +253,7 @@ fn Maintainer.petition_to_members(self, due: Statement?) -> Petition? {
 
 // The newest release that this node or another member asks for, unless one as new was cleared.
 fn Maintainer.clearance_due(self) -> Statement? {
-  wanted = try newer(@term.asked, @own_release)
+  wanted = try if @term.is_giving_way { @own_release } else { newer(@term.asked, @own_release) }
   cleared = newer(@term.owed, @archive.release?.release)
   if is_newer(wanted, cleared) { :clearance(wanted) } else { none }
 }
@@ -323,8 +328,15 @@ fn Maintainer.endorse(edit self, collector: Name, statement: Statement) -> List<
       is_sitting = outgoing.has(@signer.name())
       if is_sitting and @term.succession is none { @term.succession = @petition_for(incoming) }
     }
-    :clearance(release) => @term.asked = newer(@term.asked, release)
-    :release(release, _) => @term.owed = newer(@term.owed, release)
+    :clearance(release) if is_newer(release, @term.asked) => {
+      @term.asked = release
+      @term.is_giving_way = true
+    }
+    :release(release, _) if is_newer(release, @term.owed) => {
+      @term.owed = release
+      @term.is_giving_way = true
+    }
+    :clearance(_) | :release(_, _) => {}
   }
 
   to_one(collector, @message(:endorsed(endorsement, @term.owed)))

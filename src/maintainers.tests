@@ -111,6 +111,27 @@ test "a release needs a threshold of sitting members, and a sitting member to as
   expect team.nodes["fay"].archive.release?.release == alder
 }
 
+fn Maintainer.next_petition(edit self) -> Statement? {
+  @on_timer()
+    .filter_map(sent => if sent.message is :business(_, :endorse(asked)) { asked } else { none })
+    .first()
+}
+
+test "a member gives another's release a timer before it collects too, but never holds up its own" {
+  statement = each(Statement.clearance(alder), :release(alder, 1))
+  var bo = new_node("bo"), cy = new_node("cy")
+  _ = bo.receive("ann", :business(1, :endorse(statement)))
+  expect bo.next_petition() is none
+
+  // Being asked again doesn't make it wait again.
+  _ = bo.receive("ann", :business(1, :endorse(statement)))
+  expect bo.next_petition() == statement
+
+  cy.publish(birch)
+  _ = cy.receive("ann", :business(1, :endorse(statement)))
+  expect cy.next_petition() == :clearance(birch)
+}
+
 test "a new roster renews the newest release, even if it shares no member with the old" {
   var team = new_team()
   team.nodes["ann"].publish(birch)
