@@ -99,7 +99,7 @@ Of a client, whatever messages arrive:
   backed only by those whom it knows to have departed. The release is under a roster that it has
   verified, and only endorsements that were given under that roster count.
 - A poll only lowers its version if the lower release is under a later roster than a higher one, and
-  its newest roster backed each when it came. That such a pair takes stolen keys is only tested.
+  its newest roster backed each when it came.
 - Whatever it held before, once a poll brings a release that its newest roster endorsed under its own
   number, it trusts that version or a higher one, unless it has halted.
 - It only halts if one poll brings two different valid successors to its latest roster, and it always
@@ -120,6 +120,8 @@ Of the maintainers and mirrors, for every scenario and seed:
   roster. A roster can only have two valid successors if some member's key endorsed both.
 - Once a maintainer has endorsed a roster's successor, it clears and endorses no release under that
   roster.
+- Once a threshold of a roster has endorsed a release under it, no maintainer endorses a lower version
+  under a later roster. So it takes stolen keys to make a pair that lowers a client's version.
 - A mirror signs only with its own key, and those that the scenario has it steal.
 
 Of the verdicts:

@@ -15,6 +15,7 @@ pub fn Archive.bundle(self, after: Size) -> Bundle {
 pub fn Archive.absorb(edit self, bundle: Bundle) -> ignorable Bool {
   claim @chain.continues(old @chain)
   claim every step in @chain.steps { (old @chain).steps.has(step) or bundle.handovers.has(step) }
+  claim if bundle.release is none { result == (@chain.steps.size > old @chain.steps.size) }
 
   var has_news = false
   for handover in bundle.handovers {

@@ -2,6 +2,7 @@
 // each fact that a maintainer believes is one that some maintainer can vouch for at first hand.
 import ./agreement { Reply, Vote }
 import ./bundles { Bundle }
+import ./endorsements { Release }
 import ./messages { Business, Message }
 import ./rosters { Name, Roster }
 
@@ -9,6 +10,16 @@ pub type Fact =
   | moved(roster_number: Int, Vote)                  // a campaign has asked for this vote
   | replied(roster_number: Int, voter: Name, Reply)  // this voter stands by this reply
   | chosen(Roster)                                   // a campaign has decided on this roster
+
+  // This member has endorsed the roster's successor, and no higher version under the roster.
+  | signed_off(roster_number: Int, member: Name, version: Int)
+
+  // The handover to this roster was collected from members who had signed off at this version.
+  | ceiling(roster_number: Int, version: Int)
+
+pub spec fn is_at_most(release: Release?, version: Int) -> Bool {
+  if release is some(held) { held.version <= version }
+}
 
 pub spec fn tells(sender: Name, message: Message, fact: Fact) -> Bool {
   match message {
@@ -22,13 +33,30 @@ pub spec fn business_tells(sender: Name, number: Int, business: Business, fact: 
   match business {
     :request(request) => request is :accept(vote) and fact == :moved(number, vote)
     :reply(reply) => fact == :replied(number, sender, reply)
-    :endorse(statement) => statement is :succession(_, incoming) and fact == :chosen(incoming)
-    :endorsed(_, _) => false
+    :endorse(:succession(_, incoming)) => fact == :chosen(incoming)
+    :endorse(:clearance(_)) => false
+    :endorse(:release(release, _)) => sets_ceiling(number, release, fact)
+    :endorsed(given, owed) => {
+      given.statement is :succession(_, _)
+        and fact is :signed_off(under, member, version)
+        and under == number
+        and member == given.signer
+        and is_at_most(owed, version)
+    }
   }
 }
 
 pub spec fn bundle_tells(bundle: Bundle, fact: Fact) -> Bool {
-  fact is :chosen(roster)
-    and roster.number > 1
-    and any handover in bundle.handovers { handover.roster == roster }
+  any handover in bundle.handovers {
+    (handover.roster.number > 1 and fact == :chosen(handover.roster))
+      or sets_ceiling(handover.roster.number, handover.owed, fact)
+  }
+}
+
+// To start a roster from this release is to say that those before it published nothing higher.
+pub spec fn sets_ceiling(roster_number: Int, release: Release?, fact: Fact) -> Bool {
+  fact is :ceiling(number, version)
+    and number == roster_number
+    and number > 1
+    and is_at_most(release, version)
 }

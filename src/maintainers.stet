@@ -8,9 +8,9 @@
 import ./agreement { Campaign, Reply, Seat, Voter }
 import ./archives { Archive }
 import ./bundles { Bundle, SignedRelease }
-import ./chains { Handover }
-import ./endorsements { Endorsement, Release, SigningKey, Statement, tally }
-import ./facts { Fact, bundle_tells, business_tells, tells }
+import ./chains { Handover, follows }
+import ./endorsements { Endorsement, Release, SigningKey, Statement, approves, tally }
+import ./facts { Fact, bundle_tells, business_tells, is_at_most, tells }
 import ./messages { Business, Message, Outgoing, to_each, to_one }
 import ./petitions { Petition }
 import ./rosters { Lineup, Name, Roster }
@@ -52,17 +52,34 @@ pub type Maintainer {
     if @past_terms.get(number) is some(term) {
       1 <= number < @archive.chain.steps.size
         and term.is_under(@archive.chain.steps[number - 1].roster, @signer.name())
+        and not is_below(term.owed, @archive.chain.steps[number - 1].owed)
     }
   }
 
   // It only collects endorsements for a successor that it has decided on, or has endorsed.
-  claim if @term.succession?.statement is some(:succession(_, incoming)) {
-    incoming.number == @archive.chain.steps.size + 1
+  claim if @term.succession is some(petition) {
+    petition.statement is :succession(outgoing, incoming)
+      and outgoing == @archive.chain.latest()
+      and incoming.number == @archive.chain.steps.size + 1
       and (@term.campaign?.decision() == incoming.lineup or @signer.is_bound_to(incoming))
   }
 
   claim if @term.clearance is some(petition) { petition.statement is :clearance(_) }
-  claim if @term.release is some(petition) { petition.statement is :release(_, _) }
+
+  // It owes, and collects for, nothing lower than its roster inherited.
+  claim not is_below(@term.owed, @inherited())
+  claim if @term.release is some(petition) {
+    petition.statement is :release(release, _) and not is_below(release, @inherited())
+  }
+
+  // It owes as much as it has endorsed under its latest roster.
+  claim every release: Release {
+    every number: Int {
+      if @signer.has_signed(:release(release, number)) and number >= @archive.chain.steps.size {
+        number == @archive.chain.steps.size and not is_below(@term.owed, release)
+      }
+    }
+  }
 
   // A release only counts as published once it's in the archive, which checks its endorsements.
   claim if @archive.release is some(signed) { @published.has(signed.release) }
@@ -80,7 +97,7 @@ pub type Maintainer {
   }
 
   // It only comes to rely on what it's told. The methods that hear a message have their own claims.
-  claim every method except [receive, do_business, endorse, count_reply, announce, learn] {
+  claim every method except [receive, do_business, endorse, count_reply, collect, announce, learn] {
     every fact: Fact {
       if @relies_on(fact) { (old self).believes(fact) }
     }
@@ -90,14 +107,21 @@ spec fn Term.is_under(self, roster: Roster, name: Name) -> Bool {
   if @campaign is some(campaign) { campaign.is_run_by(name, roster.lineup) }
 }
 
+spec fn is_below(one: Release?, other: Release?) -> Bool {
+  other is some(release) and is_at_most(one, release.version - 1)
+}
+
+spec fn Maintainer.inherited(self) -> Release? {
+  @archive.chain.steps[@archive.chain.steps.size - 1].owed
+}
+
+spec fn Maintainer.term_under(self, number: Int) -> Term {
+  if number == @archive.chain.steps.size { @term } else { @past_terms.get(number) else Term {} }
+}
+
 // Its part in the vote under the roster with this number, which may be long over.
 pub spec fn Maintainer.seat(self, number: Int) -> Seat {
-  term = if number == @archive.chain.steps.size {
-    @term
-  } else {
-    @past_terms.get(number) else Term {}
-  }
-
+  term = @term_under(number)
   Seat { name: @signer.name(), voter: term.voter, campaign: term.campaign }
 }
 
@@ -112,6 +136,24 @@ pub spec fn Maintainer.vouches_for(self, fact: Fact) -> Bool {
         and @seat(roster.number - 1).campaign is some(campaign)
         and campaign.decision() == roster.lineup
     }
+    :signed_off(number, member, version) => {
+      member == @signer.name()
+        and @signer.has_endorsed_a_successor_to(number)
+        and every release: Release {
+          if @signer.has_signed(:release(release, number)) { release.version <= version }
+        }
+    }
+    :ceiling(number, version) => {
+      1 < number <= @archive.chain.steps.size
+        and @past_terms.get(number - 1) is some(term)
+        and term.succession is some(petition)
+        and approves(
+          @archive.chain.steps[number - 2].roster,
+          petition.statement,
+          petition.endorsements,
+        )
+        and is_at_most(term.owed, version)
+    }
   }
 }
 
@@ -123,6 +165,21 @@ pub spec fn Maintainer.relies_on(self, fact: Fact) -> Bool {
       @seat(number).campaign is some(campaign) and campaign.has_heard(voter, reply)
     :chosen(roster) => @signer.is_bound_to(roster)
       or (roster.number > 1 and any step in @archive.chain.steps { step.roster == roster })
+    :signed_off(number, member, version) => {
+      term = @term_under(number)
+      is_at_most(term.owed, version)
+        and term.succession is some(petition)
+        and any given in petition.endorsements { given.signer == member }
+    }
+    :ceiling(number, version) => {
+      number > 1
+        and ((any step in @archive.chain.steps {
+          step.roster.number == number and is_at_most(step.owed, version)
+        })
+          or any release: Release {
+            @signer.has_signed(:release(release, number)) and release.version <= version
+          })
+    }
   }
 }
 
@@ -133,17 +190,16 @@ pub spec fn Maintainer.believes(self, fact: Fact) -> Bool { @vouches_for(fact) o
 // back one once it has endorsed that roster's successor.
 pub spec fn Maintainer.means(self, outgoing: [Outgoing]) -> Bool {
   every sent in outgoing {
-    if sent.message is :business(number, :endorsed(given, _)) {
-      given.signer == @signer.name()
-        and @signer.has_signed(given.statement)
-        and (if given.statement is :release(_, under) { under == number })
-        and (given.statement is :succession(_, _)
-          or not @signer.has_endorsed_a_successor_to(number))
-    } else {
-      every fact: Fact {
-        if tells(@signer.name(), sent.message, fact) { @believes(fact) }
+    (every fact: Fact {
+      if tells(@signer.name(), sent.message, fact) { @believes(fact) }
+    })
+      and if sent.message is :business(number, :endorsed(given, _)) {
+        given.signer == @signer.name()
+          and @signer.has_signed(given.statement)
+          and (if given.statement is :release(_, under) { under == number })
+          and (given.statement is :succession(_, _)
+            or not @signer.has_endorsed_a_successor_to(number))
       }
-    }
   }
 }
 
@@ -206,7 +262,9 @@ pub fn Maintainer.on_timer(edit self) -> List<Outgoing> {
 pub fn Maintainer.receive(edit self, sender: Name, message: Message) -> List<Outgoing> {
   claim @means(result)
   claim every fact: Fact {
-    if @relies_on(fact) { (old self).believes(fact) or tells(sender, message, fact) }
+    if @relies_on(fact) {
+      (old self).relies_on(fact) or @vouches_for(fact) or tells(sender, message, fact)
+    }
   }
 
   match message {
@@ -289,7 +347,9 @@ fn Maintainer.do_business(edit self, sender: Name, business: Business) -> List<O
   claim @means(result)
   claim every fact: Fact {
     if @relies_on(fact) {
-      (old self).believes(fact) or business_tells(sender, (old self).number(), business, fact)
+      (old self).relies_on(fact)
+        or @vouches_for(fact)
+        or business_tells(sender, (old self).number(), business, fact)
     }
   }
 
@@ -376,6 +436,18 @@ fn Maintainer.count_reply(edit self, voter: Name, reply: Reply) -> List<Outgoing
 
 fn Maintainer.collect(edit self, endorsement: Endorsement, owed: Release?) -> List<Outgoing> {
   claim @means(result)
+  claim every fact: Fact {
+    if @relies_on(fact) {
+      (old self).relies_on(fact)
+        or @vouches_for(fact)
+        or business_tells(
+          endorsement.signer,
+          (old self).number(),
+          :endorsed(endorsement, owed),
+          fact,
+        )
+    }
+  }
 
   match endorsement.statement {
     :succession(outgoing, incoming) => {
@@ -410,21 +482,33 @@ fn Maintainer.collect(edit self, endorsement: Endorsement, owed: Release?) -> Li
   }
 }
 
+// It only relies on a bundle that has ended its term, with a valid handover.
+spec fn Maintainer.has_learned(self, earlier: Maintainer, bundle: Bundle) -> Bool {
+  has_moved_on = @number() > earlier.number()
+  (every fact: Fact {
+    if @relies_on(fact) {
+      earlier.relies_on(fact) or (has_moved_on and bundle_tells(bundle, fact))
+    }
+  })
+    and if has_moved_on {
+      identical(@past_terms.get(earlier.number()), earlier.term)
+        and any handover in bundle.handovers { follows(earlier.latest(), handover.value) }
+    }
+}
+
 // The archive makes the usual checks, so nothing is sent until there are enough endorsements.
 fn Maintainer.announce(edit self, news: Bundle, audience: [Name]) -> List<Outgoing> {
   claim every sent in result { sent.message == :update(news) }
-  claim every fact: Fact {
-    if @relies_on(fact) { (old self).believes(fact) or bundle_tells(news, fact) }
-  }
+  claim @has_learned(old self, news)
+  claim if news.release is none and @number() == (old self).number() { result.is_empty() }
 
   if @learn(news) { to_each(audience, :update(news)) } else { [] }
 }
 
 // Returns whether the bundle held anything that's new and valid.
 fn Maintainer.learn(edit self, bundle: Bundle) -> ignorable Bool {
-  claim every fact: Fact {
-    if @relies_on(fact) { (old self).believes(fact) or bundle_tells(bundle, fact) }
-  }
+  claim @has_learned(old self, bundle)
+  claim if bundle.release is none and @number() == (old self).number() { not result }
 
   known = @number()
   has_news = @archive.absorb(bundle)

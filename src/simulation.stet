@@ -1,5 +1,6 @@
 // Runs a scenario's nodes on the simulated network, a tick at a time.
 import random
+import ./ceilings { a_sound_team_never_goes_lower, never_goes_lower }
 import ./clients { Client }
 import ./endorsements { SigningKey }
 import ./facts { Fact, tells }
@@ -81,6 +82,7 @@ pub fn run(plan: Scenario, seed: Int) -> World {
 
   claim result.accounts_for_every_key(plan)
   claim is_unanimous(result.maintainers)
+  claim never_goes_lower(result.maintainers)
 
   // The world is never started afresh, and no signer is made later.
   claim World.new.calls.size <= 1
@@ -108,6 +110,7 @@ pub fn run(plan: Scenario, seed: Int) -> World {
   }
 
   proof a_sound_team_is_unanimous(world.maintainers, plan.founders)
+  proof a_sound_team_never_goes_lower(world.maintainers, plan.founders)
   world
 }
 
