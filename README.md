@@ -118,6 +118,7 @@ Of the maintainers and mirrors, for every scenario and seed:
   offline, the network never misnames a sender, and mirrors only lie to clients.
 - Each maintainer keeps one signer for the whole run, which never endorses two successors to one
   roster. A roster can only have two valid successors if some member's key endorsed both.
+- A threshold of some roster cleared every release that's published.
 - Once a maintainer has endorsed a roster's successor, it clears and endorses no release under that
   roster.
 - Once a threshold of a roster has endorsed a release under it, no maintainer endorses a lower version

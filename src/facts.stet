@@ -1,5 +1,6 @@
-// What maintainers take each other's word for. Only proofs use this: the vote is safe as long as
-// each fact that a maintainer believes is one that some maintainer can vouch for at first hand.
+// What maintainers take each other's word for. Only proofs use this: votes and releases are safe as
+// long as each fact that a maintainer believes is one that some maintainer can vouch for at first
+// hand.
 import ./agreement { Reply, Vote }
 import ./bundles { Bundle }
 import ./endorsements { Release }
@@ -16,6 +17,9 @@ pub type Fact =
 
   // The handover to this roster was collected from members who had signed off at this version.
   | ceiling(roster_number: Int, version: Int)
+
+  // A threshold of some roster has cleared this release.
+  | cleared(Release)
 
 pub spec fn is_at_most(release: Release?, version: Int) -> Bool {
   if release is some(held) { held.version <= version }
@@ -35,22 +39,30 @@ pub spec fn business_tells(sender: Name, number: Int, business: Business, fact: 
     :reply(reply) => fact == :replied(number, sender, reply)
     :endorse(:succession(_, incoming)) => fact == :chosen(incoming)
     :endorse(:clearance(_)) => false
-    :endorse(:release(release, _)) => sets_ceiling(number, release, fact)
+    :endorse(:release(release, _)) =>
+      fact == :cleared(release) or sets_ceiling(number, release, fact)
     :endorsed(given, owed) => {
-      given.statement is :succession(_, _)
-        and fact is :signed_off(under, member, version)
-        and under == number
-        and member == given.signer
-        and is_at_most(owed, version)
+      is_clearing(owed, fact)
+        or (given.statement is :succession(_, _)
+          and fact is :signed_off(under, member, version)
+          and under == number
+          and member == given.signer
+          and is_at_most(owed, version))
     }
   }
 }
 
 pub spec fn bundle_tells(bundle: Bundle, fact: Fact) -> Bool {
-  any handover in bundle.handovers {
+  is_clearing(bundle.release?.release, fact) or any handover in bundle.handovers {
     (handover.roster.number > 1 and fact == :chosen(handover.roster))
       or sets_ceiling(handover.roster.number, handover.owed, fact)
+      or is_clearing(handover.owed, fact)
   }
+}
+
+// To pass a release on is to say that it was cleared.
+spec fn is_clearing(passed_on: Release?, fact: Fact) -> Bool {
+  fact is :cleared(release) and passed_on == release
 }
 
 // To start a roster from this release is to say that those before it published nothing higher.

@@ -45,6 +45,7 @@ pub type Maintainer {
   own_release: Release? = none,
   pub readonly published: Set<Release> = Set(),  // every release that its archive has held
   past_terms: ProofOnly<SpecMap<Int, Term>> = proof_only(SpecMap<Int, Term>()),  // by roster number
+  clearances: ProofOnly<List<Petition>> = proof_only([]),  // those that it has completed
 }
   // Each campaign is its own, and counts the members of the roster that it was started under.
   claim @term.is_under(@archive.chain.latest(), @signer.name())
@@ -154,6 +155,11 @@ pub spec fn Maintainer.vouches_for(self, fact: Fact) -> Bool {
         )
         and is_at_most(term.owed, version)
     }
+    :cleared(release) => any petition in @clearances {
+      any step in @archive.chain.steps {
+        approves(step.roster, :clearance(release), petition.endorsements)
+      }
+    }
   }
 }
 
@@ -170,6 +176,12 @@ pub spec fn Maintainer.relies_on(self, fact: Fact) -> Bool {
       is_at_most(term.owed, version)
         and term.succession is some(petition)
         and any given in petition.endorsements { given.signer == member }
+    }
+    :cleared(release) => {
+      @term.owed == release
+        or (@term.release?.statement is some(:release(due, _)) and due == release)
+        or @published.has(release)
+        or any step in @archive.chain.steps { step.owed == release }
     }
     :ceiling(number, version) => {
       number > 1
@@ -467,6 +479,7 @@ fn Maintainer.collect(edit self, endorsement: Endorsement, owed: Release?) -> Li
       backing = tally(@archive.chain.latest(), petition.statement, petition.endorsements)
       if not backing.is_enough() { return [] }
 
+      @clearances = proof_only(@clearances + [petition])
       @term.clearance = none
       @term.owed = newer(@term.owed, release)
       @start_release()
@@ -487,7 +500,8 @@ spec fn Maintainer.has_learned(self, earlier: Maintainer, bundle: Bundle) -> Boo
   has_moved_on = @number() > earlier.number()
   (every fact: Fact {
     if @relies_on(fact) {
-      earlier.relies_on(fact) or (has_moved_on and bundle_tells(bundle, fact))
+      earlier.relies_on(fact)
+        or ((has_moved_on or bundle.release is not none) and bundle_tells(bundle, fact))
     }
   })
     and if has_moved_on {

@@ -12,7 +12,9 @@ import ./networks { Delivery, Network }
 import ./rosters { Lineup, Name }
 import ./scenario { Action, Scenario }
 import ./signers { Signer }
-import ./unanimity { a_sound_team_is_unanimous, are_well_informed, is_true, is_unanimous }
+import ./unanimity {
+  a_sound_team_is_unanimous, are_well_informed, is_true, is_unanimous, is_vouched_for,
+}
 
 pub type World {
   pub readonly maintainers: Map<Name, Maintainer> = Map(),
@@ -83,6 +85,11 @@ pub fn run(plan: Scenario, seed: Int) -> World {
   claim result.accounts_for_every_key(plan)
   claim is_unanimous(result.maintainers)
   claim never_goes_lower(result.maintainers)
+
+  // A threshold of some roster cleared every release that was published.
+  claim every _, maintainer in result.maintainers {
+    every release in maintainer.published { is_vouched_for(result.maintainers, :cleared(release)) }
+  }
 
   // The world is never started afresh, and no signer is made later.
   claim World.new.calls.size <= 1

@@ -100,7 +100,7 @@ proof fn a_fact_has_a_seat(team: Team, fact: Fact) {
     :moved(number, vote) => was_moved(seats(team, number), vote)
     :replied(number, voter, reply) => was_said(seats(team, number), voter, reply)
     :chosen(roster) => was_decided(seats(team, roster.number - 1), roster.lineup)
-    :signed_off(_, _, _) | :ceiling(_, _) => true
+    :signed_off(_, _, _) | :ceiling(_, _) | :cleared(_) => true
   }
 }
 
