@@ -122,7 +122,7 @@ Of the maintainers and mirrors, for every scenario and seed:
 - Once a maintainer has endorsed a roster's successor, it clears and endorses no release under that
   roster.
 - Once a threshold of a roster has endorsed a release under it, no maintainer endorses a lower version
-  under a later roster. So it takes stolen keys to make a pair that lowers a client's version.
+  under a later roster.
 - A mirror signs only with its own key, and those that the scenario has it steal.
 
 Of the verdicts:
@@ -145,11 +145,17 @@ maintainers and mirrors make of a release, the reasons given for rejections, the
 delays, the lies, and reading scenarios and printing reports.
 
 When maintainers leave or are cut off, it's only tested that the rest finish a handover or a release,
-that a departed roster can't publish one itself, and that absent successors aren't chosen.
+and that absent successors aren't chosen.
+
+Two rules have their parts proved above, but are only tested from end to end: that those whom a
+handover removed can't start a release that gets published, and that a client's version never falls
+unless keys are stolen. The second also needs mirrors to get only releases that were published. For
+these, tests draw the fate of each message, and replay published releases to a client in any order.
 
 The tests include random storms of rival proposals, outages and lies, with rosters of one to five.
 After some, thieves get a threshold of a past roster's keys. Where no messages are lost, each client's
-verdict is then compared with the one that it has to get.
+verdict is then compared with the one that it has to get, and one that took a forged release has
+to recover once it hears an honest mirror.
 
 ## Limits
 

@@ -66,7 +66,7 @@ spec fn is_clearing(passed_on: Release?, fact: Fact) -> Bool {
 }
 
 // To start a roster from this release is to say that those before it published nothing higher.
-pub spec fn sets_ceiling(roster_number: Int, release: Release?, fact: Fact) -> Bool {
+spec fn sets_ceiling(roster_number: Int, release: Release?, fact: Fact) -> Bool {
   fact is :ceiling(number, version)
     and number == roster_number
     and number > 1

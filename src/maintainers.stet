@@ -163,7 +163,7 @@ pub spec fn Maintainer.vouches_for(self, fact: Fact) -> Bool {
   }
 }
 
-// It has acted on this, by voting, counting a reply, endorsing a successor or adding to its chain.
+// It has acted on this, by voting, counting a reply, endorsing, collecting or archiving.
 pub spec fn Maintainer.relies_on(self, fact: Fact) -> Bool {
   match fact {
     :moved(number, vote) => @seat(number).voter.has_cast(vote)

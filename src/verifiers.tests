@@ -48,7 +48,8 @@ test "trust in a release ends when its backers leave, and returns when it's rene
 
   // The gap is no chance to slip in an older release.
   expect verifier.offer(alder, "cy dee") == [:release(alder, :not_newer(2))]
-  expect verifier.offer(birch, "cy dee").is_empty() and verifier.trusted_release() == birch
+  expect verifier.offer(birch, "cy dee", under: 2).is_empty()
+    and verifier.trusted_release() == birch
 }
 
 test "a release's endorsements can't be passed off as a later roster's" {
