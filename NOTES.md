@@ -15,13 +15,21 @@ None.
 6. Nobody can make an endorsement without that maintainer's key.
 7. Lost messages, rival proposals and mirrors that lie without stolen keys only delay things. With
    enough maintainers online and one honest mirror in reach, my machine catches up if it stays awake
-   for a poll. Until a handover's newcomers have heard of it, that takes enough of both rosters.
+   for a poll, and the mirror brings the release before it expires. Until a handover's newcomers have
+   heard of it, that takes enough of both rosters.
 8. Once a handover is complete, those whom it removed can't start a release that gets published, until
    they're seated again. It's complete as soon as any maintainer has the endorsements that it needs.
 9. Unless keys are stolen, my machine never takes a lower version than it has before, whatever its
    mirrors do. So no roster may publish a lower version than an earlier roster did.
 10. If my machine has the whole real chain and hasn't halted, nothing signed with departed keys alone
-    keeps it from trusting the newest real release, once that's renewed and a mirror brings it.
+    keeps it from trusting the newest real release, once that's renewed and a mirror brings it before
+    it expires.
+11. My machine never trusts an expired release, and nobody can give a release another date without a
+    threshold of keys.
+12. If releases expire and no keys are stolen, then one lifetime after a higher version is published my
+    machine no longer trusts a lower one, whatever its mirrors do, and whichever maintainers missed the
+    news.
+13. No mirror can shorten my machine's trust in a release by replaying an older copy of it.
 
 ## Other rules
 - A threshold is more than half of its roster's members.
@@ -48,15 +56,21 @@ None.
   client may hold.
 - A release's endorsements hold only for the roster that they were given under. A thief signs under
   the newest roster that the asking client knew.
+- Every sitting member collects for a period's renewal, from its first retry in that period. It also
+  keeps collecting for the oldest date that it hasn't finished, so a short period can't starve it.
+- If releases expire, a member endorses no version below one that it knows its roster has to publish.
 - Only the highest version is passed on, and a scenario can't release one version twice.
 - A client stops trusting a release when too few of its backers remain, until it's renewed. It still
   holds it, to compare others with.
 - A client rejects a release for the first of these: too few of its newest roster back it, it's under
-  a roster that the client hasn't verified (`needs roster 2`), or it's not newer.
+  a roster that the client hasn't verified (`needs roster 2`), it has expired, or it's not newer.
 - A release under a later roster than the held one's replaces it, whatever its version. Any other has
   to have a higher version, or be the same release. A poll's releases are judged from the highest down.
 - A release that a client trusts stays under the latest roster that it was accepted under, even if a
   mirror replays an earlier roster's endorsements of it.
+- Of two copies of one release, a client keeps the one with the later date, whichever rosters they're
+  under, and even if its backers have left. Rule 10 makes one exception: a copy whose backers have left
+  gives way to one under the newest roster, whatever their dates.
 - Once one mirror has answered a poll, a silent one gets eight retries. Sleeping drops the poll.
 - If one poll brings two valid successors to a client's latest roster, it halts for good and trusts no
   release. A client that has already passed that roster carries on.
