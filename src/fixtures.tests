@@ -3,6 +3,7 @@ import ./bundles { SignedRelease }
 import ./chains { Handover }
 import ./endorsements { Endorsement, Release, SigningKey, Statement }
 import ./rosters { Lineup, Name, Roster }
+import ./schedules { Renewal, Schedule }
 
 pub fn names(text: Str) -> List<Name> { text.words().map(word => "{word}") }
 
@@ -28,6 +29,8 @@ pub const third = roster(3, "dee eve fay")
 
 pub fn to_second() -> Frozen<Handover> { handover(founders, second, "bo cy dee") }
 pub fn to_third() -> Frozen<Handover> { handover(second, third, "dee eve") }
+
+pub const every_100 = Schedule.expiring(Renewal { period: 100, lifetime: 250 })
 
 pub const alder = Release { version: 1, name: "alder" }
 pub const birch = Release { version: 2, name: "birch" }

@@ -3,6 +3,7 @@ import ./endorsements { Release }
 import ./liars { Lie }
 import ./networks { Conditions, Delay, Percent }
 import ./rosters { Lineup, Name }
+import ./schedules { Renewal, Schedule }
 
 pub data MirrorSetup { name: Name, lag: Size = 0, lies: List<Lie> = [] }
 pub data ClientSetup { name: Name, mirrors: List<Name> }
@@ -22,6 +23,7 @@ pub data Event { at: Size, action: Action }
 pub type Scenario {
   pub readonly maintainers: List<Name>,
   pub readonly founders: Lineup,
+  pub readonly schedule: Schedule,
   pub readonly mirrors: List<MirrorSetup>,
   pub readonly clients: List<ClientSetup>,
   pub readonly conditions: Conditions,
@@ -48,6 +50,7 @@ type Role = maintainer | mirror | client
 type Draft {
   roles: Map<Name, Role> = Map(),
   founders: Lineup? = none,
+  schedule: Schedule = :forever,
   mirrors: List<MirrorSetup> = [],
   clients: List<ClientSetup> = [],
   conditions: Conditions = Conditions {},
@@ -66,6 +69,7 @@ fn Draft.finish(take self) -> Scenario {
   Scenario {
     maintainers: @roles.keys().filter(name => @roles[name] == :maintainer),
     founders,
+    schedule: @schedule,
     mirrors: @mirrors,
     clients: @clients,
     conditions: @conditions,
@@ -80,6 +84,8 @@ fn Draft.read_line(edit self, words: [Str]) {
     ["maintainers", _, ..] => for name in words[1..] { @declare(name, :maintainer) }
     ["founders", ..] if @founders is not none => fail error("there's already a `founders` line")
     ["founders", ..] => @founders = @lineup(words[1..])
+    ["releases", ..] if @schedule is not :forever => fail error("there's already a `releases` line")
+    ["releases", ..] => @schedule = :expiring(renewal(words[1..]))
     ["mirror", name, ..] => {
       @declare(name, :mirror)
       @mirrors.push(mirror_setup(name, words[2..]))
@@ -102,6 +108,15 @@ fn Draft.read_line(edit self, words: [Str]) {
     ["end", tick] => @end = number(tick)
     else => fail error("can't understand `{words.join(" ")}`")
   }
+}
+
+fn renewal(words: [Str]) -> Renewal {
+  ["renew", "every", period_digits, "and", "last", lifetime_digits] =
+    words else fail error("expected `releases renew every TICKS and last TICKS`")
+  (period, lifetime) = (number(period_digits), number(lifetime_digits))
+  if period < 1 { fail error("a period is at least 1 tick") }
+  if lifetime <= period { fail error("a release has to last longer than the period") }
+  Renewal { period, lifetime }
 }
 
 fn mirror_setup(name: Str, words: [Str]) -> MirrorSetup {

@@ -1,4 +1,4 @@
-import ./fixtures { alder, founders, names, second }
+import ./fixtures { alder, every_100, founders, names, second }
 
 test "every kind of line is read, and events are put in order" {
   scenario = parse("""
@@ -6,6 +6,7 @@ test "every kind of line is read, and events are put in order" {
     maintainers ann bo cy
     maintainers dee eve  # Another.
     founders 2 of cy bo ann
+    releases renew every 100 and last 250
 
     mirror fast
     mirror slow lags 40 lies skip pad
@@ -26,6 +27,7 @@ test "every kind of line is read, and events are put in order" {
   expect scenario == Scenario {
     maintainers: names("ann bo cy dee eve"),
     founders: founders.lineup,
+    schedule: every_100,
     mirrors: [
       MirrorSetup { name: "fast" },
       MirrorSetup { name: "slow", lag: 40, lies: [:skip, :pad] },
@@ -76,6 +78,23 @@ test line_complaint {
   "network delay 0"       => "a delay is at least 1 tick"
   "network loss 101%"     => "expected a chance from 0% to 100%, but found `101%`"
   "end -1"                => "expected a whole number from 0 to 2^56, but found `-1`"
+}
+
+fn schedule_complaint(rest: Str) -> Text { line_complaint("releases renew every {rest}") }
+
+test schedule_complaint {
+  "1 and last 2\nfounders 1 of ann\nend 0" => "none"
+  "0 and last 2"                           => "a period is at least 1 tick"
+  "5 and last 5"                           => "a release has to last longer than the period"
+  "5 and last 4"                           => "a release has to last longer than the period"
+  "5 and last long"                        => "expected a whole number from 0 to 2^56, but found `long`"
+  "5"                                      => "expected `releases renew every TICKS and last TICKS`"
+  "5 and last 9 ticks"                     => "expected `releases renew every TICKS and last TICKS`"
+}
+
+test "a second schedule is refused, even if it's the same" {
+  expect complaint("releases renew every 1 and last 2\n".repeat(2))
+    == "line 4: there's already a `releases` line"
 }
 
 test "an unknown lie is answered with the known ones" {
