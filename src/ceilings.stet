@@ -24,14 +24,11 @@ pub spec fn never_goes_lower(team: Team) -> Bool {
 }
 
 spec fn anyone_signed(team: Team, release: Release, roster_number: Int) -> Bool {
-  any _, maintainer in team {
-    maintainer.signer.has_signed(:release(release, roster_number))
-  }
+  any _, maintainer in team { maintainer.signer.has_backed(release, roster_number) }
 }
 
 spec fn has_signed(team: Team, name: Name, release: Release, roster_number: Int) -> Bool {
-  team.get(name) is some(maintainer)
-    and maintainer.signer.has_signed(:release(release, roster_number))
+  team.get(name) is some(maintainer) and maintainer.signer.has_backed(release, roster_number)
 }
 
 // The roster is on a maintainer's chain, and a threshold of it has endorsed the release under it.

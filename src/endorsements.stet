@@ -10,8 +10,8 @@ pub type Statement =
   // The signer heard this release asked for before it endorsed a successor. Clients never see one.
   | clearance(Release)
 
-  // It names the roster that it's under, so its endorsements can't be passed off as another's.
-  | release(Release, roster_number: Int)
+  // It names the roster that it's under and its date, so its endorsements are no use for others.
+  | release(Release, roster_number: Int, date: Size)
 
 // Anyone can copy an endorsement, but nobody can alter one, and only a key can make one.
 pub type Endorsement { pub readonly signer: Name, pub readonly statement: Statement }

@@ -1,7 +1,7 @@
 import ./fixtures { alder, roster, signed }
 
-fn release(version: Int, name: Str, roster_number: Int = 1) -> Statement {
-  :release(Release { version, name }, roster_number)
+fn release(version: Int, name: Str, roster_number: Int = 1, date: Size = 0) -> Statement {
+  :release(Release { version, name }, roster_number, date)
 }
 
 fn backers(signers: Str) -> Int {
@@ -23,6 +23,7 @@ test "an endorsement of anything else doesn't count" {
     release(2, "alder"),
     release(1, "birch"),
     release(1, "alder", 2),
+    release(1, "alder", date: 100),
     :clearance(alder),
     :succession(founders, roster(2, "ann")),
   )

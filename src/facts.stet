@@ -39,7 +39,7 @@ pub spec fn business_tells(sender: Name, number: Int, business: Business, fact: 
     :reply(reply) => fact == :replied(number, sender, reply)
     :endorse(:succession(_, incoming)) => fact == :chosen(incoming)
     :endorse(:clearance(_)) => false
-    :endorse(:release(release, _)) =>
+    :endorse(:release(release, _, _)) =>
       fact == :cleared(release) or sets_ceiling(number, release, fact)
     :endorsed(given, owed) => {
       is_clearing(owed, fact)

@@ -35,7 +35,12 @@ pub const every_100 = Schedule.expiring(Renewal { period: 100, lifetime: 250 })
 pub const alder = Release { version: 1, name: "alder" }
 pub const birch = Release { version: 2, name: "birch" }
 
-pub fn signed_release(release: Release, roster_number: Int, signers: Str) -> Frozen<SignedRelease> {
-  endorsements = signed(:release(release, roster_number), signers)
-  Frozen.of(SignedRelease { release, endorsements, roster_number })
+pub fn signed_release(
+  release: Release,
+  roster_number: Int,
+  signers: Str,
+  date: Size = 0,
+) -> Frozen<SignedRelease> {
+  endorsements = signed(:release(release, roster_number, date), signers)
+  Frozen.of(SignedRelease { release, endorsements, roster_number, date })
 }

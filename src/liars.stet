@@ -37,14 +37,14 @@ pub fn Liar.new(take own_key: SigningKey, take lies: List<Lie>, take rng: random
 pub fn Liar.steal(edit self, take key: SigningKey) { @keys.push(key) }
 
 // Answers a client whose latest roster is number `after`, with a lie that's chosen at random.
-pub fn Liar.answer(edit self, archive: Archive, after: Size) -> Bundle {
+pub fn Liar.answer(edit self, archive: Archive, after: Size, today: Size) -> Bundle {
   truth = archive.bundle(after)
   lie = @rng.choice(@lies) else return truth
   if @oldest_release is none { @oldest_release = truth.release }
 
   release = match lie {
     :freeze | :rewind => @oldest_release
-    :usurp | :backdoor => @own_release(archive, after)
+    :usurp | :backdoor => @own_release(archive, after, today)
     :skip | :tamper | :pad | :strip => truth.release
   }
 
@@ -84,10 +84,15 @@ fn alter_first(
 
 // Its version is one higher than the real one, to tempt the client, and it's under the client's
 // latest roster.
-fn Liar.own_release(self, archive: Archive, roster_number: Size) -> Frozen<SignedRelease> {
+fn Liar.own_release(
+  self,
+  archive: Archive,
+  roster_number: Size,
+  date: Size,
+) -> Frozen<SignedRelease> {
   release = Release { version: (archive.release?.release.version else 0) + 1, name: "backdoor" }
-  endorsements = @sign(:release(release, roster_number))
-  Frozen.of(SignedRelease { release, endorsements, roster_number })
+  endorsements = @sign(:release(release, roster_number, date))
+  Frozen.of(SignedRelease { release, endorsements, roster_number, date })
 }
 
 // Each key signs twice, in the hope of being counted twice.

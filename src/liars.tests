@@ -22,7 +22,7 @@ fn Verifier.hear(edit self, bundle: Bundle) -> List<Rejected> {
 
 fn told_to_a_new_client(lie: Lie) -> List<Rejected> {
   var liar = liar_with_anns_key(lie), verifier = Verifier(founders.lineup)
-  rejected = verifier.hear(liar.answer(full_archive(none), 1))
+  rejected = verifier.hear(liar.answer(full_archive(none), 1, 0))
   expect verifier == Verifier(founders.lineup)
   rejected
 }
@@ -51,15 +51,16 @@ test "one stolen key isn't enough to usurp" {
 test "a thief signs under the newest roster that the client knows, even one that it doesn't" {
   var liar = liar_with_anns_key(each(:usurp, :backdoor))
   known = each(1..=4)
-  forged = liar.answer(full_archive(none), known).release else panic("it always forges one")
+  forged = liar.answer(full_archive(none), known, 500).release else panic("it always forges one")
   expect forged.roster_number == known and forged.backing(founders) == one_of_two
+  expect forged.date == 500
 }
 
 test "a client that's up to date can't be rewound" {
   var liar = liar_with_anns_key(:rewind), verifier = Verifier(founders.lineup)
-  _ = liar.answer(full_archive(signed_release(alder, 3, "dee eve")), 1)
+  _ = liar.answer(full_archive(signed_release(alder, 3, "dee eve")), 1, 0)
   archive = full_archive(signed_release(birch, 3, "dee eve"))
   expect verifier.hear(archive.bundle(1)).is_empty()
-  expect verifier.hear(liar.answer(archive, 3))
+  expect verifier.hear(liar.answer(archive, 3, 0))
     == [:roster(second, :not_newer(3)), :release(alder, :not_newer(2))]
 }

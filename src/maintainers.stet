@@ -14,6 +14,7 @@ import ./facts { Fact, bundle_tells, business_tells, is_at_most, tells }
 import ./messages { Business, Message, Outgoing, to_each, to_one }
 import ./petitions { Petition }
 import ./rosters { Lineup, Name, Roster }
+import ./schedules { Schedule }
 import ./signers { Signer }
 
 // The work that's in progress under one roster. It starts afresh when the next one takes over.
@@ -38,6 +39,7 @@ type Term {
 pub type Maintainer {
   pub readonly signer: Signer,
   peers: List<Name>,
+  schedule: Schedule,
   timers: Int = 0,
   pub readonly archive: Archive,
   term: Term = Term {},
@@ -70,13 +72,13 @@ pub type Maintainer {
   // It owes, and collects for, nothing lower than its roster inherited.
   claim not is_below(@term.owed, @inherited())
   claim if @term.release is some(petition) {
-    petition.statement is :release(release, _) and not is_below(release, @inherited())
+    petition.statement is :release(release, _, _) and not is_below(release, @inherited())
   }
 
   // It owes as much as it has endorsed under its latest roster.
   claim every release: Release {
     every number: Int {
-      if @signer.has_signed(:release(release, number)) and number >= @archive.chain.steps.size {
+      if @signer.has_backed(release, number) and number >= @archive.chain.steps.size {
         number == @archive.chain.steps.size and not is_below(@term.owed, release)
       }
     }
@@ -141,7 +143,7 @@ pub spec fn Maintainer.vouches_for(self, fact: Fact) -> Bool {
       member == @signer.name()
         and @signer.has_endorsed_a_successor_to(number)
         and every release: Release {
-          if @signer.has_signed(:release(release, number)) { release.version <= version }
+          if @signer.has_backed(release, number) { release.version <= version }
         }
     }
     :ceiling(number, version) => {
@@ -179,7 +181,7 @@ pub spec fn Maintainer.relies_on(self, fact: Fact) -> Bool {
     }
     :cleared(release) => {
       @term.owed == release
-        or (@term.release?.statement is some(:release(due, _)) and due == release)
+        or (@term.release?.statement is some(:release(due, _, _)) and due == release)
         or @published.has(release)
         or any step in @archive.chain.steps { step.owed == release }
     }
@@ -189,7 +191,7 @@ pub spec fn Maintainer.relies_on(self, fact: Fact) -> Bool {
           step.roster.number == number and is_at_most(step.owed, version)
         })
           or any release: Release {
-            @signer.has_signed(:release(release, number)) and release.version <= version
+            @signer.has_backed(release, number) and release.version <= version
           })
     }
   }
@@ -208,7 +210,7 @@ pub spec fn Maintainer.means(self, outgoing: [Outgoing]) -> Bool {
       and if sent.message is :business(number, :endorsed(given, _)) {
         given.signer == @signer.name()
           and @signer.has_signed(given.statement)
-          and (if given.statement is :release(_, under) { under == number })
+          and (if given.statement is :release(_, under, _) { under == number })
           and (given.statement is :succession(_, _)
             or not @signer.has_endorsed_a_successor_to(number))
       }
@@ -220,12 +222,17 @@ pub spec fn Maintainer.continues(self, earlier: Maintainer) -> Bool {
   @signer.continues(earlier.signer) and @archive.chain.continues(earlier.archive.chain)
 }
 
-pub fn Maintainer.new(take key: SigningKey, founders: Lineup, maintainers: [Name]) -> Maintainer {
+pub fn Maintainer.new(
+  take key: SigningKey,
+  founders: Lineup,
+  maintainers: [Name],
+  schedule: Schedule,
+) -> Maintainer {
   claim result.signer.name() == (old key).owner and result.archive.chain.starts_with(founders)
   claim every fact: Fact { not result.relies_on(fact) }
 
   peers = maintainers.filter(name => name != key.owner)
-  Maintainer { signer: Signer(key), peers, archive: Archive(founders) }
+  Maintainer { signer: Signer(key), peers, schedule, archive: Archive(founders) }
 }
 
 // Replaces any proposal that's still pending. It waits until this node is on the latest roster.
@@ -252,7 +259,7 @@ fn is_newer(release: Release, other: Release?) -> Bool {
   if other is some(held) { release.version > held.version } else { true }
 }
 
-pub fn Maintainer.on_timer(edit self) -> List<Outgoing> {
+pub fn Maintainer.on_timer(edit self, now: Size) -> List<Outgoing> {
   claim @means(result)
 
   @timers += 1
@@ -260,7 +267,7 @@ pub fn Maintainer.on_timer(edit self) -> List<Outgoing> {
   if @latest().has(@signer.name()) {
     @start_campaign()
     @start_clearance()
-    if not @term.is_giving_way { @start_release() }
+    if not @term.is_giving_way { @start_release(now) }
     @term.is_giving_way = false
   }
 
@@ -271,7 +278,7 @@ pub fn Maintainer.on_timer(edit self) -> List<Outgoing> {
     + @petition_requests(@term.release)
 }
 
-pub fn Maintainer.receive(edit self, sender: Name, message: Message) -> List<Outgoing> {
+pub fn Maintainer.receive(edit self, now: Size, sender: Name, message: Message) -> List<Outgoing> {
   claim @means(result)
   claim every fact: Fact {
     if @relies_on(fact) {
@@ -287,7 +294,7 @@ pub fn Maintainer.receive(edit self, sender: Name, message: Message) -> List<Out
     }
     :business(number, _) if number < @number() => to_one(sender, :update(@archive.bundle(number)))
     :business(number, _) if number > @number() => to_one(sender, :fetch(@number()))
-    :business(_, business) => @do_business(sender, business)
+    :business(_, business) => @do_business(now, sender, business)
     :query(_, _) | :answer(_, _) => []
   }
 }
@@ -312,8 +319,8 @@ fn Maintainer.start_clearance(edit self) {
   if @term.clearance?.statement != due { @term.clearance = @petition_to_members(due) }
 }
 
-fn Maintainer.start_release(edit self) {
-  due = @release_due()
+fn Maintainer.start_release(edit self, now: Size) {
+  due = @release_due(@schedule.date_at(now))
   if @term.release?.statement != due { @term.release = @petition_to_members(due) }
 }
 
@@ -330,13 +337,13 @@ fn Maintainer.clearance_due(self) -> Statement? {
 
 // The release that's owed, if it's the newest, or else one from a past roster. That has to be
 // renewed, since clients stop trusting it as its backers leave.
-fn Maintainer.release_due(self) -> Statement? {
+fn Maintainer.release_due(self, date: Size) -> Statement? {
   if @term.owed is some(owed) and is_newer(owed, @archive.release?.release) {
-    return :release(owed, @number())
+    return :release(owed, @number(), date)
   }
 
   newest = try @archive.release
-  if newest.roster_number < @number() { :release(newest.release, @number()) } else { none }
+  if newest.roster_number < @number() { :release(newest.release, @number(), date) } else { none }
 }
 
 fn Maintainer.campaign_requests(self) -> List<Outgoing> {
@@ -355,7 +362,12 @@ fn Maintainer.petition_requests(self, open: Petition?) -> List<Outgoing> {
   to_each(petition.awaited, @message(:endorse(petition.statement)))
 }
 
-fn Maintainer.do_business(edit self, sender: Name, business: Business) -> List<Outgoing> {
+fn Maintainer.do_business(
+  edit self,
+  now: Size,
+  sender: Name,
+  business: Business,
+) -> List<Outgoing> {
   claim @means(result)
   claim every fact: Fact {
     if @relies_on(fact) {
@@ -373,7 +385,7 @@ fn Maintainer.do_business(edit self, sender: Name, business: Business) -> List<O
     }
     :endorse(statement) => @endorse(sender, statement)
     :reply(reply) => @count_reply(sender, reply)
-    :endorsed(endorsement, owed) => @collect(endorsement, owed)
+    :endorsed(endorsement, owed) => @collect(now, endorsement, owed)
   }
 }
 
@@ -404,11 +416,11 @@ fn Maintainer.endorse(edit self, collector: Name, statement: Statement) -> List<
       @term.asked = release
       @term.is_giving_way = true
     }
-    :release(release, _) if is_newer(release, @term.owed) => {
+    :release(release, _, _) if is_newer(release, @term.owed) => {
       @term.owed = release
       @term.is_giving_way = true
     }
-    :clearance(_) | :release(_, _) => {}
+    :clearance(_) | :release(_, _, _) => {}
   }
 
   to_one(collector, @message(:endorsed(endorsement, @term.owed)))
@@ -425,7 +437,7 @@ fn has_a_say(name: Name, latest: Roster, statement: Statement) -> Bool {
       is_next_step and (outgoing.has(name) or incoming.has(name))
     }
     :clearance(_) => latest.has(name)
-    :release(_, roster_number) => roster_number == latest.number and latest.has(name)
+    :release(_, roster_number, _) => roster_number == latest.number and latest.has(name)
   }
 }
 
@@ -446,7 +458,12 @@ fn Maintainer.count_reply(edit self, voter: Name, reply: Reply) -> List<Outgoing
   @petition_requests(@term.succession)
 }
 
-fn Maintainer.collect(edit self, endorsement: Endorsement, owed: Release?) -> List<Outgoing> {
+fn Maintainer.collect(
+  edit self,
+  now: Size,
+  endorsement: Endorsement,
+  owed: Release?,
+) -> List<Outgoing> {
   claim @means(result)
   claim every fact: Fact {
     if @relies_on(fact) {
@@ -482,14 +499,14 @@ fn Maintainer.collect(edit self, endorsement: Endorsement, owed: Release?) -> Li
       @clearances = proof_only(@clearances + [petition])
       @term.clearance = none
       @term.owed = newer(@term.owed, release)
-      @start_release()
+      @start_release(now)
       @petition_requests(@term.release)
     }
-    :release(release, roster_number) => {
+    :release(release, roster_number, date) => {
       edit petition = @term.release else return []
       if not petition.add(endorsement) { return [] }
 
-      signed = SignedRelease { release, endorsements: petition.endorsements, roster_number }
+      signed = SignedRelease { release, endorsements: petition.endorsements, roster_number, date }
       @announce(Bundle { release: Frozen.of(signed) }, @latest().lineup.members)
     }
   }

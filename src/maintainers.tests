@@ -1,28 +1,30 @@
-import ./fixtures { alder, birch, founders, names, roster, second, third, to_second }
+import ./fixtures { alder, birch, every_100, founders, names, roster, second, third, to_second }
 
 type Team { nodes: Map<Name, Maintainer> }
 
-fn new_node(name: Str) -> Maintainer {
-  Maintainer(SigningKey.issue(name), founders.lineup, names("ann bo cy dee eve fay"))
+fn new_node(name: Str, schedule: Schedule = :forever) -> Maintainer {
+  Maintainer(SigningKey.issue(name), founders.lineup, names("ann bo cy dee eve fay"), schedule)
 }
 
-fn new_team() -> Team {
+fn new_team(schedule: Schedule = :forever) -> Team {
   var nodes = Map<Name, Maintainer>()
-  for name in names("ann bo cy dee eve fay") { nodes[name] = new_node(name) }
+  for name in names("ann bo cy dee eve fay") { nodes[name] = new_node(name, schedule) }
   Team { nodes }
 }
 
 // Runs the nodes that are online, on a perfect network, for long enough to finish what they can.
-fn Team.run(edit self, online: Str = "ann bo cy dee eve fay") {
+fn Team.run(edit self, online: Str = "ann bo cy dee eve fay", now: Size = 0) {
   var queue = Deque<(Name, Outgoing)>()
   for _ in 0..20 {
     for name in names(online) {
-      for sent in @nodes[name].on_timer() { queue.push_back((name, sent)) }
+      for sent in @nodes[name].on_timer(now) { queue.push_back((name, sent)) }
     }
 
     while queue.pop_front() is some((sender, next)) {
       if not names(online).has(next.to) { continue }
-      for sent in @nodes[next.to].receive(sender, next.message) { queue.push_back((next.to, sent)) }
+      for sent in @nodes[next.to].receive(now, sender, next.message) {
+        queue.push_back((next.to, sent))
+      }
     }
   }
 }
@@ -74,7 +76,7 @@ test "an outsider's proposal waits until it has a seat" {
 
 fn is_endorsed(signer: Str, sender: Str, statement: Statement) -> Bool {
   var node = new_node(signer)
-  not node.receive(sender, :business(1, :endorse(statement))).is_empty()
+  not node.receive(0, sender, :business(1, :endorse(statement))).is_empty()
 }
 
 test is_endorsed {
@@ -84,9 +86,9 @@ test is_endorsed {
   "bo", "dee", :succession(founders, second)        => false
   "bo", "ann", :succession(founders, third)         => false
   "bo", "ann", :succession(roster(1, "bo"), second) => false
-  "bo", "ann", :release(alder, 1)                   => true
-  "bo", "ann", :release(alder, 2)                   => false
-  "dee", "ann", :release(alder, 1)                  => false
+  "bo", "ann", :release(alder, 1, 0)                => true
+  "bo", "ann", :release(alder, 2, 0)                => false
+  "dee", "ann", :release(alder, 1, 0)               => false
   "bo", "ann", :clearance(alder)                    => true
   "dee", "ann", :clearance(alder)                   => false
   "bo", "dee", :clearance(alder)                    => false
@@ -95,8 +97,8 @@ test is_endorsed {
 test "business under a past roster is answered with the news" {
   news = Bundle { handovers: [to_second()] }
   var cy = new_node("cy")
-  expect cy.receive("dee", :update(news)).is_empty()
-  expect cy.receive("ann", :business(1, :endorse(:succession(founders, roster(2, "ann")))))
+  expect cy.receive(0, "dee", :update(news)).is_empty()
+  expect cy.receive(0, "ann", :business(1, :endorse(:succession(founders, roster(2, "ann")))))
     == to_one("ann", :update(news))
 }
 
@@ -111,24 +113,24 @@ test "a release needs a threshold of sitting members, and a sitting member to as
   expect team.nodes["fay"].archive.release?.release == alder
 }
 
-fn Maintainer.next_petition(edit self) -> Statement? {
-  @on_timer()
+fn Maintainer.next_petition(edit self, now: Size = 0) -> Statement? {
+  @on_timer(now)
     .filter_map(sent => if sent.message is :business(_, :endorse(asked)) { asked } else { none })
     .first()
 }
 
 test "a member gives another's release a timer before it collects too, but never holds up its own" {
-  statement = each(Statement.clearance(alder), :release(alder, 1))
+  statement = each(Statement.clearance(alder), :release(alder, 1, 0))
   var bo = new_node("bo"), cy = new_node("cy")
-  _ = bo.receive("ann", :business(1, :endorse(statement)))
+  _ = bo.receive(0, "ann", :business(1, :endorse(statement)))
   expect bo.next_petition() is none
 
   // Being asked again doesn't make it wait again.
-  _ = bo.receive("ann", :business(1, :endorse(statement)))
+  _ = bo.receive(0, "ann", :business(1, :endorse(statement)))
   expect bo.next_petition() == statement
 
   cy.publish(birch)
-  _ = cy.receive("ann", :business(1, :endorse(statement)))
+  _ = cy.receive(0, "ann", :business(1, :endorse(statement)))
   expect cy.next_petition() == :clearance(birch)
 }
 
@@ -142,4 +144,17 @@ test "a new roster renews the newest release, even if it shares no member with t
 
   signed = team.nodes["fay"].archive.release else panic("birch was published")
   expect signed.release == birch and signed.backing(third).is_enough()
+}
+
+fn Team.copy_at(self, name: Str) -> (Release, Size)? {
+  signed = try @nodes[name].archive.release
+  (signed.release, signed.date)
+}
+
+test "a release is dated by when its endorsements are collected, and not when it's asked for" {
+  var team = new_team(every_100)
+  team.nodes["ann"].publish(alder)
+  team.run("ann", now: 10)
+  team.run(now: 299)
+  expect team.copy_at("fay") == (alder, 200)
 }

@@ -29,7 +29,7 @@ type Melee {
 fn Melee.new(seed: Int) -> Melee {
   var melee = Melee { rng: random.new(seed) }
   for name in everyone {
-    melee.nodes[name] = Maintainer(SigningKey.issue(name), founders.lineup, everyone)
+    melee.nodes[name] = Maintainer(SigningKey.issue(name), founders.lineup, everyone, :forever)
   }
 
   melee
@@ -50,7 +50,7 @@ fn Melee.propose(edit self, name: Name) {
 // Fires the timers, and then tries the messages in any order. Some may be left for a later round.
 fn Melee.round(edit self, trouble: F64) {
   for name in everyone.filter(name => not @away.has(name)) {
-    for sent in @nodes[name].on_timer() { @in_flight.push((name, sent)) }
+    for sent in @nodes[name].on_timer(0) { @in_flight.push((name, sent)) }
   }
 
   while not @in_flight.is_empty() and not @rng.chance(trouble / 10.0) {
@@ -68,7 +68,7 @@ fn Melee.round(edit self, trouble: F64) {
 // Returns whether the message completed a handover or a release.
 fn Melee.deliver(edit self, sender: Name, sent: Outgoing) -> Bool {
   edit node = @nodes[sent.to]
-  for reply in node.receive(sender, sent.message) { @in_flight.push((sent.to, reply)) }
+  for reply in node.receive(0, sender, sent.message) { @in_flight.push((sent.to, reply)) }
   news = node.archive.bundle(@truth.chain.steps.size)
   is_news = @truth.absorb(news)
   if news.release is some(signed) and not @published.has(signed) {

@@ -5,12 +5,14 @@ import ./bundles { Bundle }
 import ./liars { Liar }
 import ./messages { Message, Outgoing, to_each, to_one }
 import ./rosters { Lineup, Name }
+import ./schedules { Schedule }
 import ./endorsements { SigningKey }
 
 type Delayed { due: Int, bundle: Bundle }
 
 pub type Mirror {
   maintainers: List<Name>,
+  schedule: Schedule,
   lag: Size,
   fetched: Archive,
   delayed: Deque<Delayed> = Deque(),
@@ -23,10 +25,11 @@ pub type Mirror {
 pub fn Mirror.new(
   founders: Lineup,
   take maintainers: List<Name>,
+  schedule: Schedule,
   lag: Size,
   take liar: Liar,
 ) -> Mirror {
-  Mirror { maintainers, lag, fetched: Archive(founders), served: Archive(founders), liar }
+  Mirror { maintainers, schedule, lag, fetched: Archive(founders), served: Archive(founders), liar }
 }
 
 pub fn Mirror.steal(edit self, take key: SigningKey) {
@@ -39,7 +42,7 @@ pub fn Mirror.on_timer(self) -> List<Outgoing> {
   to_each(@maintainers, :fetch(@fetched.chain.steps.size))
 }
 
-pub fn Mirror.receive(edit self, now: Int, sender: Name, message: Message) -> List<Outgoing> {
+pub fn Mirror.receive(edit self, now: Size, sender: Name, message: Message) -> List<Outgoing> {
   // Its lies only go into answers, which maintainers ignore.
   claim every sent in result { sent.message is :answer(_, _) }
 
@@ -50,7 +53,7 @@ pub fn Mirror.receive(edit self, now: Int, sender: Name, message: Message) -> Li
     }
     :query(poll, after) => {
       @catch_up(now)
-      to_one(sender, :answer(poll, @liar.answer(@served, after)))
+      to_one(sender, :answer(poll, @liar.answer(@served, after, @schedule.date_at(now))))
     }
     else => []
   }

@@ -1,6 +1,6 @@
 // A maintainer's key, locked up with the record of which successors it has endorsed. Whatever the
 // rest of the node does, it can't get two successors to one roster out of this module.
-import ./endorsements { Endorsement, SigningKey, Statement }
+import ./endorsements { Endorsement, Release, SigningKey, Statement }
 import ./rosters { Name, Roster }
 
 // The two statements name different successors to one roster.
@@ -29,6 +29,13 @@ pub unique type Signer {
   claim every method { @continues(old self) }
 
 pub spec fn Signer.has_signed(self, statement: Statement) -> Bool { @endorsed.has(statement) }
+
+// It has endorsed the release under this roster, with any date.
+pub spec fn Signer.has_backed(self, release: Release, roster_number: Int) -> Bool {
+  any statement in @endorsed {
+    statement is :release(backed, under, _) and backed == release and under == roster_number
+  }
+}
 
 pub spec fn Signer.is_bound_to(self, successor: Roster) -> Bool {
   any statement in @endorsed {

@@ -133,12 +133,14 @@ fn World.new(plan: Scenario, seed: Int) -> World {
       every fact: Fact { not maintainer.relies_on(fact) }
     }
 
-    world.maintainers[name] = Maintainer(SigningKey.issue(name), plan.founders, plan.maintainers)
+    world.maintainers[name] =
+      Maintainer(SigningKey.issue(name), plan.founders, plan.maintainers, plan.schedule)
   }
 
   for index, setup in plan.mirrors {
     liar = Liar(SigningKey.issue(setup.name), setup.lies, random.stream(seed, index + 1))
-    world.mirrors[setup.name] = Mirror(plan.founders, plan.maintainers, setup.lag, liar)
+    world.mirrors[setup.name] =
+      Mirror(plan.founders, plan.maintainers, plan.schedule, setup.lag, liar)
   }
 
   for setup in plan.clients {
@@ -172,7 +174,7 @@ fn World.apply(edit self, action: Action) {
   }
 }
 
-fn World.deliver_messages(edit self, now: Int) {
+fn World.deliver_messages(edit self, now: Size) {
   while @network.next_arrival(now) is some(delivery) {
     replies = @hand_to(delivery.recipient, now, delivery.sender, delivery.message)
     @network.send(now, delivery.recipient, replies)
@@ -182,22 +184,25 @@ fn World.deliver_messages(edit self, now: Int) {
 fn World.hand_to(
   edit self,
   node: Name,
-  now: Int,
+  now: Size,
   sender: Name,
   message: Message,
 ) -> List<Outgoing> {
   proved require is_true(@maintainers, sender, message)
   claim every sent in result { is_true(@maintainers, node, sent.message) }
 
-  if edit @maintainers.get(node) is some(maintainer) { return maintainer.receive(sender, message) }
+  if edit @maintainers.get(node) is some(maintainer) {
+    return maintainer.receive(now, sender, message)
+  }
+
   if edit @mirrors.get(node) is some(mirror) { return mirror.receive(now, sender, message) }
   @clients[node].receive(sender, message)
   []
 }
 
-fn World.fire_timers(edit self, now: Int) {
+fn World.fire_timers(edit self, now: Size) {
   for name, edit maintainer in @maintainers {
-    if @network.is_online(name) { @network.send(now, name, maintainer.on_timer()) }
+    if @network.is_online(name) { @network.send(now, name, maintainer.on_timer(now)) }
   }
 
   for name, mirror in @mirrors {

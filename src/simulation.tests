@@ -52,7 +52,11 @@ fn expect_recovery(seed: Int, storm: Storm = Storm {}) {
     expect client.ever_trusted.map(release => release.version).is_sorted()
     expect client.rejections.all(each => each.mirror == "thief" or each.rejected is :release(_, _))
     if verifier.accepted is some(signed) {
-      expect has_enough(latest, :release(signed.release, latest.number), signed.endorsements)
+      expect has_enough(
+        latest,
+        :release(signed.release, latest.number, signed.date),
+        signed.endorsements,
+      )
     }
   }
 }

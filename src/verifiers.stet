@@ -74,7 +74,7 @@ pub fn Verifier.trusted_release(self) -> Release? {
   // So it never rests on departed maintainers alone.
   claim if result is some(release) and @accepted is some(signed) {
     any endorsement in signed.endorsements {
-      endorsement.statement == :release(release, signed.roster_number)
+      endorsement.statement == :release(release, signed.roster_number, signed.date)
         and @chain.latest().lineup.members.has(endorsement.signer)
     }
   }
