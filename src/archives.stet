@@ -39,4 +39,6 @@ fn Archive.is_improved_by(self, signed: SignedRelease) -> Bool {
   signed.backing(@chain.steps[signed.roster_number - 1].roster).is_enough()
 }
 
-fn rank(signed: SignedRelease) -> (Int, Int) { (signed.release.version, signed.roster_number) }
+fn rank(signed: SignedRelease) -> (Int, Int, Int) {
+  (signed.release.version, signed.roster_number, signed.date)
+}

@@ -23,3 +23,12 @@ test "a release needs the backing of the roster that it names" {
   number = each(Int.min_value(), 0, 1, 2)
   expect not archive.absorb(Bundle { release: signed_release(alder, number, "cy dee") })
 }
+
+test "a later date renews a release, but doesn't bring back a lower version" {
+  var archive = Archive(founders.lineup)
+  expect archive.absorb(Bundle { release: signed_release(alder, 1, "ann bo", 100) })
+  expect archive.absorb(Bundle { release: signed_release(alder, 1, "ann bo", 200) })
+  expect not archive.absorb(Bundle { release: signed_release(alder, 1, "bo cy", each(100, 200)) })
+  expect archive.absorb(Bundle { release: signed_release(birch, 1, "ann bo", 100) })
+  expect not archive.absorb(Bundle { release: signed_release(alder, 1, "ann bo", 300) })
+}

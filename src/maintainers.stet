@@ -4,7 +4,8 @@
 //
 // A release takes two rounds: a threshold clears it, and then a threshold endorses it. Nobody who
 // has endorsed a successor does either, so once a handover is complete, the old roster clears
-// nothing. The next roster only inherits a release that was cleared.
+// nothing. The next roster only inherits a release that was cleared. If releases expire, the
+// sitting members endorse the newest one again in each period.
 import ./agreement { Campaign, Reply, Seat, Voter }
 import ./archives { Archive }
 import ./bundles { Bundle, SignedRelease }
@@ -267,7 +268,7 @@ pub fn Maintainer.on_timer(edit self, now: Size) -> List<Outgoing> {
   if @latest().has(@signer.name()) {
     @start_campaign()
     @start_clearance()
-    if not @term.is_giving_way { @start_release(now) }
+    if not @term.is_giving_way or @needs_new_date(@schedule.date_at(now)) { @start_release(now) }
     @term.is_giving_way = false
   }
 
@@ -335,15 +336,20 @@ fn Maintainer.clearance_due(self) -> Statement? {
   if is_newer(wanted, cleared) { :clearance(wanted) } else { none }
 }
 
-// The release that's owed, if it's the newest, or else one from a past roster. That has to be
-// renewed, since clients stop trusting it as its backers leave.
+// The release that's owed, if it's the newest, or else one from a past roster or period. That has
+// to be renewed, since clients stop trusting it as its backers leave, or when it expires.
 fn Maintainer.release_due(self, date: Size) -> Statement? {
   if @term.owed is some(owed) and is_newer(owed, @archive.release?.release) {
     return :release(owed, @number(), date)
   }
 
   newest = try @archive.release
-  if newest.roster_number < @number() { :release(newest.release, @number(), date) } else { none }
+  is_stale = newest.roster_number < @number() or @needs_new_date(date)
+  if is_stale { :release(newest.release, @number(), date) } else { none }
+}
+
+fn Maintainer.needs_new_date(self, date: Size) -> Bool {
+  @archive.release is some(newest) and newest.date < date
 }
 
 fn Maintainer.campaign_requests(self) -> List<Outgoing> {

@@ -158,3 +158,26 @@ test "a release is dated by when its endorsements are collected, and not when it
   team.run(now: 299)
   expect team.copy_at("fay") == (alder, 200)
 }
+
+fn team_with_alder() -> Team {
+  var team = new_team(every_100)
+  team.nodes["ann"].publish(alder)
+  team.run()
+  team
+}
+
+test "any threshold of the sitting members renews a release unasked, and no fewer" {
+  var team = team_with_alder()
+  team.run("ann dee eve fay", now: 100)
+  expect team.copy_at("fay") == (alder, 0)
+
+  team.run(each("ann bo fay", "bo cy fay"), now: 100)
+  expect team.copy_at("fay") == (alder, 100)
+  expect team.nodes["bo"].next_petition(199) is none
+}
+
+test "a renewal doesn't give way to a release that's only been asked for" {
+  var team = team_with_alder()
+  _ = team.nodes["bo"].receive(99, "ann", :business(1, :endorse(:clearance(birch))))
+  expect team.nodes["bo"].next_petition(100) == :release(alder, 1, 100)
+}

@@ -46,13 +46,14 @@ pub fn Mirror.receive(edit self, now: Size, sender: Name, message: Message) -> L
   // Its lies only go into answers, which maintainers ignore.
   claim every sent in result { sent.message is :answer(_, _) }
 
+  // This isn't left until a client asks, or renewals would pile up while they all sleep.
+  @catch_up(now)
   match message {
     :update(bundle) => {
       if @fetched.absorb(bundle) { @delayed.push_back(Delayed { due: now + @lag, bundle }) }
       []
     }
     :query(poll, after) => {
-      @catch_up(now)
       to_one(sender, :answer(poll, @liar.answer(@served, after, @schedule.date_at(now))))
     }
     else => []
