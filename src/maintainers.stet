@@ -24,7 +24,7 @@ type Term {
   campaign: Campaign? = none,
   succession: Petition? = none,
   clearance: Petition? = none,
-  release: Petition? = none,
+  releases: List<Petition> = [],  // for one release, with up to two dates, the earlier first
 
   // The newest release that a member has asked it to clear. This lapses with the term.
   asked: Release? = none,
@@ -72,7 +72,7 @@ pub type Maintainer {
 
   // It owes, and collects for, nothing lower than its roster inherited.
   claim not is_below(@term.owed, @inherited())
-  claim if @term.release is some(petition) {
+  claim every petition in @term.releases {
     petition.statement is :release(release, _, _) and not is_below(release, @inherited())
   }
 
@@ -182,7 +182,9 @@ pub spec fn Maintainer.relies_on(self, fact: Fact) -> Bool {
     }
     :cleared(release) => {
       @term.owed == release
-        or (@term.release?.statement is some(:release(due, _, _)) and due == release)
+        or (any petition in @term.releases {
+          petition.statement is :release(due, _, _) and due == release
+        })
         or @published.has(release)
         or any step in @archive.chain.steps { step.owed == release }
     }
@@ -276,7 +278,7 @@ pub fn Maintainer.on_timer(edit self, now: Size) -> List<Outgoing> {
     + @campaign_requests()
     + @petition_requests(@term.succession)
     + @petition_requests(@term.clearance)
-    + @petition_requests(@term.release)
+    + @release_requests()
 }
 
 pub fn Maintainer.receive(edit self, now: Size, sender: Name, message: Message) -> List<Outgoing> {
@@ -320,9 +322,19 @@ fn Maintainer.start_clearance(edit self) {
   if @term.clearance?.statement != due { @term.clearance = @petition_to_members(due) }
 }
 
+// The oldest unfinished petition stays open beside the present one. If each period started afresh,
+// a short one on a lossy network might never finish any.
 fn Maintainer.start_release(edit self, now: Size) {
-  due = @release_due(@schedule.date_at(now))
-  if @term.release?.statement != due { @term.release = @petition_to_members(due) }
+  @term.releases = @term.releases.filter(petition => @is_still_due(petition.statement))
+  due = @release_due(@schedule.date_at(now)) else return
+  if @term.releases.last()?.statement == due { return }
+
+  @term.releases.truncate(1)
+  @term.releases.push(Petition(due, @latest().lineup.members))
+}
+
+fn Maintainer.is_still_due(self, statement: Statement) -> Bool {
+  statement is :release(_, _, date) and @release_due(date) == statement
 }
 
 fn Maintainer.petition_to_members(self, due: Statement?) -> Petition? {
@@ -360,12 +372,20 @@ fn Maintainer.campaign_requests(self) -> List<Outgoing> {
 }
 
 fn Maintainer.petition_requests(self, open: Petition?) -> List<Outgoing> {
-  claim if open == @term.succession or open == @term.clearance or open == @term.release {
+  claim if open == @term.succession
+      or open == @term.clearance
+      or (open is some(petition) and @term.releases.has(petition)) {
     @means(result)
   }
 
   petition = open else return []
   to_each(petition.awaited, @message(:endorse(petition.statement)))
+}
+
+fn Maintainer.release_requests(self) -> List<Outgoing> {
+  claim @means(result)
+
+  @term.releases.flat_map(petition => @petition_requests(petition))
 }
 
 fn Maintainer.do_business(
@@ -506,10 +526,11 @@ fn Maintainer.collect(
       @term.clearance = none
       @term.owed = newer(@term.owed, release)
       @start_release(now)
-      @petition_requests(@term.release)
+      @release_requests()
     }
     :release(release, roster_number, date) => {
-      edit petition = @term.release else return []
+      edit petition =
+        @term.releases.first_where(open => open.statement == endorsement.statement) else return []
       if not petition.add(endorsement) { return [] }
 
       signed = SignedRelease { release, endorsements: petition.endorsements, roster_number, date }

@@ -181,3 +181,29 @@ test "a renewal doesn't give way to a release that's only been asked for" {
   _ = team.nodes["bo"].receive(99, "ann", :business(1, :endorse(:clearance(birch))))
   expect team.nodes["bo"].next_petition(100) == :release(alder, 1, 100)
 }
+
+// ann's timer fires, and only this member's reply gets through.
+fn Team.let_ann_reach(edit self, member: Name, now: Size) {
+  for sent in @nodes["ann"].on_timer(now).filter(sent => sent.to == member) {
+    for reply in @nodes[member].receive(now, "ann", sent.message) {
+      _ = @nodes["ann"].receive(now, member, reply.message)
+    }
+  }
+}
+
+test "a release is published and renewed even if each endorsement takes longer than a lifetime" {
+  var team = new_team(every_100)
+  team.nodes["ann"].publish(alder)
+  for index, member in names("ann bo ann bo") { team.let_ann_reach(member, 1000 * index) }
+  expect team.copy_at("ann") == (alder, 1000)
+
+  for index, member in names("ann ann ann bo") { team.let_ann_reach(member, 4000 + 1000 * index) }
+  expect team.copy_at("ann") == (alder, 4000)
+}
+
+test "a renewal that an outage held up doesn't delay the present one" {
+  var team = team_with_alder()
+  for now in [100, 200, 900] { team.let_ann_reach("ann", now) }
+  team.let_ann_reach("bo", 900)
+  expect team.copy_at("ann") == (alder, 900)
+}
