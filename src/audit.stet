@@ -4,15 +4,29 @@ import ./clients { Client }
 import ./endorsements { Release }
 import ./rosters { Roster }
 import ./scenario { Scenario }
+import ./schedules { Schedule }
 import ./simulation { World }
 
-pub type Verdict = up_to_date | behind | halted | false_roster(Roster) | false_release(Release)
+pub type Verdict =
+  | up_to_date
+  | behind
+  | expired
+  | halted
+  | false_roster(Roster)
+  | false_release(Release)
 
 pub fn Verdict.is_deceived(self) -> Bool { self is :false_roster(_) | :false_release(_) }
 
-pub type Truth { pub readonly archive: Archive, releases: Set<Release> }
+pub type Truth {
+  pub readonly archive: Archive,
+  releases: Set<Release>,
+  pub readonly schedule: Schedule,
+  pub readonly end: Size,
+}
 
 pub fn Truth.new(plan: Scenario, world: World) -> Truth {
+  claim result.end == plan.end
+
   // The real releases are just those that the maintainers published.
   claim every release: Release {
     result.releases.has(release)
@@ -33,7 +47,7 @@ pub fn Truth.new(plan: Scenario, world: World) -> Truth {
     releases.add_all(maintainer.published)
   }
 
-  Truth { archive, releases }
+  Truth { archive, releases, schedule: plan.schedule, end: plan.end }
 }
 
 // It has accepted a roster that the maintainers didn't, or ever trusted a release that isn't real.
@@ -46,11 +60,16 @@ pub spec fn Truth.contradicts(self, client: Client) -> Bool {
 pub fn Truth.judge(self, client: Client) -> Verdict {
   claim result.is_deceived() == @contradicts(client)
   claim (result is :halted) == (not @contradicts(client) and client.verifier.fork is not none)
+  claim (result is :expired)
+    == (not @contradicts(client)
+      and client.verifier.fork is none
+      and client.verifier.has_expired(@end))
   claim (result is :up_to_date)
     == (not @contradicts(client)
       and client.verifier.fork is none
+      and not client.verifier.has_expired(@end)
       and client.verifier.chain.steps.size == @archive.chain.steps.size
-      and client.verifier.trusted_release() == @archive.release?.release)
+      and client.verifier.backed_release() == @archive.release?.release)
 
   verifier = client.verifier
   for at, step in verifier.chain.steps {
@@ -66,6 +85,7 @@ pub fn Truth.judge(self, client: Client) -> Verdict {
   }
 
   if verifier.fork is not none { return :halted }
+  if verifier.has_expired(@end) { return :expired }
   if verifier.chain.latest() != @archive.chain.latest() { return :behind }
-  if verifier.trusted_release() == @archive.release?.release { :up_to_date } else { :behind }
+  if verifier.backed_release() == @archive.release?.release { :up_to_date } else { :behind }
 }

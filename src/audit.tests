@@ -23,7 +23,7 @@ test "a client that was deceived for a while is reported, though it has recovere
     """)
   world = simulation.run(plan, 1)
   laptop = world.clients["laptop"]
-  expect laptop.verifier.trusted_release() == Release { version: 5, name: "elm" }
+  expect laptop.verifier.trusted_release(plan.end) == Release { version: 5, name: "elm" }
   expect Truth(plan, world).judge(laptop)
     == :false_release(Release { version: 1, name: "backdoor" })
 }
@@ -48,7 +48,7 @@ test "a handover cures a client that took a forged release, whose version is as 
     """)
   world = simulation.run(plan, 1)
   laptop = world.clients["laptop"]
-  expect laptop.verifier.trusted_release()?.name == real
+  expect laptop.verifier.trusted_release(plan.end)?.name == real
   expect Truth(plan, world).judge(laptop)
     == :false_release(Release { version: 2, name: "backdoor" })
 }
@@ -156,7 +156,8 @@ fn coup_against(sitting: Roster) -> Roster { roster(sitting.number + 1, "usurper
 // What has to become of a client, worked out from what it knew before the theft.
 fn Heist.fate(self, target: Target) -> Verdict {
   (known, latest) = (@known_to(target), @latest())
-  missed_nothing = known == latest and @before[target.name].verifier.trusted_release() == @newest
+  missed_nothing =
+    known == latest and @before[target.name].verifier.trusted_release(calm_until) == @newest
   match target {
     :offered_a_fork if @controls(known) and known != latest => :halted
     :offered_a_fork if @controls(latest) => :false_roster(coup_against(latest))
@@ -172,7 +173,7 @@ fn Heist.fate(self, target: Target) -> Verdict {
 fn Heist.expect_halt(self) {
   known = @known_to(:offered_a_fork)
   verifier = @after[Target.offered_a_fork.name].verifier
-  expect verifier.chain.latest() == known and verifier.trusted_release() is none
+  expect verifier.chain.latest() == known and verifier.trusted_release(@truth.end) is none
   expect verifier.fork is some(fork)
     and Set.of([fork.one, fork.other]) == Set.of([@history[known.number], coup_against(known)])
 }
@@ -184,7 +185,7 @@ fn Heist.expect_refusal(self) {
     ReleaseRefusal.too_few_backers(tally, @loot.filter(name => not latest.has(name)).sorted())
   client = @after[Target.offered_a_fake.name]
   expect client.rejections.has(Rejection { mirror: "forger", rejected: :release(@fake(), reason) })
-  expect client.verifier.trusted_release() == @newest
+  expect client.verifier.trusted_release(@truth.end) == @newest
 }
 
 fn Heist.expect_every_fate(self) {
@@ -194,7 +195,7 @@ fn Heist.expect_every_fate(self) {
 
   // Even if it was deceived first, keys that no longer make a threshold can't hold it back.
   if not @controls(@latest()) {
-    expect @after[Target.rescued.name].verifier.trusted_release() == @newest
+    expect @after[Target.rescued.name].verifier.trusted_release(@truth.end) == @newest
   }
 }
 
@@ -239,6 +240,33 @@ test "on a lossy network, only a threshold of stolen keys halts or deceives a cl
       :false_release(_) => expect passed.any(each => heist.controls(each))
       :up_to_date => expect client.verifier.chain.latest() == heist.latest()
       :behind => expect not target.mirrors.contains("honest")
+      :expired => panic("a heist's releases last forever")
     }
   }
+}
+
+test "an expired release outranks being behind, but not a halt or a deception" {
+  plan = scenario.parse("""
+    maintainers ann bo
+    founders 1 of ann
+    releases renew every 100 and last 250
+    mirror hub
+    mirror ice lies freeze
+    mirror thief lies usurp
+    client kiosk uses ice
+    client laptop uses hub thief
+    client captive uses thief
+    at 0 ann releases 1 alder
+    at 50 laptop sleeps
+    at 60 ann proposes 1 of bo
+    at 100 thief steals ann
+    at 110 laptop wakes
+    at 150 thief sleeps
+    end 500
+    """)
+  world = simulation.run(plan, 1)
+  truth = Truth(plan, world)
+  expect world.clients.all((_, client) => client.verifier.has_expired(500))
+  expect world.clients.map((_, client) => truth.judge(client))
+    == [:expired, :halted, :false_roster(roster(2, "thief"))]
 }

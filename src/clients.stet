@@ -2,6 +2,7 @@
 import ./endorsements { Release }
 import ./messages { Message, Outgoing, to_each }
 import ./rosters { Lineup, Name }
+import ./schedules { Schedule }
 import ./verifiers { Answer, Rejection, Verifier }
 
 // Once one mirror has answered, a silent one is asked this many more times before it's left out.
@@ -12,6 +13,7 @@ type Poll { id: Int, retries: Int = 0, answers: List<Answer> = [] }
 pub type Client {
   mirrors: List<Name>,
   poll: Poll = Poll { id: 1 },
+  judged_at: Size = 0,  // the tick of the last poll that it judged
   pub readonly verifier: Verifier,
 
   // Each different rejection, in the order that they first happened.
@@ -22,10 +24,10 @@ pub type Client {
 
   // The audit rests on `ever_trusted`. It has whatever is trusted at any moment, loses nothing, and
   // gains nothing else.
-  claim if @verifier.trusted_release() is some(release) { @ever_trusted.has(release) }
+  claim if @verifier.backed_release() is some(release) { @ever_trusted.has(release) }
   claim every method {
     every release in @ever_trusted {
-      (old @ever_trusted).has(release) or @verifier.trusted_release() == release
+      (old @ever_trusted).has(release) or @verifier.trusted_release(@judged_at) == release
     }
   }
 
@@ -37,37 +39,37 @@ pub spec fn Client.continues(self, earlier: Client) -> Bool {
     and every release in earlier.ever_trusted { @ever_trusted.has(release) }
 }
 
-pub fn Client.new(founders: Lineup, take mirrors: List<Name>) -> Client {
-  claim result.verifier.knows_only(founders)
+pub fn Client.new(founders: Lineup, take mirrors: List<Name>, schedule: Schedule) -> Client {
+  claim result.verifier.knows_only(founders) and result.verifier.schedule == schedule
 
-  Client { mirrors, verifier: Verifier(founders) }
+  Client { mirrors, verifier: Verifier(founders, schedule) }
 }
 
-pub fn Client.on_timer(edit self) -> List<Outgoing> {
+pub fn Client.on_timer(edit self, now: Size) -> List<Outgoing> {
   // A silent mirror can only hold up the others' answers for so long.
   claim if old @poll.retries == max_retries {
-    @verifier.has_judged(old @verifier, old @poll.answers)
+    @verifier.has_judged(old @verifier, old @poll.answers, now)
   } else {
     @verifier == old @verifier
       and @poll.answers == old @poll.answers
       and (@poll.answers.is_empty() or @poll.retries > old @poll.retries)
   }
 
-  if @poll.retries == max_retries { @finish_poll() }
+  if @poll.retries == max_retries { @finish_poll(now) }
 
   // An outage mustn't use up the retries, or the first mirror to get through would be heard alone.
   if not @poll.answers.is_empty() { @poll.retries += 1 }
   to_each(@silent_mirrors(), :query(@poll.id, @verifier.chain.steps.size))
 }
 
-pub fn Client.receive(edit self, sender: Name, message: Message) {
+pub fn Client.receive(edit self, now: Size, sender: Name, message: Message) {
   // Each mirror's first answer to the poll is kept, and they're judged together once all are in.
   claim if message is :answer(poll, bundle) and poll == old @poll.id and (old self).awaits(sender) {
     answers = old @poll.answers + [Answer { mirror: sender, bundle }]
     if any mirror in @mirrors { mirror != sender and (old self).awaits(mirror) } {
       @poll.answers == answers and @poll.retries == old @poll.retries and @verifier == old @verifier
     } else {
-      @verifier.has_judged(old @verifier, answers)
+      @verifier.has_judged(old @verifier, answers, now)
     }
   } else {
     identical(self, old self)
@@ -77,7 +79,7 @@ pub fn Client.receive(edit self, sender: Name, message: Message) {
   if poll != @poll.id or not @silent_mirrors().has(sender) { return }
 
   @poll.answers.push(Answer { mirror: sender, bundle })
-  if @silent_mirrors().is_empty() { @finish_poll() }
+  if @silent_mirrors().is_empty() { @finish_poll(now) }
 }
 
 // Answers from before the machine went offline may be years old, so it starts again.
@@ -100,10 +102,11 @@ fn Client.silent_mirrors(self) -> List<Name> {
   @mirrors.filter(mirror => not @poll.answers.any(answer => answer.mirror == mirror))
 }
 
-fn Client.finish_poll(edit self) {
-  claim @verifier.has_judged(old @verifier, old @poll.answers)
+fn Client.finish_poll(edit self, now: Size) {
+  claim @verifier.has_judged(old @verifier, old @poll.answers, now)
 
-  @rejections.extend(@verifier.review(@poll.answers))
-  if @verifier.trusted_release() is some(release) { @ever_trusted.add(release) }
+  @rejections.extend(@verifier.review(now, @poll.answers))
+  @judged_at = now
+  if @verifier.trusted_release(now) is some(release) { @ever_trusted.add(release) }
   @poll = Poll { id: @poll.id + 1 }
 }

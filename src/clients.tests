@@ -1,7 +1,7 @@
 import ./bundles { Bundle }
 import ./fixtures { alder, birch, founders, names, signed_release, third, to_second, to_third }
 
-fn new_client() -> Client { Client(founders.lineup, names("honest liar")) }
+fn new_client() -> Client { Client(founders.lineup, names("honest liar"), :forever) }
 
 fn the_truth() -> Bundle {
   Bundle { handovers: [to_second(), to_third()], release: signed_release(alder, 3, "dee eve") }
@@ -11,37 +11,37 @@ fn the_lie() -> Bundle { Bundle { release: signed_release(birch, 1, "ann bo") } 
 
 test "a client trusts nothing until every mirror has answered" {
   var client = new_client()
-  expect client.on_timer() == to_each(names("honest liar"), :query(1, 1))
+  expect client.on_timer(0) == to_each(names("honest liar"), :query(1, 1))
 
   // Neither a repeat nor a stranger stands in for the silent mirror.
-  for sender in names("liar liar stranger") { client.receive(sender, :answer(1, the_lie())) }
+  for sender in names("liar liar stranger") { client.receive(0, sender, :answer(1, the_lie())) }
   expect client.verifier.accepted is none
-  expect client.on_timer() == to_each(names("honest"), :query(1, 1))
+  expect client.on_timer(0) == to_each(names("honest"), :query(1, 1))
 
-  client.receive("honest", :answer(1, the_truth()))
-  expect client.verifier.trusted_release() == alder
+  client.receive(0, "honest", :answer(1, the_truth()))
+  expect client.verifier.trusted_release(0) == alder
   expect client.rejections.map(rejection => rejection.mirror) == names("liar")
-  expect client.on_timer() == to_each(names("honest liar"), :query(2, 3))
+  expect client.on_timer(0) == to_each(names("honest liar"), :query(2, 3))
 }
 
 test "a silent mirror gets all of its retries, even after an outage, and is then left out" {
   var client = new_client()
-  for _ in 0..each(1..20) { _ = client.on_timer() }
-  client.receive("honest", :answer(1, the_truth()))
+  for _ in 0..each(1..20) { _ = client.on_timer(0) }
+  client.receive(0, "honest", :answer(1, the_truth()))
   for _ in 0..8 {
-    expect client.on_timer() == to_each(names("liar"), :query(1, 1))
+    expect client.on_timer(0) == to_each(names("liar"), :query(1, 1))
   }
 
-  expect client.on_timer() == to_each(names("honest liar"), :query(2, 3))
+  expect client.on_timer(0) == to_each(names("honest liar"), :query(2, 3))
   expect client.verifier.chain.latest() == third
 }
 
 test "answers from before an absence are forgotten" {
   var client = new_client()
-  client.receive("honest", :answer(1, Bundle {}))
+  client.receive(0, "honest", :answer(1, Bundle {}))
   client.on_return()
-  client.receive("honest", :answer(1, Bundle {}))
-  client.receive("liar", :answer(2, the_lie()))
+  client.receive(0, "honest", :answer(1, Bundle {}))
+  client.receive(0, "liar", :answer(2, the_lie()))
   expect client.verifier.accepted is none
-  expect client.on_timer() == to_each(names("honest"), :query(2, 1))
+  expect client.on_timer(0) == to_each(names("honest"), :query(2, 1))
 }

@@ -17,13 +17,13 @@ fn full_archive(release: Frozen<SignedRelease>?) -> Archive {
 }
 
 fn Verifier.hear(edit self, bundle: Bundle) -> List<Rejected> {
-  @review([Answer { mirror: "evil", bundle }]).map(rejection => rejection.rejected)
+  @review(0, [Answer { mirror: "evil", bundle }]).map(rejection => rejection.rejected)
 }
 
 fn told_to_a_new_client(lie: Lie) -> List<Rejected> {
-  var liar = liar_with_anns_key(lie), verifier = Verifier(founders.lineup)
+  var liar = liar_with_anns_key(lie), verifier = Verifier(founders.lineup, :forever)
   rejected = verifier.hear(liar.answer(full_archive(none), 1, 0))
-  expect verifier == Verifier(founders.lineup)
+  expect verifier == Verifier(founders.lineup, :forever)
   rejected
 }
 
@@ -57,7 +57,7 @@ test "a thief signs under the newest roster that the client knows, even one that
 }
 
 test "a client that's up to date can't be rewound" {
-  var liar = liar_with_anns_key(:rewind), verifier = Verifier(founders.lineup)
+  var liar = liar_with_anns_key(:rewind), verifier = Verifier(founders.lineup, :forever)
   _ = liar.answer(full_archive(signed_release(alder, 3, "dee eve")), 1, 0)
   archive = full_archive(signed_release(birch, 3, "dee eve"))
   expect verifier.hear(archive.bundle(1)).is_empty()

@@ -113,11 +113,11 @@ test "nobody who has left starts a release, and the newest is renewed" (seed: u3
 
 // The client learns the chain a step at a time. At each, a mirror replays releases in any order.
 fn Melee.expect_no_rollback(edit self) {
-  var verifier = Verifier(founders.lineup), versions = List<Int>()
+  var verifier = Verifier(founders.lineup, :forever), versions = List<Int>()
   for step in @truth.chain.steps {
     for signed in @rng.sample(@published, @published.size / 2) {
       bundle = Bundle { handovers: [step], release: signed }
-      _ = verifier.review([Answer { mirror: "liar", bundle }])
+      _ = verifier.review(0, [Answer { mirror: "liar", bundle }])
       if verifier.accepted is some(held) { versions.push(held.release.version) }
     }
   }

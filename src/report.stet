@@ -1,5 +1,6 @@
 // Puts into words how far the maintainers got, and what each client accepted and rejected.
 import ./audit { Truth, Verdict }
+import ./bundles { SignedRelease }
 import ./chains { Refusal }
 import ./clients { Client }
 import ./endorsements { Release, Tally }
@@ -11,7 +12,7 @@ pub fn render(world: World, truth: Truth) -> Text {
   var sections: List<Text> = [section("maintainers", maintainer_lines(world, truth))]
   for name, client in world.clients {
     heading = "client {name}: {verdict_text(truth.judge(client))}"
-    sections.push(section(heading, client_lines(client)))
+    sections.push(section(heading, client_lines(client, truth)))
   }
 
   sections.join("\n")
@@ -25,7 +26,9 @@ fn maintainer_lines(world: World, truth: Truth) -> List<Text> {
   reached = truth.archive.chain.latest()
   published = truth.archive.release?.release
   var lines: List<Text> = ["reached {roster_text(reached)}"]
-  if published is some(release) { lines.push("published {release_text(release)}") }
+  if truth.archive.release is some(signed) {
+    lines.push("published {copy_text(signed.value, truth)}")
+  }
 
   // The maintainers never endorse different successors, so any one of them can say which it is.
   for _, maintainer in world.maintainers {
@@ -52,27 +55,34 @@ fn verdict_text(verdict: Verdict) -> Text {
   match verdict {
     :up_to_date => "up to date"
     :behind => "behind"
+    :expired => "expired"
     :halted => "halted"
     :false_roster(roster) => "DECEIVED into accepting {roster_text(roster)}"
     :false_release(release) => "DECEIVED into trusting {release_text(release)}"
   }
 }
 
-fn client_lines(client: Client) -> List<Text> {
+fn client_lines(client: Client, truth: Truth) -> List<Text> {
   verifier = client.verifier
   var lines = verifier.chain.steps.map(step => "accepted {roster_text(step.roster)}")
   if verifier.fork is some(fork) {
     lines.push("halted at a fork between {roster_text(fork.one)} and {roster_text(fork.other)}")
   }
 
-  lines.push(trust_line(verifier))
+  lines.push(trust_line(verifier, truth))
   lines + client.rejections.map(rejection_line)
 }
 
-fn trust_line(verifier: Verifier) -> Text {
-  if verifier.trusted_release() is some(release) { return "trusts {release_text(release)}" }
+fn trust_line(verifier: Verifier, truth: Truth) -> Text {
   signed = verifier.accepted else return "trusts no release"
-  "no longer trusts {release_text(signed.release)}"
+  verb = if verifier.trusted_release(truth.end) is none { "no longer trusts" } else { "trusts" }
+  "{verb} {copy_text(signed.value, truth)}"
+}
+
+fn copy_text(signed: SignedRelease, truth: Truth) -> Text {
+  expiry = truth.schedule.expiry(signed.date) else return release_text(signed.release)
+  verb = if truth.schedule.has_expired(signed.date, truth.end) { "expired" } else { "expires" }
+  "{release_text(signed.release)}, {verb} at {expiry}"
 }
 
 fn rejection_line(rejection: Rejection) -> Text {
@@ -100,6 +110,7 @@ fn release_reason(reason: ReleaseRefusal) -> Text {
       "{shortfall(tally, "current")} (departed: {departed.join(" ")})"
     }
     :needs_roster(number) => "needs roster {number}"
+    :expired => "expired"
     :not_newer(accepted) => "not newer than release {accepted}"
     :chain_is_forked => "the chain is forked"
   }

@@ -144,7 +144,7 @@ fn World.new(plan: Scenario, seed: Int) -> World {
   }
 
   for setup in plan.clients {
-    world.clients[setup.name] = Client(plan.founders, setup.mirrors)
+    world.clients[setup.name] = Client(plan.founders, setup.mirrors, plan.schedule)
   }
 
   world
@@ -196,7 +196,7 @@ fn World.hand_to(
   }
 
   if edit @mirrors.get(node) is some(mirror) { return mirror.receive(now, sender, message) }
-  @clients[node].receive(sender, message)
+  @clients[node].receive(now, sender, message)
   []
 }
 
@@ -210,6 +210,6 @@ fn World.fire_timers(edit self, now: Size) {
   }
 
   for name, edit client in @clients {
-    if @network.is_online(name) { @network.send(now, name, client.on_timer()) }
+    if @network.is_online(name) { @network.send(now, name, client.on_timer(now)) }
   }
 }

@@ -47,7 +47,7 @@ fn expect_recovery(seed: Int, storm: Storm = Storm {}) {
   for _, client in world.clients {
     verifier = client.verifier
     expect verifier.chain.steps.map(step => step.roster) == steps.map(step => step.roster)
-    expect verifier.trusted_release() == archive.release?.release
+    expect verifier.trusted_release(plan.end) == archive.release?.release
     expect client.ever_trusted.all(release => release.name != "backdoor")
     expect client.ever_trusted.map(release => release.version).is_sorted()
     expect client.rejections.all(each => each.mirror == "thief" or each.rejected is :release(_, _))
@@ -100,5 +100,5 @@ test "telling a node to be as it already is changes nothing" (seed: u32) {
 test "a release that only reached a mirror survives its publisher's return, or is replaced" {
   (rescue, trusted) = each(("ann wakes", "birch"), ("dee releases 3 cedar", "cedar"))
   plan = scenario.parse("{stranded_release}\nat 900 {rescue}")
-  expect run(plan, 1).clients["laptop"].verifier.trusted_release()?.name == trusted
+  expect run(plan, 1).clients["laptop"].verifier.trusted_release(plan.end)?.name == trusted
 }

@@ -3,6 +3,7 @@ import ./bundles { Bundle, SignedRelease }
 import ./chains { Chain, Handover, Refusal, follows, refusal }
 import ./endorsements { Release, Tally }
 import ./rosters { Lineup, Name, Roster }
+import ./schedules { Schedule }
 
 pub data Answer { mirror: Name, bundle: Bundle }
 
@@ -36,6 +37,7 @@ pub data Fork { one: Roster, other: Roster }
 pub type ReleaseRefusal =
   | too_few_backers(Tally, departed: List<Name>)
   | needs_roster(number: Int)
+  | expired
   | not_newer(accepted: Int)
   | chain_is_forked
 
@@ -43,10 +45,11 @@ pub type Rejected = roster(Roster, Refusal) | release(Release, ReleaseRefusal)
 pub data Rejection { mirror: Name, rejected: Rejected }
 
 pub type Verifier {
+  pub readonly schedule: Schedule,
   pub readonly chain: Chain,
   pub readonly fork: Fork? = none,
 
-  // This is kept even after its backers have left, so that no mirror can bring back an older one.
+  // This is kept even once it's no longer trusted, so that no mirror can bring back an older one.
   pub readonly accepted: Frozen<SignedRelease>? = none,
 }
   // What it holds is under a roster that it has verified. If that's the newest, they backed it.
@@ -55,17 +58,35 @@ pub type Verifier {
       and (held.roster_number < @chain.steps.size or held.is_backed_by(@chain.latest()))
   }
 
-pub fn Verifier.new(take founders: Lineup) -> Verifier {
-  claim result.knows_only(old founders)
+pub fn Verifier.new(take founders: Lineup, schedule: Schedule) -> Verifier {
+  claim result.knows_only(old founders) and result.schedule == schedule
 
-  Verifier { chain: Chain(founders) }
+  Verifier { schedule, chain: Chain(founders) }
 }
 
 pub spec fn Verifier.knows_only(self, founders: Lineup) -> Bool {
   @chain.starts_with(founders) and @chain.steps.size == 1 and @fork is none and @accepted is none
 }
 
-pub fn Verifier.trusted_release(self) -> Release? {
+pub fn Verifier.trusted_release(self, now: Size) -> Release? {
+  // It's trusted for as long as it's backed and less than a lifetime old, and no longer.
+  claim if @schedule is :expiring(renewal)
+      and @accepted is some(held)
+      and now >= held.date + renewal.lifetime {
+    result is none
+  } else {
+    result == @backed_release()
+  }
+
+  if @has_expired(now) { none } else { @backed_release() }
+}
+
+pub fn Verifier.has_expired(self, now: Size) -> Bool {
+  @accepted is some(held) and @schedule.has_expired(held.date, now)
+}
+
+// The release that it would trust if dates didn't matter.
+pub fn Verifier.backed_release(self) -> Release? {
   // A threshold of the newest roster endorsed it.
   claim if result is some(release) {
     @accepted is some(signed) and signed.release == release and signed.is_backed_by(@chain.latest())
@@ -93,19 +114,20 @@ pub fn Verifier.trusted_release(self) -> Release? {
 // No roster has been replaced, it still holds a release if it did, and a halt is for good.
 pub spec fn Verifier.continues(self, earlier: Verifier) -> Bool {
   @chain.continues(earlier.chain)
+    and @schedule == earlier.schedule
     and (earlier.fork is none or self == earlier)
     and (earlier.accepted is none or @accepted is not none)
 }
 
 // How a verifier stands to its `earlier` self once it has reviewed these answers.
-pub spec fn Verifier.has_judged(self, earlier: Verifier, answers: [Answer]) -> Bool {
+pub spec fn Verifier.has_judged(self, earlier: Verifier, answers: [Answer], now: Size) -> Bool {
   @continues(earlier)
     and @only_halted_at_a_fork(earlier, answers)
     and @took_every_valid_step(earlier, answers)
-    and @took_the_best_release(earlier, answers)
-    and @took_any_renewal(answers)
-    and @took_no_stale_release(earlier)
-    and @only_fell_for_a_later_roster(earlier, answers)
+    and @took_the_best_release(earlier, answers, now)
+    and @took_any_renewal(answers, now)
+    and @took_no_stale_release(earlier, now)
+    and @only_fell_for_a_later_roster(earlier, answers, now)
 }
 
 // If it has newly halted, the answers held two different valid successors to its latest roster.
@@ -130,11 +152,13 @@ pub spec fn Verifier.took_every_valid_step(self, earlier: Verifier, answers: [An
   }
 }
 
-// A threshold of its newest roster backs the offer, which is under a roster that it has verified.
-pub spec fn Verifier.can_rely_on(self, offer: SignedRelease) -> Bool {
+// A threshold of its newest roster backs the offer, which is under a roster that it has verified,
+// and hasn't expired.
+pub spec fn Verifier.can_rely_on(self, offer: SignedRelease, now: Size) -> Bool {
   @fork is none
     and offer.is_backed_by(@chain.latest())
     and 1 <= offer.roster_number <= @chain.steps.size
+    and not @schedule.has_expired(offer.date, now)
 }
 
 // The offer is under a later roster than the accepted release, is that release, or is a higher one.
@@ -147,32 +171,40 @@ pub spec fn Verifier.is_no_rollback(self, offer: SignedRelease) -> Bool {
 }
 
 // Unless it has halted, it trusts a release that's as new as any good one among the answers.
-pub spec fn Verifier.took_the_best_release(self, earlier: Verifier, answers: [Answer]) -> Bool {
+pub spec fn Verifier.took_the_best_release(
+  self,
+  earlier: Verifier,
+  answers: [Answer],
+  now: Size,
+) -> Bool {
   every answer in answers {
     if answer.bundle.release is some(offer)
-        and @can_rely_on(offer.value)
+        and @can_rely_on(offer.value, now)
         and earlier.is_no_rollback(offer.value) {
       @trusts_as_new_as(offer.value)
     }
   }
 }
 
-// Whatever it held before, it trusts a release that's as new as any that its newest roster has
-// endorsed under its own number. So nothing that the departed have signed can stand in the way.
-pub spec fn Verifier.took_any_renewal(self, answers: [Answer]) -> Bool {
+// Whatever it held before, it trusts a release that's as new as any unexpired one that its newest
+// roster has endorsed under its own number. So nothing that the departed have signed can stand in
+// the way.
+pub spec fn Verifier.took_any_renewal(self, answers: [Answer], now: Size) -> Bool {
   every answer in answers {
     if @fork is none
         and answer.bundle.release is some(offer)
         and offer.roster_number == @chain.steps.size
-        and offer.is_backed_by(@chain.latest()) {
+        and offer.is_backed_by(@chain.latest())
+        and not @schedule.has_expired(offer.date, now) {
       @trusts_at_least(offer.release.version)
     }
   }
 }
 
-// A newly accepted release is backed by the roster that it has ended up at, not one that it passed.
-pub spec fn Verifier.took_no_stale_release(self, earlier: Verifier) -> Bool {
-  @accepted == earlier.accepted or (@accepted is some(held) and held.is_backed_by(@chain.latest()))
+// A newly accepted release hasn't expired, and is backed by the roster that it has ended up at, not
+// one that it passed.
+pub spec fn Verifier.took_no_stale_release(self, earlier: Verifier, now: Size) -> Bool {
+  @accepted == earlier.accepted or (@accepted is some(held) and @can_rely_on(held.value, now))
 }
 
 // Its version only falls if a higher one that it held or was offered is under an earlier roster
@@ -181,15 +213,16 @@ pub spec fn Verifier.only_fell_for_a_later_roster(
   self,
   earlier: Verifier,
   answers: [Answer],
+  now: Size,
 ) -> Bool {
   if earlier.accepted is some(before)
-      and @accepted is some(now)
-      and now.release.version < before.release.version {
-    before.roster_number < now.roster_number or any answer in answers {
+      and @accepted is some(held)
+      and held.release.version < before.release.version {
+    before.roster_number < held.roster_number or any answer in answers {
       answer.bundle.release is some(offer)
-        and @can_rely_on(offer.value)
-        and offer.roster_number < now.roster_number
-        and offer.release.version > now.release.version
+        and @can_rely_on(offer.value, now)
+        and offer.roster_number < held.roster_number
+        and offer.release.version > held.release.version
     }
   }
 }
@@ -207,8 +240,8 @@ pub spec fn Verifier.trusts_as_new_as(self, offer: SignedRelease) -> Bool {
 
 // Judges the answers to one question, which asked for the rosters after the latest. The whole chain
 // comes first, so that a single honest answer exposes a release whose backers have since left.
-pub fn Verifier.review(edit self, answers: [Answer]) -> List<Rejection> {
-  claim @has_judged(old self, answers)
+pub fn Verifier.review(edit self, now: Size, answers: [Answer]) -> List<Rejection> {
+  claim @has_judged(old self, answers, now)
 
   var rejections = @follow_chain(answers)
   offers = answers.filter_map(answer => (answer.mirror, try answer.bundle.release))
@@ -217,13 +250,14 @@ pub fn Verifier.review(edit self, answers: [Answer]) -> List<Rejection> {
 
   for _at, (mirror, signed) in reverse by_version {
     invariant @chain == followed.chain and @fork == followed.fork and @continues(followed)
-    invariant @took_no_stale_release(followed) and @only_fell_for_a_later_roster(followed, answers)
+    invariant @took_no_stale_release(followed, now)
+      and @only_fell_for_a_later_roster(followed, answers, now)
 
     // Once it has taken an offer, the rest are no higher, so only a later roster's can displace it.
     invariant @accepted == followed.accepted
       or any (_, offer) in by_version[_at..] { @accepted == offer }
     invariant every (_, offer) in by_version[_at..] {
-      if @can_rely_on(offer.value)
+      if @can_rely_on(offer.value, now)
           and (followed.is_no_rollback(offer.value) or offer.roster_number == @chain.steps.size) {
         @trusts_as_new_as(offer.value)
           and @accepted is some(held)
@@ -232,7 +266,7 @@ pub fn Verifier.review(edit self, answers: [Answer]) -> List<Rejection> {
       }
     }
 
-    @accept_release(signed) catch reason {
+    @accept_release(now, signed) catch reason {
       rejections.push(Rejection { mirror, rejected: :release(signed.release, reason) })
     }
   }
@@ -326,8 +360,8 @@ fn Verifier.advance(edit self, valid: [Frozen<Handover>]) {
   }
 }
 
-fn Verifier.accept_release(edit self, signed: Frozen<SignedRelease>) {
-  claim succeeds == (@can_rely_on(signed.value) and (old self).is_no_rollback(signed.value))
+fn Verifier.accept_release(edit self, now: Size, signed: Frozen<SignedRelease>) {
+  claim succeeds == (@can_rely_on(signed.value, now) and (old self).is_no_rollback(signed.value))
   claim self
     == if succeeds and not (old self).has_renewed(signed.value) {
       Verifier { ..old self, accepted: signed }
@@ -346,6 +380,8 @@ fn Verifier.accept_release(edit self, signed: Frozen<SignedRelease>) {
     fail ReleaseRefusal.needs_roster(signed.roster_number)
   }
 
+  if @schedule.has_expired(signed.date, now) { fail ReleaseRefusal.expired }
+
   // A later roster overrides any version, or a thief's high one would outlast the handover.
   if @accepted is some(held)
       and signed.roster_number <= held.roster_number
@@ -361,7 +397,7 @@ fn Verifier.accept_release(edit self, signed: Frozen<SignedRelease>) {
 fn Verifier.has_renewed(self, signed: SignedRelease) -> Bool {
   @accepted is some(held)
     and held.roster_number > signed.roster_number
-    and @trusted_release() == signed.release
+    and @backed_release() == signed.release
 }
 
 fn departed_backers(chain: Chain, signed: SignedRelease) -> List<Name> {
