@@ -51,11 +51,14 @@ pub type Verifier {
 
   // This is kept even once it's no longer trusted, so that no mirror can bring back an older one.
   pub readonly accepted: Frozen<SignedRelease>? = none,
+
+  // The roster that this release counts as under. Another copy of it may have named a later one.
+  accepted_under: Int = 0,
 }
   // What it holds is under a roster that it has verified. If that's the newest, they backed it.
   claim if @accepted is some(held) {
-    1 <= held.roster_number <= @chain.steps.size
-      and (held.roster_number < @chain.steps.size or held.is_backed_by(@chain.latest()))
+    1 <= held.roster_number <= @accepted_under <= @chain.steps.size
+      and (@accepted_under < @chain.steps.size or held.is_backed_by(@chain.latest()))
   }
 
 pub fn Verifier.new(take founders: Lineup, schedule: Schedule) -> Verifier {
@@ -127,6 +130,7 @@ pub spec fn Verifier.has_judged(self, earlier: Verifier, answers: [Answer], now:
     and @took_the_best_release(earlier, answers, now)
     and @took_any_renewal(answers, now)
     and @took_no_stale_release(earlier, now)
+    and @kept_the_latest_date(earlier, answers, now)
     and @only_fell_for_a_later_roster(earlier, answers, now)
 }
 
@@ -164,10 +168,18 @@ pub spec fn Verifier.can_rely_on(self, offer: SignedRelease, now: Size) -> Bool 
 // The offer is under a later roster than the accepted release, is that release, or is a higher one.
 pub spec fn Verifier.is_no_rollback(self, offer: SignedRelease) -> Bool {
   if @accepted is some(held) {
-    offer.roster_number > held.roster_number
+    offer.roster_number > @accepted_under
       or offer.release == held.release
       or offer.release.version > held.release.version
   }
+}
+
+// The offer is the accepted release, with an earlier date, and isn't under the newest roster.
+pub spec fn Verifier.is_replay(self, offer: SignedRelease, newest_roster: Int) -> Bool {
+  @accepted is some(held)
+    and offer.release == held.release
+    and offer.date < held.date
+    and offer.roster_number < newest_roster
 }
 
 // Unless it has halted, it trusts a release that's as new as any good one among the answers.
@@ -180,7 +192,8 @@ pub spec fn Verifier.took_the_best_release(
   every answer in answers {
     if answer.bundle.release is some(offer)
         and @can_rely_on(offer.value, now)
-        and earlier.is_no_rollback(offer.value) {
+        and earlier.is_no_rollback(offer.value)
+        and not earlier.is_replay(offer.value, @chain.steps.size) {
       @trusts_as_new_as(offer.value)
     }
   }
@@ -207,6 +220,46 @@ pub spec fn Verifier.took_no_stale_release(self, earlier: Verifier, now: Size) -
   @accepted == earlier.accepted or (@accepted is some(held) and @can_rely_on(held.value, now))
 }
 
+// If the newest roster backs the copy that it had, and no different release could replace that, it
+// still has a backed copy, dated as late as that one and any good offer. So no replay can shorten
+// its trust.
+pub spec fn Verifier.kept_the_latest_date(
+  self,
+  earlier: Verifier,
+  answers: [Answer],
+  now: Size,
+) -> Bool {
+  if earlier.accepted is some(before)
+      and before.is_backed_by(@chain.latest())
+      and not @was_offered_a_replacement(earlier, answers, now) {
+    @accepted is some(held)
+      and held.release == before.release
+      and held.is_backed_by(@chain.latest())
+      and held.date >= before.date
+      and every answer in answers {
+        if answer.bundle.release is some(offer)
+            and offer.release == held.release
+            and @can_rely_on(offer.value, now) {
+          held.date >= offer.date
+        }
+      }
+  }
+}
+
+spec fn Verifier.was_offered_a_replacement(
+  self,
+  earlier: Verifier,
+  answers: [Answer],
+  now: Size,
+) -> Bool {
+  any answer in answers {
+    answer.bundle.release is some(offer)
+      and offer.release != earlier.accepted?.release
+      and @can_rely_on(offer.value, now)
+      and earlier.is_no_rollback(offer.value)
+  }
+}
+
 // Its version only falls if a higher one that it held or was offered is under an earlier roster
 // than the new one. That takes stolen keys, as no roster publishes below those before it.
 pub spec fn Verifier.only_fell_for_a_later_roster(
@@ -218,10 +271,10 @@ pub spec fn Verifier.only_fell_for_a_later_roster(
   if earlier.accepted is some(before)
       and @accepted is some(held)
       and held.release.version < before.release.version {
-    before.roster_number < held.roster_number or any answer in answers {
+    earlier.accepted_under < @accepted_under or any answer in answers {
       answer.bundle.release is some(offer)
         and @can_rely_on(offer.value, now)
-        and offer.roster_number < held.roster_number
+        and offer.roster_number < @accepted_under
         and offer.release.version > held.release.version
     }
   }
@@ -235,7 +288,7 @@ pub spec fn Verifier.trusts_at_least(self, version: Int) -> Bool {
 pub spec fn Verifier.trusts_as_new_as(self, offer: SignedRelease) -> Bool {
   @accepted is some(held)
     and held.is_backed_by(@chain.latest())
-    and (held.release.version >= offer.release.version or held.roster_number > offer.roster_number)
+    and (held.release.version >= offer.release.version or @accepted_under > offer.roster_number)
 }
 
 // Judges the answers to one question, which asked for the rosters after the latest. The whole chain
@@ -254,16 +307,31 @@ pub fn Verifier.review(edit self, now: Size, answers: [Answer]) -> List<Rejectio
       and @only_fell_for_a_later_roster(followed, answers, now)
 
     // Once it has taken an offer, the rest are no higher, so only a later roster's can displace it.
-    invariant @accepted == followed.accepted
+    invariant (@accepted == followed.accepted and @accepted_under >= followed.accepted_under)
       or any (_, offer) in by_version[_at..] { @accepted == offer }
     invariant every (_, offer) in by_version[_at..] {
       if @can_rely_on(offer.value, now)
+          and not followed.is_replay(offer.value, @chain.steps.size)
           and (followed.is_no_rollback(offer.value) or offer.roster_number == @chain.steps.size) {
         @trusts_as_new_as(offer.value)
           and @accepted is some(held)
-          and held.roster_number >= offer.roster_number
+          and @accepted_under >= offer.roster_number
           and held.release.version >= by_version[_at].1.release.version
       }
+    }
+
+    invariant if followed.accepted is some(before)
+        and before.is_backed_by(@chain.latest())
+        and not followed.was_offered_a_replacement(followed, answers, now) {
+      @accepted is some(held)
+        and held.release == before.release
+        and @accepted_under >= followed.accepted_under
+        and held.date >= before.date
+        and every (_, offer) in by_version[_at..] {
+          if offer.release == held.release and @can_rely_on(offer.value, now) {
+            held.date >= offer.date
+          }
+        }
     }
 
     @accept_release(now, signed) catch reason {
@@ -278,6 +346,7 @@ pub fn Verifier.review(edit self, now: Size, answers: [Answer]) -> List<Rejectio
 // another would let the first mirror decide a fork.
 fn Verifier.follow_chain(edit self, answers: [Answer]) -> List<Rejection> {
   claim @continues(old self) and @accepted == old @accepted
+  claim @accepted_under == old @accepted_under
   claim @only_halted_at_a_fork(old self, answers)
   claim @took_every_valid_step(old self, answers)
 
@@ -342,6 +411,7 @@ fn Verifier.advance(edit self, valid: [Frozen<Handover>]) {
   require valid.size > 0, @fork is none
   proved require every handover in valid { follows(@chain.latest(), handover.value) }
   claim @continues(old self) and @accepted == old @accepted
+  claim @accepted_under == old @accepted_under
   claim (@fork is none) == every handover in valid { handover.roster == valid[0].roster }
   claim if @fork is some(fork) {
     @chain == old @chain
@@ -362,12 +432,13 @@ fn Verifier.advance(edit self, valid: [Frozen<Handover>]) {
 
 fn Verifier.accept_release(edit self, now: Size, signed: Frozen<SignedRelease>) {
   claim succeeds == (@can_rely_on(signed.value, now) and (old self).is_no_rollback(signed.value))
-  claim self
-    == if succeeds and not (old self).has_renewed(signed.value) {
-      Verifier { ..old self, accepted: signed }
-    } else {
-      old self
-    }
+  claim if fails { self == old self }
+  claim self == Verifier { ..old self, accepted: @accepted, accepted_under: @accepted_under }
+
+  // It takes the offer unless that's an older copy of what it holds.
+  claim if succeeds {
+    @accepted == if (old self).has_a_better_copy(signed.value) { old @accepted } else { signed }
+  }
 
   if @fork is not none { fail ReleaseRefusal.chain_is_forked }
 
@@ -384,20 +455,35 @@ fn Verifier.accept_release(edit self, now: Size, signed: Frozen<SignedRelease>) 
 
   // A later roster overrides any version, or a thief's high one would outlast the handover.
   if @accepted is some(held)
-      and signed.roster_number <= held.roster_number
+      and signed.roster_number <= @accepted_under
       and signed.release != held.release
       and signed.release.version <= held.release.version {
     fail ReleaseRefusal.not_newer(held.release.version)
   }
 
-  if not @has_renewed(signed.value) { @accepted = signed }
+  // A replay mustn't make it forget a later date, or a later roster.
+  if @accepted is some(held) and held.release == signed.release {
+    is_older = signed.date < held.date or signed.roster_number < @accepted_under
+    if is_older and @backed_release() is not none {
+      @accepted_under = max(@accepted_under, signed.roster_number)
+      if signed.date > held.date { @accepted = signed }
+      return
+    }
+
+    // A date that only the departed back can't keep out the newest roster's renewal.
+    if signed.date < held.date and signed.roster_number < @chain.steps.size { return }
+  }
+
+  @accepted = signed
+  @accepted_under = signed.roster_number
 }
 
-// It already trusts this release under a later roster, which a replay mustn't make it forget.
-fn Verifier.has_renewed(self, signed: SignedRelease) -> Bool {
-  @accepted is some(held)
-    and held.roster_number > signed.roster_number
-    and @backed_release() == signed.release
+spec fn Verifier.has_a_better_copy(self, offer: SignedRelease) -> Bool {
+  @is_replay(offer, @chain.steps.size)
+    or (@accepted is some(held)
+      and held.release == offer.release
+      and held.is_backed_by(@chain.latest())
+      and (held.date, @accepted_under) > (offer.date, offer.roster_number))
 }
 
 fn departed_backers(chain: Chain, signed: SignedRelease) -> List<Name> {

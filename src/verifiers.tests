@@ -62,8 +62,8 @@ test "a release's endorsements can't be passed off as a later roster's" {
 }
 
 // This roster keeps a threshold of the founders, so their endorsements satisfy both.
-fn verifier_at_an_overlapping_roster() -> Verifier {
-  var verifier = Verifier(founders.lineup, :forever)
+fn verifier_at_an_overlapping_roster(schedule: Schedule = :forever) -> Verifier {
+  var verifier = Verifier(founders.lineup, schedule)
   step = handover(founders, roster(2, "ann bo dee"), "ann bo")
   expect verifier.review(0, [answer("m", [step])]).is_empty()
   verifier
@@ -173,4 +173,34 @@ test "a higher version replaces one with a later date" {
   var verifier = verifier_with_dated_birch()
   expect verifier.refusal_at(300, signed_release(cedar, 1, "ann bo", 100)) is none
   expect verifier.trusted_release(349) == cedar and verifier.trusted_release(350) is none
+}
+
+test "an earlier date is ignored silently, in the same poll or a later one" {
+  fresh = answer("hub", [], signed_release(birch, 1, "ann bo", 300))
+  stale = answer("slow", [], signed_release(birch, 1, "bo cy", each(100, 200)))
+  var verifier = verifier_with_dated_birch()
+  expect verifier.review(300, each([fresh, stale], [stale, fresh])).is_empty()
+  expect verifier.review(310, [stale]).is_empty()
+  expect verifier.trusted_release(549) == birch
+}
+
+test "a release keeps its latest date and its latest roster, even if they're on different copies" {
+  dated = signed_release(birch, 1, "ann bo", 200)
+  renewed = signed_release(birch, 2, "ann bo", 100)
+  var verifier = verifier_at_an_overlapping_roster(every_100)
+  for signed in each([dated, renewed], [renewed, dated]) {
+    expect verifier.refusal_at(200, signed) is none
+  }
+
+  expect verifier.refusal_at(200, signed_release(alder, 2, "ann bo", 200)) == :not_newer(2)
+  expect verifier.trusted_release(449) == birch
+}
+
+test "once a copy's backers have left, an earlier date only replaces it under the newest roster" {
+  var verifier = verifier_with_dated_birch()
+  expect verifier.review(210, [answer("m", [to_second()])]).is_empty()
+  expect verifier.refusal_at(220, signed_release(birch, 1, "cy dee", 100)) is none
+  expect verifier.trusted_release(220) is none
+  expect verifier.refusal_at(230, signed_release(birch, 2, "cy dee", 100)) is none
+  expect verifier.trusted_release(230) == birch
 }
