@@ -10,10 +10,14 @@ const max_retries = 8
 
 type Poll { id: Int, retries: Int = 0, answers: List<Answer> = [] }
 
+// How many times a release has expired while it was trusted, and the tick of the first.
+pub data Lapses { count: Int, first: Int }
+
 pub type Client {
   mirrors: List<Name>,
   poll: Poll = Poll { id: 1 },
-  judged_at: Size = 0,  // the tick of the last poll that it judged
+  judged_at: Size = 0,     // the tick of the last poll that it judged
+  lapses: Lapses? = none,  // up to that tick
   pub readonly verifier: Verifier,
 
   // Each different rejection, in the order that they first happened.
@@ -89,6 +93,29 @@ pub fn Client.on_return(edit self) {
   @poll = Poll { id: @poll.id + 1 }
 }
 
+// Only a poll changes what it holds, so there's at most one lapse since the last, awake or not.
+pub fn Client.lapses_by(self, now: Size) -> Lapses? {
+  claim if @verifier.trusted_release(@judged_at) is not none
+      and @verifier.trusted_release(now) is none {
+    result is some(lapses)
+      and @verifier.accepted is some(held)
+      and lapses.count == (@lapses?.count else 0) + 1
+      and lapses.first == (@lapses?.first else @verifier.schedule.expiry(held.date))
+  } else {
+    result == @lapses
+  }
+
+  if @verifier.accepted is some(held)
+      and @verifier.schedule.expiry(held.date) is some(expiry)
+      and @judged_at < expiry <= now
+      and @verifier.backed_release() is not none {
+    earlier = @lapses else return Lapses { count: 1, first: expiry }
+    return Lapses { ..earlier, count: earlier.count + 1 }
+  }
+
+  @lapses
+}
+
 spec fn Client.awaits(self, mirror: Name) -> Bool {
   @mirrors.has(mirror) and every answer in @poll.answers { answer.mirror != mirror }
 }
@@ -104,7 +131,10 @@ fn Client.silent_mirrors(self) -> List<Name> {
 
 fn Client.finish_poll(edit self, now: Size) {
   claim @verifier.has_judged(old @verifier, old @poll.answers, now)
+  claim @lapses_by(now) == (old self).lapses_by(now)
 
+  // This comes first, since a renewal on the tick of an expiry is too late.
+  @lapses = @lapses_by(now)
   @rejections.extend(@verifier.review(now, @poll.answers))
   @judged_at = now
   if @verifier.trusted_release(now) is some(release) { @ever_trusted.add(release) }

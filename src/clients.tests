@@ -1,5 +1,8 @@
 import ./bundles { Bundle }
-import ./fixtures { alder, birch, founders, names, signed_release, third, to_second, to_third }
+import ./fixtures {
+  alder, birch, every_100, founders, handover, names, roster, signed_release, third, to_second,
+  to_third,
+}
 
 fn new_client() -> Client { Client(founders.lineup, names("honest liar"), :forever) }
 
@@ -44,4 +47,40 @@ test "answers from before an absence are forgotten" {
   client.receive(0, "liar", :answer(2, the_lie()))
   expect client.verifier.accepted is none
   expect client.on_timer(0) == to_each(names("honest"), :query(2, 1))
+}
+
+fn Client.hear(edit self, now: Size, bundle: Bundle) {
+  @receive(now, "hub", :answer(@poll.id, bundle))
+}
+
+fn alder_dated(date: Size) -> Bundle {
+  Bundle { release: signed_release(alder, 1, "ann bo", date) }
+}
+
+// Its release expires at 250.
+fn trusting_client() -> Client {
+  var client = Client(founders.lineup, names("hub"), every_100)
+  client.hear(10, alder_dated(0))
+  client
+}
+
+fn lapses_if_renewed(at: Size, end: Size) -> Lapses? {
+  var client = trusting_client()
+  client.hear(at, alder_dated(200))
+  client.lapses_by(end)
+}
+
+test lapses_if_renewed {
+  249, 449  => none
+  249, 450  => Lapses { count: 1, first: 450 }
+  250, 250  => Lapses { count: 1, first: 250 }
+  250, 9000 => Lapses { count: 2, first: 250 }
+  450, 9000 => Lapses { count: 1, first: 250 }
+}
+
+test "it's only a lapse if the release was still trusted when it expired" {
+  (at, lapses) = each((249, none), (250, some(Lapses { count: 1, first: 250 })))
+  var client = trusting_client()
+  client.hear(at, Bundle { handovers: [to_second()] })
+  expect client.lapses_by(900) == lapses
 }

@@ -70,6 +70,10 @@ fn client_lines(client: Client, truth: Truth) -> List<Text> {
   }
 
   lines.push(trust_line(verifier, truth))
+  if client.lapses_by(truth.end) is some(lapses) {
+    lines.push("lapses: {lapses.count}, first at {lapses.first}")
+  }
+
   lines + client.rejections.map(rejection_line)
 }
 
