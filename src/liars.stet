@@ -16,6 +16,7 @@ pub type Lie =
   | strip     // removes the newcomers' endorsements from the next handover
   | usurp     // signs a handover to itself, and a release of its own
   | backdoor  // serves no handovers, and signs a release of its own
+  | redate    // freezes, but puts the present date on that oldest release's endorsements
 
 pub type Liar {
   lies: List<Lie>,
@@ -44,6 +45,8 @@ pub fn Liar.answer(edit self, archive: Archive, after: Size, today: Size) -> Bun
 
   release = match lie {
     :freeze | :rewind => @oldest_release
+    :redate =>
+      @oldest_release.map(signed => Frozen.of(SignedRelease { ..signed.value, date: today }))
     :usurp | :backdoor => @own_release(archive, after, today)
     :skip | :tamper | :pad | :strip => truth.release
   }
@@ -56,7 +59,7 @@ fn Liar.false_handovers(self, lie: Lie, archive: Archive, after: Size) -> List<F
   outgoing = archive.chain.steps.get(after - 1)?.roster else return []
   missing = archive.chain.after(after)
   match lie {
-    :freeze | :backdoor => []
+    :freeze | :redate | :backdoor => []
     :rewind => archive.chain.after(max(after - 2, 0))
     :skip => archive.chain.after(after + 1)
     :tamper => alter_first(missing, next => next.roster.lineup = @itself)

@@ -33,6 +33,7 @@ const backdoor = Release { version: 1, name: "backdoor" }
 
 test told_to_a_new_client {
   :freeze   => []
+  :redate   => []
   :rewind   => [:roster(founders, :not_newer(1))]
   :skip     => [:roster(third, :skips(2))]
   :tamper   => [:roster(roster(2, "evil"), :too_few_outgoing(none_of_two))]
@@ -63,4 +64,21 @@ test "a client that's up to date can't be rewound" {
   expect verifier.hear(archive.bundle(1)).is_empty()
   expect verifier.hear(liar.answer(archive, 3, 0))
     == [:roster(second, :not_newer(3)), :release(alder, :not_newer(2))]
+}
+
+fn date_served(lie: Lie, today: Size) -> Size {
+  first = signed_release(alder, 3, "dee eve")
+  var liar = liar_with_anns_key(lie)
+  _ = liar.answer(full_archive(first), 3, 0)
+  served = liar.answer(full_archive(signed_release(alder, 3, "eve fay", today)), 3, today).release
+    else panic("it has a release")
+  expect served.endorsements == first.endorsements
+  served.date
+}
+
+test date_served {
+  :freeze, 300 => 0
+  :rewind, 300 => 0
+  :redate, 300 => 300
+  :redate, 0   => 0
 }

@@ -353,6 +353,48 @@ test "a release that waits is listed when nothing is published" with scenarios {
   expect_run(input, CommandResult { stdout })
 }
 
+test "a frozen or redated release expires, unless another mirror brings the news" with scenarios {
+  input = """
+    maintainers ann bo cy dee eve fay
+    founders 2 of ann bo cy
+    releases renew every 100 and last 250
+    mirror hub
+    mirror ice lies freeze
+    mirror faker lies redate
+    client laptop uses hub ice
+    client kiosk uses ice
+    client till uses faker
+    at 10 ann releases 1 alder
+    at 140 bo releases 2 birch
+    end 490
+    """
+  stdout = """
+    maintainers
+      reached roster 1 (2 of ann bo cy)
+      published release 2 (birch), expires at 650
+
+    client laptop: up to date
+      accepted roster 1 (2 of ann bo cy)
+      trusts release 2 (birch), expires at 650
+      rejected release 1 (alder) from ice: not newer than release 2
+      rejected release 1 (alder) from ice: expired
+
+    client kiosk: expired
+      accepted roster 1 (2 of ann bo cy)
+      no longer trusts release 1 (alder), expired at 250
+      lapses: 1, first at 250
+      rejected release 1 (alder) from ice: expired
+
+    client till: expired
+      accepted roster 1 (2 of ann bo cy)
+      no longer trusts release 1 (alder), expired at 250
+      lapses: 1, first at 250
+      rejected release 1 (alder) from faker: has 0 of the 2 current members needed
+
+    """
+  expect_run(input, CommandResult { stdout })
+}
+
 fn refused(message: Str) -> CommandResult {
   CommandResult { exit_code: 2, stderr: "roster: {message}\n" }
 }

@@ -99,5 +99,5 @@ test "a second schedule is refused, even if it's the same" {
 
 test "an unknown lie is answered with the known ones" {
   expect line_complaint("mirror m lies skip fib")
-    == "`fib` isn't one of the lies: freeze rewind skip tamper pad strip usurp backdoor"
+    == "`fib` isn't one of the lies: freeze rewind skip tamper pad strip usurp backdoor redate"
 }
