@@ -430,6 +430,15 @@ fn Maintainer.endorse(edit self, collector: Name, statement: Statement) -> List<
     return []
   }
 
+  // Any threshold has a backer of the newest release, so one who missed it can't renew an older
+  // one.
+  if @schedule is :expiring(_)
+      and statement is :release(release, _, _)
+      and @term.owed is some(owed)
+      and is_newer(owed, release) {
+    return []
+  }
+
   endorsement = @signer.endorse(statement) else return []
 
   // The collector may vanish when only a mirror has the result, so its endorsers collect too.

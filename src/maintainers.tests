@@ -207,3 +207,14 @@ test "a renewal that an outage held up doesn't delay the present one" {
   team.let_ann_reach("bo", 900)
   expect team.copy_at("ann") == (alder, 900)
 }
+
+test "a member who missed a higher version can't renew the lower one" {
+  var team = team_with_alder()
+  team.nodes["bo"].publish(birch)
+  team.run("bo cy", now: 50)
+
+  renewal = Statement.release(alder, 1, 100)
+  expect team.nodes["ann"].next_petition(100) == renewal
+  expect team.nodes[each("bo", "cy")].receive(100, "ann", :business(1, :endorse(renewal)))
+    .is_empty()
+}

@@ -9,6 +9,7 @@ import ./fixtures { founders, names, roster }
 import ./maintainers { Maintainer }
 import ./messages { Outgoing }
 import ./rosters { Name }
+import ./schedules { Renewal, Schedule }
 import ./verifiers { Answer, Verifier }
 
 const everyone = names("ann bo cy dee eve fay")
@@ -18,18 +19,20 @@ data Asking { name: Name, roster_number: Size }
 
 type Melee {
   rng: random.Rng,
+  now: Size = 0,  // each round is a tick
   nodes: Map<Name, Maintainer> = Map(),
   in_flight: List<(Name, Outgoing)> = [],
   away: Map<Name, Int> = Map(),  // for how many more rounds
   asked: Map<Release, Asking> = Map(),
   published: List<Frozen<SignedRelease>> = [],
+  first_published: Map<Release, Size> = Map(),
   truth: Archive = Archive(founders.lineup),  // all that any maintainer has collected
 }
 
-fn Melee.new(seed: Int) -> Melee {
+fn Melee.new(seed: Int, schedule: Schedule = :forever) -> Melee {
   var melee = Melee { rng: random.new(seed) }
   for name in everyone {
-    melee.nodes[name] = Maintainer(SigningKey.issue(name), founders.lineup, everyone, :forever)
+    melee.nodes[name] = Maintainer(SigningKey.issue(name), founders.lineup, everyone, schedule)
   }
 
   melee
@@ -50,7 +53,7 @@ fn Melee.propose(edit self, name: Name) {
 // Fires the timers, and then tries the messages in any order. Some may be left for a later round.
 fn Melee.round(edit self, trouble: F64) {
   for name in everyone.filter(name => not @away.has(name)) {
-    for sent in @nodes[name].on_timer(0) { @in_flight.push((name, sent)) }
+    for sent in @nodes[name].on_timer(@now) { @in_flight.push((name, sent)) }
   }
 
   while not @in_flight.is_empty() and not @rng.chance(trouble / 10.0) {
@@ -63,17 +66,19 @@ fn Melee.round(edit self, trouble: F64) {
 
   for _, edit rounds in @away { rounds -= 1 }
   @away.retain((_, rounds) => rounds > 0)
+  @now += 1
 }
 
 // Returns whether the message completed a handover or a release.
 fn Melee.deliver(edit self, sender: Name, sent: Outgoing) -> Bool {
   edit node = @nodes[sent.to]
-  for reply in node.receive(0, sender, sent.message) { @in_flight.push((sent.to, reply)) }
+  for reply in node.receive(@now, sender, sent.message) { @in_flight.push((sent.to, reply)) }
   news = node.archive.bundle(@truth.chain.steps.size)
   is_news = @truth.absorb(news)
   if news.release is some(signed) and not @published.has(signed) {
     @expect_a_seat_behind(signed.release)
     @published.push(signed)
+    _ = @first_published.get_or_insert(signed.release, @now)
   }
 
   is_news
@@ -132,4 +137,23 @@ test "no roster publishes below an earlier one, so no mirror can lower a version
   ranks = melee.published.map(signed => (signed.roster_number, signed.release.version))
   expect ranks.sorted().map(rank => rank.1).is_sorted()
   melee.expect_no_rollback()
+}
+
+test "every copy of a version has expired one lifetime after a higher one is published" (
+  seed: u32,
+) {
+  set_time_limit(120s)
+  renewal = Renewal { period: 1 + seed % 5, lifetime: 6 }
+  schedule = Schedule.expiring(renewal)
+  var melee = Melee(seed, schedule)
+  melee.fight()
+  for higher, at in melee.first_published {
+    for signed in melee.published {
+      expect signed.release.version >= higher.version
+        or schedule.has_expired(signed.date, at + renewal.lifetime)
+    }
+  }
+
+  melee.expect_renewal()
+  if melee.truth.release is some(newest) { expect melee.now - newest.date <= renewal.period }
 }
