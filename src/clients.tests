@@ -1,3 +1,4 @@
+import random
 import ./bundles { Bundle }
 import ./fixtures {
   alder, birch, every_100, founders, handover, names, roster, signed_release, third, to_second,
@@ -83,4 +84,22 @@ test "it's only a lapse if the release was still trusted when it expired" {
   var client = trusting_client()
   client.hear(at, Bundle { handovers: [to_second()] })
   expect client.lapses_by(900) == lapses
+}
+
+test "trust and lapses match a model that looks at every tick" (seed: u32) {
+  var rng = random.new(seed), client = trusting_client(), expiry = 250, lapses = List<Int>()
+  for now in 11..2000 {
+    if now == expiry { lapses.push(now) }
+
+    // A mirror now and then serves one of the last four dates, sometimes just as a copy expires.
+    if now % 25 == 0 and rng.chance(0.3) {
+      date = 100 * max(now / 100 - rng.below(4), 0)
+      client.hear(now, alder_dated(date))
+      if now < date + 250 { expiry = max(expiry, date + 250) }
+    }
+
+    expect (client.verifier.trusted_release(now) == alder) == (now < expiry)
+    expect client.lapses_by(now)
+      == lapses.first().map(first => Lapses { count: lapses.size, first })
+  }
 }

@@ -1,6 +1,7 @@
 // Whole runs of random scenarios, judged by rules that are written out from SPEC.md.
 import ./endorsements { Endorsement, Statement }
 import ./rosters { Roster }
+import ./schedules { Renewal }
 import ./storms { Storm, calm_until, storm_until }
 
 const stranded_release: Str = embed "../examples/stranded-release.txt"
@@ -69,6 +70,30 @@ test "after any storm, everyone has the same sound chain and release" (seed: u32
 test "everyone recovers from a storm that has rosters of one, too" (seed: u32) {
   set_time_limit(120s)
   expect_recovery(seed, Storm { smallest_roster: 1 })
+}
+
+test "everyone recovers from a storm in which releases expire" (seed: u32) {
+  set_time_limit(120s)
+  expect_recovery(seed, Storm { renewal: Renewal { period: 1 + seed % 100, lifetime: 500 } })
+}
+
+test "four retries after a storm, a release has the present date, however short its life" (
+  seed: u32,
+) {
+  set_time_limit(120s)
+  period = 1 + Int(seed) % 50
+  storm = Storm { is_lossy: false, renewal: Renewal { period, lifetime: period + 1 } }
+
+  // Renewals wait for a handover, so this storm has none.
+  lines = storm.script(seed).lines().filter(line => not line.contains("proposes")).join("\n")
+  retry = 2 * stormy_scenario(seed, storm).conditions.max_delay + 1
+  plan = scenario.parse("{lines}\nend {storm_until + 4 * retry}")
+  for _, maintainer in run(plan, seed).maintainers {
+    if plan.founders.members.has(maintainer.signer.name())
+        and maintainer.archive.release is some(signed) {
+      expect signed.date >= plan.schedule.date_at(plan.end - 2 * retry)
+    }
+  }
 }
 
 test "the storm in which a replaced proposal once stalled" { expect_recovery(769237669) }

@@ -2,8 +2,9 @@
 // order of the draws would change what they cover.
 import random
 import ./fixtures { names }
+import ./schedules { Renewal }
 
-pub data Storm { smallest_roster: Int = 2, is_lossy: Bool = true }
+pub data Storm { smallest_roster: Int = 2, is_lossy: Bool = true, renewal: Renewal? = none }
 
 pub const storm_until = 400
 pub const calm_until = 2500
@@ -39,6 +40,10 @@ pub fn Storm.script(self, seed: Int) -> Text {
     "network repeats {rng.below(30)}%",
     "at 0 laptop sleeps",
   ]
+
+  if @renewal is some(renewal) {
+    lines.push("releases renew every {renewal.period} and last {renewal.lifetime}")
+  }
 
   // The thief only gets a key if one is never enough.
   if @smallest_roster > 1 { lines.push("at 0 thief steals {pick(edit rng, everyone)}") }
