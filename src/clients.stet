@@ -28,7 +28,7 @@ pub type Client {
 
   // The audit rests on `ever_trusted`. It has whatever is trusted at any moment, loses nothing, and
   // gains nothing else.
-  claim if @verifier.backed_release() is some(release) { @ever_trusted.has(release) }
+  claim if @verifier.accepted is some(held) { @ever_trusted.has(held.release) }
   claim every method {
     every release in @ever_trusted {
       (old @ever_trusted).has(release) or @verifier.trusted_release(@judged_at) == release

@@ -1,8 +1,7 @@
 import random
 import ./bundles { Bundle }
 import ./fixtures {
-  alder, birch, every_100, founders, handover, names, roster, signed_release, third, to_second,
-  to_third,
+  alder, birch, every_100, founders, names, signed_release, third, to_second, to_third,
 }
 
 fn new_client() -> Client { Client(founders.lineup, names("honest liar"), :forever) }

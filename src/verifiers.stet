@@ -303,12 +303,16 @@ pub fn Verifier.review(edit self, now: Size, answers: [Answer]) -> List<Rejectio
 
   for _at, (mirror, signed) in reverse by_version {
     invariant @chain == followed.chain and @fork == followed.fork and @continues(followed)
+    invariant self == followed or (@accepted is some(held) and held.is_backed_by(@chain.latest()))
     invariant @took_no_stale_release(followed, now)
       and @only_fell_for_a_later_roster(followed, answers, now)
 
     // Once it has taken an offer, the rest are no higher, so only a later roster's can displace it.
     invariant (@accepted == followed.accepted and @accepted_under >= followed.accepted_under)
-      or any (_, offer) in by_version[_at..] { @accepted == offer }
+      or any (_, offer) in by_version[_at..] {
+        @accepted == offer and @can_rely_on(offer.value, now)
+      }
+
     invariant every (_, offer) in by_version[_at..] {
       if @can_rely_on(offer.value, now)
           and not followed.is_replay(offer.value, @chain.steps.size)
@@ -332,6 +336,14 @@ pub fn Verifier.review(edit self, now: Size, answers: [Answer]) -> List<Rejectio
             held.date >= offer.date
           }
         }
+    }
+
+    prove any answer in answers { answer.bundle.release == signed }
+    prove @accepted == followed.accepted
+      or any answer in answers { answer.bundle.release == @accepted }
+    prove if @accepted is some(held)
+        and (@accepted != followed.accepted or @accepted_under < followed.accepted_under) {
+      held.release.version >= signed.release.version and @can_rely_on(held.value, now)
     }
 
     @accept_release(now, signed) catch reason {
@@ -438,6 +450,19 @@ fn Verifier.accept_release(edit self, now: Size, signed: Frozen<SignedRelease>) 
   // It takes the offer unless that's an older copy of what it holds.
   claim if succeeds {
     @accepted == if (old self).has_a_better_copy(signed.value) { old @accepted } else { signed }
+  }
+
+  // A release that's still backed stays under the latest roster that any copy of it named.
+  claim if succeeds {
+    if old @accepted is some(held)
+        and held.release == signed.release
+        and held.is_backed_by(@chain.latest()) {
+      @accepted_under == max(old @accepted_under, signed.roster_number)
+    } else if (old self).is_replay(signed.value, @chain.steps.size) {
+      @accepted_under == old @accepted_under
+    } else {
+      @accepted_under == signed.roster_number
+    }
   }
 
   if @fork is not none { fail ReleaseRefusal.chain_is_forked }
