@@ -40,7 +40,7 @@ type Term {
 pub type Maintainer {
   pub readonly signer: Signer,
   peers: List<Name>,
-  schedule: Schedule,
+  pub readonly schedule: Schedule,
   timers: Int = 0,
   pub readonly archive: Archive,
   term: Term = Term {},
@@ -84,6 +84,9 @@ pub type Maintainer {
       }
     }
   }
+
+  // So it gives no new date to a release once it has endorsed a higher one.
+  claim if @schedule is :expiring(_) { @signer.never_went_back() }
 
   // A release only counts as published once it's in the archive, which checks its endorsements.
   claim if @archive.release is some(signed) { @published.has(signed.release) }
@@ -220,9 +223,11 @@ pub spec fn Maintainer.means(self, outgoing: [Outgoing]) -> Bool {
   }
 }
 
-// It has kept its signer, with the record of what that has endorsed, and its chain.
+// It has kept its signer, with the record of what that has endorsed, its chain and its schedule.
 pub spec fn Maintainer.continues(self, earlier: Maintainer) -> Bool {
-  @signer.continues(earlier.signer) and @archive.chain.continues(earlier.archive.chain)
+  @signer.continues(earlier.signer)
+    and @archive.chain.continues(earlier.archive.chain)
+    and @schedule == earlier.schedule
 }
 
 pub fn Maintainer.new(
@@ -232,6 +237,7 @@ pub fn Maintainer.new(
   schedule: Schedule,
 ) -> Maintainer {
   claim result.signer.name() == (old key).owner and result.archive.chain.starts_with(founders)
+  claim result.schedule == schedule
   claim every fact: Fact { not result.relies_on(fact) }
 
   peers = maintainers.filter(name => name != key.owner)

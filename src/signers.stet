@@ -37,6 +37,19 @@ pub spec fn Signer.has_backed(self, release: Release, roster_number: Int) -> Boo
   }
 }
 
+// Under each roster, it has never endorsed a version after a higher one.
+pub spec fn Signer.never_went_back(self) -> Bool {
+  every at, statement in @endorsed {
+    if statement is :release(release, number, _) {
+      every earlier in @endorsed[..at] {
+        if earlier is :release(other, under, _) and under == number {
+          other.version <= release.version
+        }
+      }
+    }
+  }
+}
+
 pub spec fn Signer.is_bound_to(self, successor: Roster) -> Bool {
   any statement in @endorsed {
     statement is :succession(_, incoming) and incoming == successor

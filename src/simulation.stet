@@ -11,6 +11,7 @@ import ./mirrors { Mirror }
 import ./networks { Delivery, Network }
 import ./rosters { Lineup, Name }
 import ./scenario { Action, Scenario }
+import ./schedules { Schedule }
 import ./signers { Signer }
 import ./unanimity {
   a_sound_team_is_unanimous, are_well_informed, is_true, is_unanimous, is_vouched_for,
@@ -22,9 +23,12 @@ pub type World {
   mirrors: Map<Name, Mirror> = Map(),
   network: Network,
   founders: ProofOnly<Lineup>,
+  schedule: ProofOnly<Schedule>,
 }
   claim every _, client in @clients { client.verifier.chain.starts_with(@founders) }
-  claim every method { @founders == old @founders }
+  claim every method { @founders == old @founders and @schedule == old @schedule }
+  claim every _, client in @clients { client.verifier.schedule == @schedule }
+  claim every _, maintainer in @maintainers { maintainer.schedule == @schedule }
 
   // No client is dropped, or replaced by one that has forgotten what it accepted.
   claim every method {
@@ -82,6 +86,13 @@ pub fn run(plan: Scenario, seed: Int) -> World {
   claim every setup in plan.clients { result.clients.has(setup.name) }
   claim every _, client in result.clients { client.verifier.chain.starts_with(plan.founders) }
 
+  // Clients go by the scenario's lifetime, and nobody renews a version after endorsing a higher
+  // one.
+  claim every _, client in result.clients { client.verifier.schedule == plan.schedule }
+  claim if plan.schedule is :expiring(_) {
+    every _, maintainer in result.maintainers { maintainer.signer.never_went_back() }
+  }
+
   claim result.accounts_for_every_key(plan)
   claim is_unanimous(result.maintainers)
   claim never_goes_lower(result.maintainers)
@@ -122,12 +133,17 @@ pub fn run(plan: Scenario, seed: Int) -> World {
 }
 
 fn World.new(plan: Scenario, seed: Int) -> World {
-  claim result.founders == plan.founders
+  claim result.founders == plan.founders and result.schedule == plan.schedule
   claim every name, mirror in result.mirrors { mirror.liar.key_owners() == [name] }
   claim every setup in plan.clients { result.clients.has(setup.name) }
 
   network = Network(plan.conditions, random.stream(seed, 0))
-  var world = World { network, founders: proof_only(plan.founders) }
+  var world = World {
+    network,
+    founders: proof_only(plan.founders),
+    schedule: proof_only(plan.schedule),
+  }
+
   for name in plan.maintainers {
     invariant every _, maintainer in world.maintainers {
       every fact: Fact { not maintainer.relies_on(fact) }
