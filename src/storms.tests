@@ -10,7 +10,7 @@ pub const storm_until = 400
 pub const calm_until = 2500
 
 const everyone = "ann bo cy dee eve fay gus"
-const all_lies = "freeze rewind skip tamper pad strip usurp backdoor"
+const undated_lies = "freeze rewind skip tamper pad strip usurp backdoor"
 
 fn Storm.lineup(self, edit rng: random.Rng) -> Text {
   size = @smallest_roster + rng.below(6 - @smallest_roster)
@@ -32,7 +32,7 @@ pub fn Storm.script(self, seed: Int) -> Text {
     "founders {@lineup(edit rng)}",
     "mirror honest",
     "mirror slow lags 300",
-    "mirror thief lies {all_lies}",
+    "mirror thief lies {undated_lies} {if @renewal is none { "" } else { "redate" }}",
     "client laptop uses thief slow honest",
     "client server uses honest thief",
     "network delay {1 + rng.below(3)}",
