@@ -12,6 +12,10 @@ machine that was offline for years finds out whom to trust.
 - **Clients** start out knowing only the founders. They poll all their mirrors, check every step, and
   then judge releases by the newest roster that they've verified. A release under a later roster
   replaces one under an earlier roster whatever its version, so a handover cures a forged release.
+- **Releases may expire,** if the scenario says so. Their endorsements then carry a date, which is the
+  start of the period in which collecting them began, and the sitting members renew the newest release
+  in each period. A client trusts one for a lifetime from its date, so a frozen mirror can't keep it on
+  an old release for longer than that.
 
 ## Running it
 
@@ -47,8 +51,20 @@ The `maintainers` section also says what's stuck, in this order:
 | `ann still proposes 2 of cy dee eve` | Her proposal is pending |
 | `bo still asks for release 3 (cedar)` | His highest version is above the published one, or none is published |
 
-Each client's heading is the simulator's own verdict: `up to date`, `behind`, `halted` or `DECEIVED`.
-The exit code is 1 if a client was deceived, 2 for bad input, 3 if output was lost, and otherwise 0.
+Each client's heading is the simulator's own verdict: `up to date`, `behind`, `expired`, `halted` or
+`DECEIVED`. The exit code is 1 if a client was deceived, 2 for bad input, 3 if output was lost, and
+otherwise 0.
+
+If releases expire, the `published`, `trusts` and `no longer trusts` lines say when. A *lapse* is each
+time that a release expired while the client trusted it, even if it was renewed on that very tick.
+
+```text
+client kiosk: expired
+  accepted roster 1 (2 of ann bo cy)
+  no longer trusts release 1 (alder), expired at 250
+  lapses: 1, first at 250
+  rejected release 1 (alder) from ice: expired
+```
 
 ## Scenarios
 
@@ -59,6 +75,7 @@ handover takes about ten message delays.
 |-|-|
 | `maintainers ann bo cy dee` | Maintainer nodes, present and future |
 | `founders 2 of ann bo cy` | Roster 1. A threshold has to be a majority |
+| `releases renew every 100 and last 250` | A period of at least 1, and a longer lifetime. Without this, releases never expire |
 | `mirror hub lags 50 lies skip pad` | A mirror. `lags` and `lies` are both optional |
 | `client laptop uses hub` | A client, and its mirrors |
 | `network delay 3` | A message takes 1 to 3 ticks (1 by default) |
@@ -79,6 +96,7 @@ A lying mirror picks one of its lies for each answer:
 |-|-|
 | `freeze` | withholds the chain, and serves the first release that it ever served |
 | `rewind` | offers an older roster, and that same release |
+| `redate` | is `freeze`, with the present period's date on the real endorsements |
 | `skip` | leaves out the next handover |
 | `tamper` | makes itself the next roster, under the real endorsements |
 | `pad` | fills the next handover with copies of one endorsement |
@@ -97,16 +115,21 @@ Of a client, whatever messages arrive:
 - Each maintainer counts once: fewer people than a threshold can't meet it.
 - It only trusts a release that a threshold of its newest roster endorsed, so never one that's
   backed only by those whom it knows to have departed. The release is under a roster that it has
-  verified, and only endorsements that were given under that roster count.
+  verified, and only endorsements that were given under that roster, for that date, count.
+- It never accepts or trusts a release from one lifetime after its date on.
+- No replay shortens its trust. While its newest roster backs the copy that it holds, a poll leaves it
+  with a date as late as that copy's and any good one's on offer, unless it brings a different release
+  that could replace this one.
 - A poll only lowers its version if the lower release is under a later roster than a higher one, and
   its newest roster backed each when it came.
-- Whatever it held before, once a poll brings a release that its newest roster endorsed under its own
-  number, it trusts that version or a higher one, unless it has halted.
+- Whatever it held before, once a poll brings an unexpired release that its newest roster endorsed
+  under its own number, it trusts that version or a higher one, unless it has halted.
 - It only halts if one poll brings two different valid successors to its latest roster, and it always
   halts if one poll brings two valid chains that disagree. It then accepts and trusts nothing.
 - A bad answer can't hold up a good one. Unless it halts, a client follows every answer to a poll as
-  far as that's valid. It then trusts a release as new as any good one on offer that isn't a rollback:
-  its version is as high, or it's under a later roster.
+  far as that's valid. It then trusts a release as new as any good, unexpired one on offer: its version
+  is as high, or it's under a later roster. That leaves out rollbacks, and a past roster's earlier
+  copies of the release that it holds.
 - It judges a poll once every mirror has answered, or once its retries run out. If it sleeps and
   wakes before then, the poll is dropped.
 
@@ -123,6 +146,7 @@ Of the maintainers and mirrors, for every scenario and seed:
   roster.
 - Once a threshold of a roster has endorsed a release under it, no maintainer endorses a lower version
   under a later roster.
+- If releases expire, no maintainer endorses a version after a higher one under the same roster.
 - A mirror signs only with its own key, and those that the scenario has it steal.
 
 Of the verdicts:
@@ -130,7 +154,8 @@ Of the verdicts:
 - A client's record of what it has ever trusted has every such release, and no other.
 - A client is judged `DECEIVED` exactly when it has accepted a roster that isn't on the audit's copy
   of the maintainers' chain, or has ever trusted a release that no maintainer published. Otherwise
-  it's `halted` exactly when it has halted, and `up to date` exactly when it has that copy's whole
+  it's `halted` exactly when it has halted, or else `expired` exactly when the release that it holds
+  has expired by the last tick. Failing those, it's `up to date` exactly when it has that copy's whole
   chain, and trusts its newest release or neither has one. Gathering that copy is only tested.
 - Once the report is written, the exit code is 1 if a client is judged `DECEIVED`, and otherwise 0.
 
@@ -142,15 +167,18 @@ that a maintainer can only sign through its signer.
 That anything gets done: that a vote ever finishes, on something that a sitting member proposed, that
 releases are published and renewed, and that news reaches mirrors and clients. So are the checks that
 maintainers and mirrors make of a release, the reasons given for rejections, the network's losses and
-delays, the lies, and reading scenarios and printing reports.
+delays, the lies, and reading scenarios and printing reports. It's also only tested that nodes are
+given the true tick, that maintainers date endorsements by it, and that a run's lapses add up.
 
 When maintainers leave or are cut off, it's only tested that the rest finish a handover or a release,
 and that absent successors aren't chosen.
 
-Two rules have their parts proved above, but are only tested from end to end: that those whom a
-handover removed can't start a release that gets published, and that a client's version never falls
-unless keys are stolen. The second also needs mirrors to get only releases that were published. For
-these, tests draw the fate of each message, and replay published releases to a client in any order.
+Three rules have their parts proved above, but are only tested from end to end: that those whom a
+handover removed can't start a release that gets published, that a client's version never falls
+unless keys are stolen, and that a lower version has expired one lifetime after a higher one is
+published. The last two also need mirrors to get only releases that were published. For these, tests
+draw the fate of each message, check the date of every published copy, and replay published releases
+to a client in any order.
 
 The tests include random storms of rival proposals, outages and lies, with rosters of one to five.
 After some, thieves get a threshold of a past roster's keys. Where no messages are lost, each client's
@@ -163,7 +191,12 @@ These follow from rules in NOTES.md, and are meant to stay.
 
 - **Chosen successors are waited for, with no way out.** If they leave between answering a proposal
   and endorsing it, there's no further roster or release until they return. The sitting members can't
-  endorse a second successor, or tell that the first hasn't taken over.
+  endorse a second successor, or tell that the first hasn't taken over. They can't renew the release
+  either, so it may expire.
+- **Expiry doesn't stop a thief with enough keys.** With a threshold of the newest roster that a client
+  knows, it dates its forgery in the present period. Rosters never expire.
+- **Expiry turns an outage into a lapse.** A client can't tell a frozen mirror from absent maintainers.
+  Lags, outages and the wait for a silent mirror all have to fit in the lifetime less the period.
 - **Mirrors get a handover at once.** If only a mirror has heard when fewer than a threshold of the old
   roster are left online, its clients may trust nothing until enough return.
 - **A silent mirror gets eight retries, and sleeping drops a poll.** With one dead mirror, a machine
