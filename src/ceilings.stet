@@ -57,6 +57,7 @@ pub proof fn a_sound_team_never_goes_lower(team: Team, founders: Lineup) {
       }
     }
   } by {
+    // Whoever endorsed the later release relied on its roster's ceiling.
     prove any _, maintainer in team { maintainer.relies_on(:ceiling(number, later.version)) }
     a_ceiling_holds(team, founders, roster, earlier, number, later.version)
   }

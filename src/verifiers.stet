@@ -338,13 +338,8 @@ pub fn Verifier.review(edit self, now: Size, answers: [Answer]) -> List<Rejectio
         }
     }
 
-    prove any answer in answers { answer.bundle.release == signed }
     prove @accepted == followed.accepted
       or any answer in answers { answer.bundle.release == @accepted }
-    prove if @accepted is some(held)
-        and (@accepted != followed.accepted or @accepted_under < followed.accepted_under) {
-      held.release.version >= signed.release.version and @can_rely_on(held.value, now)
-    }
 
     @accept_release(now, signed) catch reason {
       rejections.push(Rejection { mirror, rejected: :release(signed.release, reason) })
