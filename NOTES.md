@@ -1,7 +1,11 @@
 # Notes
 
 ## Open questions
-None.
+- Is it acceptable that a withdrawal can come too late? The ticket says that a withdrawn proposal
+  doesn't take over. But once it has been chosen, some may have endorsed it, and they can't endorse
+  another (rule 4). A member who finds votes for it, and no word of the withdrawal, can't tell that it
+  wasn't chosen, and can't wait for its proposer (rule 7). For now those rules win, and the proposal
+  may take over in just those two cases.
 
 ## Rules that must always hold
 1. My machine never skips a roster, and never returns to an older one.
@@ -30,6 +34,8 @@ None.
     machine no longer trusts a lower one, whatever its mirrors do, and whichever maintainers missed the
     news.
 13. No mirror can shorten my machine's trust in a release by replaying an older copy of it.
+14. A proposal that I've withdrawn is never put to a later roster.
+15. Withdrawing never cancels another maintainer's proposal, or any release.
 
 ## Other rules
 - A threshold is more than half of its roster's members.
@@ -39,6 +45,12 @@ None.
 - A proposal or a release waits until its maintainer is on the latest roster.
 - A maintainer's new proposal replaces its pending one, though one that already has votes may still
   win. A proposal that loses to a rival is put to the next roster.
+- A maintainer can withdraw its pending proposal wherever it is, and propose again afterwards. With
+  nothing pending, that does nothing. The report stops listing the proposal, even if it's too late.
+- A withdrawal is too late once the proposal has been chosen. Before that, its maintainer stops asking
+  for votes, and tells the sitting members to disregard any that it has asked for, from its next retry
+  online. A rival who finds those votes first takes the lineup up, and it may then win unless the
+  rival withdraws too.
 - A proposal is for the successor to the latest roster that its maintainer knows. If that turns out
   to have had the same lineup, the proposal is done, even if the chain has since moved on. So a
   returning maintainer's proposal is done if it equals the first handover that it missed.
