@@ -83,6 +83,7 @@ handover takes about ten message delays.
 | `network repeats 5%` | The chance that it arrives twice |
 | `at 0 laptop sleeps` | Any node can go offline. It keeps its state |
 | `at 10 ann proposes 2 of bo cy dee` | A maintainer proposes the next roster |
+| `at 15 ann withdraws` | A maintainer drops its pending proposal, if it has one |
 | `at 20 bo releases 1 alder` | A maintainer asks for a release, by version and name |
 | `at 30 hub steals ann` | A mirror gets a copy of these maintainers' keys |
 | `at 40 network splits ann hub` | These nodes are cut off from the rest |

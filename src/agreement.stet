@@ -98,7 +98,7 @@ data Heard { voter: Name, reply: Reply }
 // One member's attempt to get a successor chosen. The winner may be someone else's proposal.
 pub type Campaign {
   sitting: Lineup,
-  pub readonly proposal: Lineup,
+  pub readonly proposal: Lineup?,  // none once it's withdrawn
   ballot: Ballot,
   phase: Phase = :preparing(none),
   answered: Set<Name> = Set(),
@@ -195,6 +195,16 @@ pub fn Campaign.replace_proposal(edit self, lineup: Lineup) {
   if @phase is :preparing(_) { @start_preparing() }
 }
 
+// The campaign stays, so that another proposal can't reuse a ballot. It gives up the present one.
+pub fn Campaign.withdraw(edit self) {
+  @proposal = none
+  if @phase is :decided(_) { return }
+
+  @ballot.round += 1
+  @phase = :preparing(none)
+  @start_preparing()
+}
+
 pub fn Campaign.decision(self) -> Lineup? {
   if @phase is :decided(lineup) { lineup } else { none }
 }
@@ -206,10 +216,14 @@ pub fn Campaign.requests(self) -> List<(Name, Request)> {
   }
 
   match @phase {
-    :preparing(_) => @ask(@sitting.members_with(@proposal), :prepare(@ballot))
+    :preparing(_) => @ask(@audience(), :prepare(@ballot))
     :accepting(lineup) => @ask(@sitting.members, :accept(Vote { ballot: @ballot, lineup }))
     :backing_off(_) | :decided(_) => []
   }
+}
+
+fn Campaign.audience(self) -> List<Name> {
+  if @proposal is some(lineup) { @sitting.members_with(lineup) } else { [] }
 }
 
 fn Campaign.ask(self, voters: [Name], request: Request) -> List<(Name, Request)> {
@@ -266,11 +280,12 @@ fn Campaign.count_promise(edit self, voter: Name, earlier: Vote?) -> Bool {
 // Returns false if there aren't enough promises.
 fn Campaign.start_accepting(edit self) -> Bool {
   :preparing(latest) = @phase else return false
+  proposal = @proposal else return false
   if not @has_heard_from(@sitting) { return false }
 
   // The choice is final, so successors who aren't there to take over mustn't be chosen.
   if latest is none {
-    if not @has_heard_from(@proposal) { return false }
+    if not @has_heard_from(proposal) { return false }
     if @timers_preparing > @allowance {
       @allowance *= 2
       @start_preparing()
@@ -279,7 +294,7 @@ fn Campaign.start_accepting(edit self) -> Bool {
   }
 
   // An earlier vote may already have won, so it comes before the campaign's own proposal.
-  vote = Vote { ballot: @ballot, lineup: latest?.lineup else @proposal }
+  vote = Vote { ballot: @ballot, lineup: latest?.lineup else proposal }
   @motions = proof_only(@motions + [Motion { vote, promisers: @answered, latest }])
   @phase = :accepting(vote.lineup)
   @answered.clear()

@@ -250,6 +250,14 @@ pub fn Maintainer.propose(edit self, lineup: Lineup) {
   if edit @term.campaign is some(campaign) { campaign.replace_proposal(lineup) }
 }
 
+// Drops any pending proposal. A successor that's already chosen is still seen through, since those
+// who have endorsed it can't endorse another.
+pub fn Maintainer.withdraw(edit self) {
+  if @proposal is none { return }
+  @proposal = none
+  if edit @term.campaign is some(campaign) { campaign.withdraw() }
+}
+
 // Like a proposal, a release waits until this node is on the latest roster.
 pub fn Maintainer.publish(edit self, release: Release) {
   @own_release = newer(@own_release, release)

@@ -12,6 +12,7 @@ pub type Action =
   | sleep(node: Name)
   | wake(node: Name)
   | propose(maintainer: Name, Lineup)
+  | withdraw(maintainer: Name)
   | release(maintainer: Name, Release)
   | steal(mirror: Name, victims: List<Name>)
   | split(island: List<Name>)
@@ -143,6 +144,7 @@ fn Draft.action(edit self, words: [Str]) -> Action {
     [name, "sleeps"] => :sleep(@node(name))
     [name, "wakes"] => :wake(@node(name))
     [name, "proposes", ..] => :propose(@node(name, :maintainer), @lineup(words[2..]))
+    [name, "withdraws"] => :withdraw(@node(name, :maintainer))
     [name, "releases", digits, title] => {
       version = number(digits)
       if not @versions.add(version) { fail error("version {version} is released twice") }

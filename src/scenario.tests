@@ -18,6 +18,7 @@ test "every kind of line is read, and events are put in order" {
     at 0 laptop sleeps
     at 5 ann proposes 2 of cy dee eve
     at 5 bo releases 1 alder
+    at 5 ann withdraws
     at 6 network splits ann fast
     at 7 network heals
     at 8 slow steals ann bo
@@ -38,6 +39,7 @@ test "every kind of line is read, and events are put in order" {
       Event { at: 0, action: :sleep("laptop") },
       Event { at: 5, action: :propose("ann", second.lineup) },
       Event { at: 5, action: :release("bo", alder) },
+      Event { at: 5, action: :withdraw("ann") },
       Event { at: 6, action: :split(names("ann fast")) },
       Event { at: 7, action: :heal },
       Event { at: 8, action: :steal("slow", names("ann bo")) },
@@ -75,6 +77,7 @@ test line_complaint {
   "mirror a\u{1b}b"       => "a name has a control character"
   "client pc uses"        => "can't understand `client pc uses`"
   "at 1 ann dances"       => "can't understand the event `ann dances`"
+  "at 1 zed withdraws"    => "zed hasn't been declared"
   "network delay 0"       => "a delay is at least 1 tick"
   "network loss 101%"     => "expected a chance from 0% to 100%, but found `101%`"
   "end -1"                => "expected a whole number from 0 to 2^56, but found `-1`"

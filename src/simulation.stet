@@ -181,6 +181,7 @@ fn World.apply(edit self, action: Action) {
       if edit @clients.get(node) is some(client) { client.on_return() }
     }
     :propose(maintainer, lineup) => @maintainers[maintainer].propose(lineup)
+    :withdraw(maintainer) => @maintainers[maintainer].withdraw()
     :release(maintainer, release) => @maintainers[maintainer].publish(release)
     :steal(mirror, victims) => for victim in victims {
       @mirrors[mirror].steal(SigningKey.issue(victim))
