@@ -2,6 +2,9 @@
 //
 // An endorsement can't be taken back, so rival proposals that each got a few would block the chain
 // for ever. Votes can change until one proposal wins. Clients never see them or rely on them.
+//
+// Only a ballot's own campaign counts its votes. So a vote can be disregarded once every campaign
+// that has asked for it has withdrawn without deciding.
 part consensus
 
 import ./rosters { Lineup, Name }
@@ -9,13 +12,20 @@ import ./rosters { Lineup, Name }
 pub data Ballot { round: Int, proposer: Name }
 pub Ballot is Ordered
 
-pub data Vote { ballot: Ballot, lineup: Lineup }
-pub type Request = prepare(Ballot) | accept(Vote)
+pub data Vote {
+  ballot: Ballot,
+  lineup: Lineup,
+  taken_from: List<Ballot> = [],  // the earlier ballots that passed this lineup down to it
+}
+
+// The proposer has withdrawn all of its ballots up to that round, which is 0 if there are none.
+pub type Request = prepare(Ballot, withdrawn_round: Int) | accept(Vote)
 pub type Reply = promised(Ballot, earlier: Vote?) | accepted(Ballot) | outbid(Ballot)
 
 pub type Voter {
   promised: Ballot? = none,
   vote: Vote? = none,
+  withdrawn_rounds: Map<Name, Int> = Map(),  // by proposer
   votes: ProofOnly<List<Vote>> = proof_only([]),
 }
   // It remembers the latest of all the votes that it has cast.
@@ -60,21 +70,36 @@ pub fn Voter.answer(edit self, request: Request) -> Reply {
     if @has_cast(vote) { (old self).has_cast(vote) or request == :accept(vote) }
   }
 
+  if request is :prepare(prepared, round)
+      and round > (@withdrawn_rounds.get(prepared.proposer) else 0) {
+    @withdrawn_rounds[prepared.proposer] = round
+  }
+
   ballot = match request {
-    :prepare(prepared) => prepared
+    :prepare(prepared, _) => prepared
     :accept(vote) => vote.ballot
   }
 
   if @promised is some(promised) and ballot < promised { return :outbid(promised) }
   @promised = ballot
   match request {
-    :prepare(_) => :promised(ballot, @vote)
+    :prepare(_, _) if @vote is some(vote) and vote.ballot < ballot and @has_lapsed(vote) =>
+      :promised(ballot, none)
+    :prepare(_, _) => :promised(ballot, @vote)
     :accept(vote) => {
       @vote = vote
       @votes = proof_only(@votes + [vote])
       :accepted(ballot)
     }
   }
+}
+
+fn Voter.has_lapsed(self, vote: Vote) -> Bool {
+  @disregards(vote.ballot) and vote.taken_from.all(ballot => @disregards(ballot))
+}
+
+pub fn Voter.disregards(self, ballot: Ballot) -> Bool {
+  @withdrawn_rounds.get(ballot.proposer) is some(round) and ballot.round <= round
 }
 
 // A campaign waits this many more timers after each defeat, so that a rival has time to finish.
@@ -86,9 +111,9 @@ const first_allowance = 2
 
 type Phase =
   | preparing(latest_vote: Vote?)
-  | accepting(Lineup)
+  | accepting(Vote)
   | backing_off(timers_left: Int)
-  | decided(Lineup)
+  | decided(Vote)
 
 // A vote that a campaign has asked for, with who had promised, and the latest vote that they knew.
 spec data Motion { vote: Vote, promisers: Set<Name>, latest: Vote? }
@@ -102,6 +127,8 @@ pub type Campaign {
   ballot: Ballot,
   phase: Phase = :preparing(none),
   answered: Set<Name> = Set(),
+  moved_round: Int = 0,  // the latest in which it has asked for votes
+  withdrawn_round: Int = 0,
   defeats: Int = 0,
   timers_preparing: Int = 0,
   allowance: Int = first_allowance,
@@ -131,8 +158,8 @@ pub type Campaign {
   claim if @phase is :preparing(latest) { sums_up(@heard, @ballot, @answered, latest) }
 
   // It only decides on a motion that a threshold has accepted.
-  claim if @phase is :accepting(lineup) | :decided(lineup) {
-    any motion in @motions { motion.vote == Vote { ballot: @ballot, lineup } }
+  claim if @phase is :accepting(vote) | :decided(vote) {
+    vote.ballot == @ballot and any motion in @motions { motion.vote == vote }
   }
 
   claim if @phase is :accepting(_) {
@@ -200,13 +227,14 @@ pub fn Campaign.withdraw(edit self) {
   @proposal = none
   if @phase is :decided(_) { return }
 
+  @withdrawn_round = @moved_round
   @ballot.round += 1
   @phase = :preparing(none)
   @start_preparing()
 }
 
 pub fn Campaign.decision(self) -> Lineup? {
-  if @phase is :decided(lineup) { lineup } else { none }
+  if @phase is :decided(vote) { vote.lineup } else { none }
 }
 
 // The current request, for each voter who hasn't answered it.
@@ -216,14 +244,16 @@ pub fn Campaign.requests(self) -> List<(Name, Request)> {
   }
 
   match @phase {
-    :preparing(_) => @ask(@audience(), :prepare(@ballot))
-    :accepting(lineup) => @ask(@sitting.members, :accept(Vote { ballot: @ballot, lineup }))
+    :preparing(_) => @ask(@audience(), :prepare(@ballot, @withdrawn_round))
+    :accepting(vote) => @ask(@sitting.members, :accept(vote))
     :backing_off(_) | :decided(_) => []
   }
 }
 
+// With no proposal, it only prepares so as to tell those who may have voted that it has withdrawn.
 fn Campaign.audience(self) -> List<Name> {
-  if @proposal is some(lineup) { @sitting.members_with(lineup) } else { [] }
+  if @proposal is some(lineup) { return @sitting.members_with(lineup) }
+  if @withdrawn_round > 0 { @sitting.members } else { [] }
 }
 
 fn Campaign.ask(self, voters: [Name], request: Request) -> List<(Name, Request)> {
@@ -294,9 +324,16 @@ fn Campaign.start_accepting(edit self) -> Bool {
   }
 
   // An earlier vote may already have won, so it comes before the campaign's own proposal.
-  vote = Vote { ballot: @ballot, lineup: latest?.lineup else proposal }
+  taken_from: List<Ballot> = if latest is some(earlier) {
+    earlier.taken_from + [earlier.ballot]
+  } else {
+    []
+  }
+
+  vote = Vote { ballot: @ballot, lineup: latest?.lineup else proposal, taken_from }
   @motions = proof_only(@motions + [Motion { vote, promisers: @answered, latest }])
-  @phase = :accepting(vote.lineup)
+  @phase = :accepting(vote)
+  @moved_round = @ballot.round
   @answered.clear()
   true
 }
@@ -308,10 +345,10 @@ fn later_vote(one: Vote?, other: Vote?) -> Vote? {
 fn Campaign.count_vote(edit self, voter: Name) -> Bool {
   proved require @has_heard(voter, :accepted(@ballot))
 
-  :accepting(lineup) = @phase else return false
+  :accepting(vote) = @phase else return false
   @answered.add(voter)
   if not @has_heard_from(@sitting) { return false }
-  @phase = :decided(lineup)
+  @phase = :decided(vote)
   true
 }
 

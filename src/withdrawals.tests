@@ -1,0 +1,104 @@
+// Whole runs in which a proposal is withdrawn in the middle of its vote.
+import ./audit { Truth }
+import ./fixtures { alder, founders, roster, second }
+import ./rosters { Roster }
+import ./scenario
+import ./simulation
+
+// ann asks for promises at 12 and votes at 14. The votes are cast at 15, and she counts them at 16.
+const opening = """
+  maintainers ann bo cy dee eve fay
+  founders 2 of ann bo cy
+  releases renew every 100 and last 250
+  mirror hub
+  client laptop uses hub
+  at 10 ann proposes 2 of cy dee eve
+  at 20 cy releases 1 alder
+  end 1000
+  """
+
+// Whatever the chain comes to, the release has to be published and renewed to the end.
+fn chain_after(events: Str) -> List<Roster> {
+  plan = scenario.parse("{opening}\n{events}")
+  world = simulation.run(plan, 1)
+  truth = Truth(plan, world)
+  expect truth.archive.release?.release == alder
+  expect truth.judge(world.clients["laptop"]) == :up_to_date
+  truth.archive.chain.steps.map(step => step.roster)
+}
+
+test "a proposal that's withdrawn before it's chosen doesn't take over" {
+  expect chain_after("at {each(10..=16)} ann withdraws") == [founders]
+}
+
+test "votes for a withdrawn proposal don't bind a later one, hers or anyone's" {
+  at = each(10..=16)
+  events = """
+    at {at} ann withdraws
+    at {at} dee sleeps
+    at {at} eve sleeps
+    at {each(at, 300)} {each("ann", "bo")} proposes 2 of bo cy fay
+    """
+  expect chain_after(events) == [founders, roster(2, "bo cy fay")]
+}
+
+test "the same lineup can be proposed again at any stage" {
+  at = each(10..=16)
+  events = "at {at} ann withdraws\nat {each(at, 300)} ann proposes 2 of cy dee eve"
+  expect chain_after(events) == [founders, second]
+}
+
+test "a withdrawal that's made out of reach frees the voters when its maintainer returns" {
+  (leaves, returns) = each(("ann sleeps", "ann wakes"), ("network splits ann", "network heals"))
+  events = """
+    at {each(10..=16)} {leaves}
+    at 50 ann withdraws
+    at 100 {returns}
+    at 200 ann sleeps
+    at 300 bo proposes 2 of bo cy fay
+    """
+  expect chain_after(events) == [founders, roster(2, "bo cy fay")]
+}
+
+test "a voter who slept through a withdrawal is told when it wakes" {
+  events = """
+    at 16 ann withdraws
+    at 16 cy sleeps
+    at 100 cy wakes
+    at 200 ann sleeps
+    at 300 bo proposes 2 of bo cy fay
+    """
+  expect chain_after(events) == [founders, roster(2, "bo cy fay")]
+}
+
+test "votes that a rival took up lapse once both have withdrawn" {
+  events = """
+    at 16 ann sleeps
+    at 30 bo proposes 2 of ann bo
+    at 34 bo withdraws
+    at 50 ann withdraws
+    at 100 ann wakes
+    at 300 bo proposes 2 of bo cy fay
+    """
+  expect chain_after(events) == [founders, roster(2, "bo cy fay")]
+}
+
+test "a rival who withdraws doesn't cancel the proposal that it took up" {
+  events = """
+    at 16 ann sleeps
+    at 30 bo proposes 2 of ann bo
+    at {each(30..=36)} bo withdraws
+    at 100 ann wakes
+    """
+  expect chain_after(events) == [founders, second]
+}
+
+test "a withdrawal is too late once the proposal is chosen, and doesn't hold up the chain" {
+  events = "at {each(17..=20)} ann withdraws\nat 300 cy proposes 2 of bo cy fay"
+  expect chain_after(events) == [founders, second, roster(3, "bo cy fay")]
+}
+
+test "a rival who finds votes doesn't wait to hear whether they were withdrawn" {
+  events = "at 16 ann sleeps\nat 50 ann withdraws\nat 300 cy proposes 2 of bo cy fay"
+  expect chain_after(events) == [founders, second, roster(3, "bo cy fay")]
+}
