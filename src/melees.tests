@@ -8,7 +8,7 @@ import ./endorsements { Release, SigningKey }
 import ./fixtures { founders, names, roster }
 import ./maintainers { Maintainer }
 import ./messages { Outgoing }
-import ./rosters { Name }
+import ./rosters { Lineup, Name, Roster }
 import ./schedules { Renewal, Schedule }
 import ./verifiers { Answer, Verifier }
 
@@ -45,9 +45,11 @@ fn Melee.ask_for_a_release(edit self, name: Name) {
   @nodes[name].publish(release)
 }
 
-fn Melee.propose(edit self, name: Name) {
+fn Melee.propose(edit self, name: Name) -> ignorable Lineup {
   size = @rng.between(1, 5)
-  @nodes[name].propose(roster(1, @rng.sample(everyone, size).join(" ")).lineup)
+  lineup = roster(1, @rng.sample(everyone, size).join(" ")).lineup
+  @nodes[name].propose(lineup)
+  lineup
 }
 
 // Fires the timers, and then tries the messages in any order. Some may be left for a later round.
@@ -156,4 +158,43 @@ test "every copy of a version has expired one lifetime after a higher one is pub
 
   melee.expect_renewal()
   if melee.truth.release is some(newest) { expect melee.now - newest.date <= renewal.period }
+}
+
+// Returns each successor that a maintainer had pending while it knew of no later roster.
+fn Melee.dither(edit self) -> Set<Roster> {
+  var proposed = Set<Roster>(), pending = Map<Name, Lineup>()
+  for _ in 0..200 {
+    for name in everyone {
+      if @rng.chance(0.2) { pending[name] = @propose(name) }
+      if @rng.chance(0.3) {
+        @nodes[name].withdraw()
+        pending.swap_remove(name)
+      }
+    }
+
+    for name, lineup in pending {
+      proposed.add(Roster { number: @nodes[name].archive.chain.steps.size + 1, lineup })
+    }
+
+    @round(trouble: 0.15)
+  }
+
+  proposed
+}
+
+test "a withdrawn proposal is never put to a later roster, and leaves the members free" (
+  seed: u32,
+) {
+  set_time_limit(120s)
+  var melee = Melee(seed)
+  proposed = melee.dither()
+  for name in everyone { melee.nodes[name].withdraw() }
+  for _ in 0..100 { melee.round(trouble: 0.0) }
+  expect melee.truth.chain.after(1).all(step => proposed.has(step.roster))
+
+  // No vote is left over, so the very next roster is the next one that's proposed.
+  sitting = copy melee.truth.chain.latest()
+  lineup = melee.propose(melee.rng.sample(sitting.lineup.members, 1)[0])
+  for _ in 0..200 { melee.round(trouble: 0.0) }
+  expect melee.truth.chain.latest() == Roster { number: sitting.number + 1, lineup }
 }

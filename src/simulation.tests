@@ -77,6 +77,11 @@ test "everyone recovers from a storm in which releases expire" (seed: u32) {
   expect_recovery(seed, Storm { renewal: Renewal { period: 1 + seed % 100, lifetime: 500 } })
 }
 
+test "everyone recovers from a storm in which proposals are withdrawn" (seed: u32) {
+  set_time_limit(120s)
+  expect_recovery(seed, Storm { smallest_roster: 1, has_withdrawals: true })
+}
+
 test "four retries after a storm, a release has the present date, however short its life" (
   seed: u32,
 ) {
@@ -120,6 +125,15 @@ test "telling a node to be as it already is changes nothing" (seed: u32) {
   }
 
   expect run(scenario.parse(script), seed).clients == run(plan, seed).clients
+}
+
+test "a withdrawal with nothing pending changes nothing" (seed: u32) {
+  set_time_limit(120s)
+  script = Storm { has_withdrawals: true }.script(seed) + "end {storm_until}\n"
+  doubled =
+    script.lines().map(line => "{line}\n".repeat(if line.ends_with("withdraws") { 2 } else { 1 }))
+  expect run(scenario.parse(doubled.join("")), seed).clients
+    == run(scenario.parse(script), seed).clients
 }
 
 test "a release that only reached a mirror survives its publisher's return, or is replaced" {

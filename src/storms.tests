@@ -4,7 +4,12 @@ import random
 import ./fixtures { names }
 import ./schedules { Renewal }
 
-pub data Storm { smallest_roster: Int = 2, is_lossy: Bool = true, renewal: Renewal? = none }
+pub data Storm {
+  smallest_roster: Int = 2,
+  is_lossy: Bool = true,
+  renewal: Renewal? = none,
+  has_withdrawals: Bool = false,
+}
 
 pub const storm_until = 400
 pub const calm_until = 2500
@@ -58,7 +63,11 @@ pub fn Storm.script(self, seed: Int) -> Text {
       else => "network heals"
     }
 
-    lines.push("at {step / 6 * 40} {event}")
+    at = step / 6 * 40
+    lines.push("at {at} {event}")
+    if @has_withdrawals and rng.chance(0.5) {
+      lines.push("at {at + rng.below(30)} {pick(edit rng, everyone)} withdraws")
+    }
   }
 
   for node in names(nodes) { lines.push("at {storm_until} {node} wakes") }
