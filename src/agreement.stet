@@ -22,6 +22,17 @@ pub data Vote {
 pub type Request = prepare(Ballot, withdrawn_round: Int) | accept(Vote)
 pub type Reply = promised(Ballot, earlier: Vote?) | accepted(Ballot) | outbid(Ballot)
 
+pub spec fn Request.withdraws(self, ballot: Ballot) -> Bool {
+  self is :prepare(prepared, round)
+    and ballot.proposer == prepared.proposer
+    and ballot.round <= round
+}
+
+// The vote is in this ballot, or took its lineup from it.
+spec fn Vote.stems_from(self, ballot: Ballot) -> Bool {
+  @ballot == ballot or @taken_from.has(ballot)
+}
+
 pub type Voter {
   promised: Ballot? = none,
   vote: Vote? = none,
@@ -41,14 +52,18 @@ spec fn is_no_later(one: Vote?, other: Vote?) -> Bool {
 pub spec fn Voter.has_cast(self, vote: Vote) -> Bool { @votes.has(vote) }
 
 // What the reply says is true of this voter. A promise says that it takes no more votes in lower
-// ballots, and that it has cast none there that's later than `earlier`.
+// ballots, and that each one that it has cast there is no later than `earlier` or a lapsed one.
 pub spec fn Voter.stands_by(self, reply: Reply) -> Bool {
   match reply {
     :promised(ballot, earlier) => {
       (@promised is some(promised) and ballot <= promised)
         and (if earlier is some(vote) { @has_cast(vote) })
         and every cast in @votes {
-          if cast.ballot < ballot { is_no_later(cast, earlier) }
+          if cast.ballot < ballot {
+            is_no_later(cast, earlier) or any last in @votes {
+              cast.ballot <= last.ballot and last.ballot < ballot and @has_lapsed(last)
+            }
+          }
         }
     }
     :accepted(ballot) => any cast in @votes { cast.ballot == ballot }
@@ -68,6 +83,11 @@ pub fn Voter.answer(edit self, request: Request) -> Reply {
   // It only votes as it's asked to.
   claim every vote: Vote {
     if @has_cast(vote) { (old self).has_cast(vote) or request == :accept(vote) }
+  }
+
+  // It only disregards the ballots that it's told were withdrawn.
+  claim every ballot: Ballot {
+    if @disregards(ballot) { (old self).disregards(ballot) or request.withdraws(ballot) }
   }
 
   if request is :prepare(prepared, round)
@@ -152,7 +172,23 @@ pub type Campaign {
   claim every motion in @motions {
     @sitting.members.count(member => motion.promisers.has(member)) >= @sitting.threshold
       and sums_up(@heard, motion.vote.ballot, motion.promisers, motion.latest)
-      and if motion.latest is some(latest) { latest.lineup == motion.vote.lineup }
+      and if motion.latest is some(latest) {
+        latest.lineup == motion.vote.lineup
+          and motion.vote.taken_from == latest.taken_from + [latest.ballot]
+      }
+  }
+
+  // It only withdraws ballots that it has left behind, and then asks for no votes.
+  claim @withdrawn_round < @ballot.round and @moved_round <= @ballot.round
+  claim if @phase is :accepting(_) { @proposal is not none }
+
+  // A motion is for its pending proposal, unless that has to give way to an earlier vote.
+  claim every method {
+    every motion in @motions {
+      (old @motions).has(motion)
+        or (@proposal is some(lineup)
+          and (motion.vote.lineup == lineup or motion.latest is not none))
+    }
   }
 
   claim if @phase is :preparing(latest) { sums_up(@heard, @ballot, @answered, latest) }
@@ -202,10 +238,16 @@ pub spec fn Campaign.has_heard(self, voter: Name, reply: Reply) -> Bool {
   @heard.has(Heard { voter, reply })
 }
 
-// It has forgotten no motion, and a decision is final.
+// It hasn't decided in this ballot of its own, and never will.
+pub spec fn Campaign.has_given_up(self, ballot: Ballot) -> Bool {
+  ballot.proposer == @ballot.proposer and ballot.round < @ballot.round
+}
+
+// It has forgotten no motion, returns to no ballot, and a decision is final.
 pub spec fn Campaign.continues(self, earlier: Campaign) -> Bool {
   @is_run_by(earlier.ballot.proposer, earlier.sitting)
     and (every motion in earlier.motions { @has_moved(motion.vote) })
+    and earlier.ballot.round <= @ballot.round
     and if earlier.phase is :decided(_) { @phase == earlier.phase }
 }
 
@@ -229,8 +271,7 @@ pub fn Campaign.withdraw(edit self) {
 
   @withdrawn_round = @moved_round
   @ballot.round += 1
-  @phase = :preparing(none)
-  @start_preparing()
+  @phase = :backing_off(0)
 }
 
 pub fn Campaign.decision(self) -> Lineup? {
@@ -240,7 +281,13 @@ pub fn Campaign.decision(self) -> Lineup? {
 // The current request, for each voter who hasn't answered it.
 pub fn Campaign.requests(self) -> List<(Name, Request)> {
   claim every each in result {
-    if each.1 is :accept(vote) { @has_moved(vote) }
+    if each.1 is :accept(vote) { @has_moved(vote) and @proposal is not none }
+  }
+
+  claim every each in result {
+    every ballot: Ballot {
+      if each.1.withdraws(ballot) { @has_given_up(ballot) }
+    }
   }
 
   match @phase {

@@ -18,6 +18,11 @@ pub spec fn is_one_vote(seats: [Seat], sitting: Lineup) -> Bool {
     and (every seat in seats {
       every vote in seat.voter.votes { was_moved(seats, vote) }
     })
+    and (every seat in seats {
+      every ballot: Ballot {
+        if seat.voter.disregards(ballot) { was_given_up(seats, ballot) }
+      }
+    })
     and every seat in seats {
       if seat.campaign is some(campaign) {
         every each in campaign.heard { was_said(seats, each.voter, each.reply) }
@@ -27,6 +32,12 @@ pub spec fn is_one_vote(seats: [Seat], sitting: Lineup) -> Bool {
 
 pub spec fn was_moved(seats: [Seat], vote: Vote) -> Bool {
   any seat in seats { seat.campaign is some(campaign) and campaign.has_moved(vote) }
+}
+
+pub spec fn was_given_up(seats: [Seat], ballot: Ballot) -> Bool {
+  any seat in seats {
+    seat.campaign is some(campaign) and campaign.has_given_up(ballot)
+  }
 }
 
 pub spec fn was_said(seats: [Seat], voter: Name, reply: Reply) -> Bool {
@@ -53,9 +64,10 @@ pub proof fn all_decisions_agree(seats: [Seat], sitting: Lineup, one: Lineup, ot
       }
     }
   } by {
-    if a.campaign is some(first) and b.campaign is some(second) {
-      first_vote = Vote { ballot: first.ballot, lineup: one }
-      second_vote = Vote { ballot: second.ballot, lineup: other }
+    if a.campaign is some(first)
+        and b.campaign is some(second)
+        and first.phase is :decided(first_vote)
+        and second.phase is :decided(second_vote) {
       a_decision_has_won(seats, sitting, a, first, first_vote)
       a_decision_has_won(seats, sitting, b, second, second_vote)
       if first_vote.ballot <= second_vote.ballot {
@@ -69,6 +81,7 @@ pub proof fn all_decisions_agree(seats: [Seat], sitting: Lineup, one: Lineup, ot
 
 spec fn has_won(seats: [Seat], sitting: Lineup, vote: Vote) -> Bool {
   was_moved(seats, vote)
+    and not was_given_up(seats, vote.ballot)
     and sitting.members.count(member => was_said(seats, member, :accepted(vote.ballot)))
       >= sitting.threshold
 }
@@ -83,7 +96,7 @@ proof fn a_decision_has_won(
   require is_one_vote(seats, sitting),
     any each in seats { identical(each, seat) },
     identical(seat.campaign, campaign)
-  require campaign.decision() == vote.lineup, campaign.ballot == vote.ballot
+  require campaign.phase == :decided(vote)
   claim has_won(seats, sitting, vote)
 }
 
@@ -91,18 +104,31 @@ spec fn all_motions(seats: [Seat]) -> [Motion] {
   seats.flat_map(seat => if seat.campaign is some(campaign) { campaign.motions } else { [] })
 }
 
-// Once a lineup has won a ballot, every later ballot is for that lineup.
+// Once a lineup has won a ballot, every later ballot is for that lineup, and stems from that
+// ballot. So it never lapses.
 proof fn a_winner_stays(seats: [Seat], sitting: Lineup, winner: Vote, later: Vote) {
   require is_one_vote(seats, sitting), has_won(seats, sitting, winner), was_moved(seats, later)
   require winner.ballot <= later.ballot
   decreases all_motions(seats).count(motion => motion.vote.ballot < later.ballot)
-  claim later.lineup == winner.lineup
+  claim later.lineup == winner.lineup and later.stems_from(winner.ballot)
 
   if winner.ballot < later.ballot
       and seats.first_where(each => each.campaign is some(candidate) and candidate.has_moved(later))
         is some(seat)
       and seat.campaign is some(campaign)
       and campaign.motions.first_where(each => each.vote == later) is some(motion) {
+    // No vote in between has lapsed, by induction.
+    prove every each in seats {
+      every cast in each.voter.votes {
+        if winner.ballot <= cast.ballot and cast.ballot < later.ballot {
+          not each.voter.has_lapsed(cast)
+        }
+      }
+    } by {
+      prove any moved in all_motions(seats) { moved.vote == cast }
+      a_winner_stays(seats, sitting, winner, cast)
+    }
+
     // Someone who voted for the winner also promised the later ballot, and so reported a vote.
     counts_overlap(
       sitting.members,

@@ -1,7 +1,7 @@
 // What maintainers take each other's word for. Only proofs use this: votes and releases are safe as
 // long as each fact that a maintainer believes is one that some maintainer can vouch for at first
 // hand.
-import ./agreement { Reply, Vote }
+import ./agreement { Ballot, Reply, Vote }
 import ./bundles { Bundle }
 import ./endorsements { Release }
 import ./messages { Business, Message }
@@ -10,6 +10,7 @@ import ./rosters { Name, Roster }
 pub type Fact =
   | moved(roster_number: Int, Vote)                  // a campaign has asked for this vote
   | replied(roster_number: Int, voter: Name, Reply)  // this voter stands by this reply
+  | given_up(roster_number: Int, Ballot)             // a campaign will never decide in this ballot
   | chosen(Roster)                                   // a campaign has decided on this roster
 
   // This member has endorsed the roster's successor, and no higher version under the roster.
@@ -35,7 +36,10 @@ pub spec fn tells(sender: Name, message: Message, fact: Fact) -> Bool {
 
 pub spec fn business_tells(sender: Name, number: Int, business: Business, fact: Fact) -> Bool {
   match business {
-    :request(request) => request is :accept(vote) and fact == :moved(number, vote)
+    :request(request) => {
+      (request is :accept(vote) and fact == :moved(number, vote))
+        or (fact is :given_up(under, ballot) and under == number and request.withdraws(ballot))
+    }
     :reply(reply) => fact == :replied(number, sender, reply)
     :endorse(:succession(_, incoming)) => fact == :chosen(incoming)
     :endorse(:clearance(_)) => false

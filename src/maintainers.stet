@@ -60,6 +60,17 @@ pub type Maintainer {
     }
   }
 
+  // It only campaigns for its pending proposal, and only `propose` gives it one. So one that it has
+  // withdrawn is never put to a later roster.
+  claim if @term.campaign is some(campaign) { campaign.proposal == @proposal }
+  claim every method except [propose] { @proposal is none or @proposal == old @proposal }
+
+  // Nothing that others do cancels its proposal, short of that lineup's taking over.
+  claim every method except [propose, withdraw] {
+    @proposal == old @proposal
+      or @archive.chain.steps.get(old @archive.chain.steps.size)?.roster.lineup == old @proposal
+  }
+
   // It only collects endorsements for a successor that it has decided on, or has endorsed.
   claim if @term.succession is some(petition) {
     petition.statement is :succession(outgoing, incoming)
@@ -138,6 +149,8 @@ pub spec fn Maintainer.vouches_for(self, fact: Fact) -> Bool {
     :moved(number, vote) => @seat(number).campaign is some(campaign) and campaign.has_moved(vote)
     :replied(number, voter, reply) =>
       voter == @signer.name() and @seat(number).voter.stands_by(reply)
+    :given_up(number, ballot) =>
+      @seat(number).campaign is some(campaign) and campaign.has_given_up(ballot)
     :chosen(roster) => {
       roster.number > 1
         and @seat(roster.number - 1).campaign is some(campaign)
@@ -175,6 +188,7 @@ pub spec fn Maintainer.relies_on(self, fact: Fact) -> Bool {
     :moved(number, vote) => @seat(number).voter.has_cast(vote)
     :replied(number, voter, reply) =>
       @seat(number).campaign is some(campaign) and campaign.has_heard(voter, reply)
+    :given_up(number, ballot) => @seat(number).voter.disregards(ballot)
     :chosen(roster) => @signer.is_bound_to(roster)
       or (roster.number > 1 and any step in @archive.chain.steps { step.roster == roster })
     :signed_off(number, member, version) => {
@@ -207,12 +221,14 @@ pub spec fn Maintainer.believes(self, fact: Fact) -> Bool { @vouches_for(fact) o
 
 // It believes all that these messages say, and its signer has recorded each endorsement it gives.
 // It only backs a release under the roster that it's doing business under, and doesn't clear or
-// back one once it has endorsed that roster's successor.
+// back one once it has endorsed that roster's successor. It only asks for votes while it has a
+// proposal.
 pub spec fn Maintainer.means(self, outgoing: [Outgoing]) -> Bool {
   every sent in outgoing {
     (every fact: Fact {
       if tells(@signer.name(), sent.message, fact) { @believes(fact) }
     })
+      and (if sent.message is :business(_, :request(:accept(_))) { @proposal is not none })
       and if sent.message is :business(number, :endorsed(given, _)) {
         given.signer == @signer.name()
           and @signer.has_signed(given.statement)
@@ -253,6 +269,15 @@ pub fn Maintainer.propose(edit self, lineup: Lineup) {
 // Drops any pending proposal. A successor that's already chosen is still seen through, since those
 // who have endorsed it can't endorse another.
 pub fn Maintainer.withdraw(edit self) {
+  claim if old @proposal is none { identical(self, old self) }
+
+  // It changes nothing else, such as its work on any release.
+  claim identical(self, Maintainer {
+    ..old self,
+    proposal: none,
+    term: Term { ..old @term, campaign: @term.campaign },
+  })
+
   if @proposal is none { return }
   @proposal = none
   if edit @term.campaign is some(campaign) { campaign.withdraw() }

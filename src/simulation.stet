@@ -173,6 +173,18 @@ fn World.apply(edit self, action: Action) {
     }
   }
 
+  // A withdrawal drops its own maintainer's proposal, and touches no other maintainer.
+  claim if action is :withdraw(withdrawer) {
+    every name, earlier in old @maintainers {
+      @maintainers.get(name) is some(maintainer)
+        and if name == withdrawer {
+          maintainer.proposal is none
+        } else {
+          identical(maintainer, earlier)
+        }
+    }
+  }
+
   match action {
     :sleep(node) => @network.disconnect(node)
     :wake(node) if @network.is_online(node) => {}

@@ -1,6 +1,7 @@
 // Why the maintainers of a run agree on every roster. This file is all proof.
 import ./agreement {
-  Reply, Seat, Vote, all_decisions_agree, is_one_vote, was_decided, was_moved, was_said,
+  Ballot, Reply, Seat, Vote, all_decisions_agree, is_one_vote, was_decided, was_given_up, was_moved,
+  was_said,
 }
 import ./facts { Fact, tells }
 import ./maintainers { Maintainer }
@@ -99,6 +100,7 @@ proof fn a_fact_has_a_seat(team: Team, fact: Fact) {
   claim match fact {
     :moved(number, vote) => was_moved(seats(team, number), vote)
     :replied(number, voter, reply) => was_said(seats(team, number), voter, reply)
+    :given_up(number, ballot) => was_given_up(seats(team, number), ballot)
     :chosen(roster) => was_decided(seats(team, roster.number - 1), roster.lineup)
     :signed_off(_, _, _) | :ceiling(_, _) | :cleared(_) => true
   }
@@ -127,6 +129,16 @@ proof fn they_hold_one_vote(team: Team, founders: Lineup, sitting: Roster) {
     }
   } by {
     a_fact_has_a_seat(team, :moved(number, vote))
+  }
+
+  prove every _, maintainer in team {
+    every ballot: Ballot {
+      if maintainer.seat(number).voter.disregards(ballot) {
+        was_given_up(seats(team, number), ballot)
+      }
+    }
+  } by {
+    a_fact_has_a_seat(team, :given_up(number, ballot))
   }
 
   prove every _, maintainer in team {
