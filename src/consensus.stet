@@ -137,6 +137,16 @@ proof fn a_winner_stays(seats: [Seat], sitting: Lineup, winner: Vote, later: Vot
     )
     prove every member in motion.promisers {
       if was_said(seats, member, :accepted(winner.ballot)) { is_no_later(winner, motion.latest) }
+    } by {
+      // The member's promise covers its vote for the winner.
+      if campaign.heard.first_where(
+        each => each.voter == member and is_promise(each.reply, later.ballot, motion.latest)
+      ) is some(promise) {
+        prove was_said(seats, member, promise.reply)
+        prove if was_said(seats, member, :accepted(winner.ballot)) {
+          promise.reply is :promised(_, earlier) and is_no_later(winner, earlier)
+        }
+      }
     }
 
     prove is_no_later(winner, motion.latest)

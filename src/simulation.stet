@@ -106,6 +106,10 @@ pub fn run(plan: Scenario, seed: Int) -> World {
   claim World.new.calls.size <= 1
   claim never uses Signer.new except [World.new]
 
+  // Only events make and withdraw proposals.
+  claim never uses Maintainer.propose except [World.apply]
+  claim never uses Maintainer.withdraw except [World.apply]
+
   // Every endorsement is on a signer's record, or was made with a key that a mirror holds.
   claim never uses SigningKey.sign except [Signer.endorse, Liar.sign]
 
@@ -173,15 +177,13 @@ fn World.apply(edit self, action: Action) {
     }
   }
 
-  // A withdrawal drops its own maintainer's proposal, and touches no other maintainer.
-  claim if action is :withdraw(withdrawer) {
-    every name, earlier in old @maintainers {
-      @maintainers.get(name) is some(maintainer)
-        and if name == withdrawer {
-          maintainer.proposal is none
-        } else {
-          identical(maintainer, earlier)
-        }
+  // Only a maintainer's own events change its proposal, and a withdrawal touches nobody else.
+  claim every name, earlier in old @maintainers {
+    @maintainers.get(name) is some(maintainer) and match action {
+      :propose(proposer, lineup) if proposer == name => maintainer.proposal == lineup
+      :withdraw(proposer) if proposer == name => maintainer.proposal is none
+      :withdraw(_) => identical(maintainer, earlier)
+      else => maintainer.proposal == earlier.proposal
     }
   }
 
