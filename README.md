@@ -7,7 +7,8 @@ machine that was offline for years finds out whom to trust.
   proposals can't split their endorsements. A handover needs a threshold of both the old and the new
   members. A threshold clears a release before anyone endorses it, which shows that it was asked for
   before they handed over. Each new roster endorses the newest release again. Sitting members see
-  through whatever they've endorsed, even if the one who asked for it leaves.
+  through whatever they've endorsed, even if the one who asked for it leaves. A proposal can be
+  withdrawn until it's chosen, and its votes lapse once everyone who asked for them has withdrawn.
 - **Mirrors** copy the chain and the newest release. They may lag, lie or hold stolen keys.
 - **Clients** start out knowing only the founders. They poll all their mirrors, check every step, and
   then judge releases by the newest roster that they've verified. A release under a later roster
@@ -142,6 +143,12 @@ Of the maintainers and mirrors, for every scenario and seed:
   offline, the network never misnames a sender, and mirrors only lie to clients.
 - Each maintainer keeps one signer for the whole run, which never endorses two successors to one
   roster. A roster can only have two valid successors if some member's key endorsed both.
+- A maintainer only asks for votes while it has a proposal pending, and only `proposes` gives it one.
+  So one that it has withdrawn is never put to a later roster. Each vote that it starts is for the
+  pending lineup, or for an earlier vote that was reported to it under the same roster.
+- Withdrawing drops the maintainer's proposal, and changes nothing but that and its own campaign for
+  votes: no other maintainer, and nothing about any release. With nothing pending, it changes nothing.
+- A proposal stays pending until its maintainer replaces or withdraws it, or that lineup takes over.
 - A threshold of some roster cleared every release that's published.
 - Once a maintainer has endorsed a roster's successor, it clears and endorses no release under that
   roster.
@@ -172,7 +179,8 @@ delays, the lies, and reading scenarios and printing reports. It's also only tes
 given the true tick, that maintainers date endorsements by it, and that a run's lapses add up.
 
 When maintainers leave or are cut off, it's only tested that the rest finish a handover or a release,
-and that absent successors aren't chosen.
+and that absent successors aren't chosen. It's also only tested that the votes for a withdrawn proposal
+lapse, so that the sitting members are free to choose another.
 
 Three rules have their parts proved above, but are only tested from end to end: that those whom a
 handover removed can't start a release that gets published, that a client's version never falls
@@ -181,10 +189,10 @@ published. The last two also need mirrors to get only releases that were publish
 draw the fate of each message, check the date of every published copy, and replay published releases
 to a client in any order.
 
-The tests include random storms of rival proposals, outages and lies, with rosters of one to five.
-After some, thieves get a threshold of a past roster's keys. Where no messages are lost, each client's
-verdict is then compared with the one that it has to get, and one that took a forged release has
-to recover once it hears an honest mirror.
+The tests include random storms of rival proposals, withdrawals, outages and lies, with rosters of one
+to five. After some, thieves get a threshold of a past roster's keys. Where no messages are lost, each
+client's verdict is then compared with the one that it has to get, and one that took a forged release
+has to recover once it hears an honest mirror.
 
 ## Limits
 
@@ -194,6 +202,10 @@ These follow from rules in NOTES.md, and are meant to stay.
   and endorsing it, there's no further roster or release until they return. The sitting members can't
   endorse a second successor, or tell that the first hasn't taken over. They can't renew the release
   either, so it may expire.
+- **A withdrawal can come too late.** A proposal that has been chosen still takes over, since those who
+  endorsed it can't endorse another. One that only has votes may too, if a rival finds them before the
+  withdrawal is heard of, as when its maintainer stays offline. The rival can't tell that it wasn't
+  chosen.
 - **Expiry doesn't stop a thief with enough keys.** With a threshold of the newest roster that a client
   knows, it dates its forgery in the present period. Rosters never expire.
 - **Expiry turns an outage into a lapse.** A client can't tell a frozen mirror from absent maintainers.
