@@ -119,21 +119,23 @@ Of a client, whatever messages arrive:
   backed only by those whom it knows to have departed. The release is under a roster that it has
   verified, and only endorsements that were given under that roster, for that date, count.
 - It never accepts or trusts a release from one lifetime after its date on.
-- No replay shortens its trust. While its newest roster backs the copy that it holds, a poll leaves it
-  with a date as late as that copy's and any good one's on offer, unless it brings a different release
-  that could replace this one.
-- A poll only lowers its version if the lower release is under a later roster than a higher one, and
-  its newest roster backed each when it came.
-- Whatever it held before, once a poll brings an unexpired release that its newest roster endorsed
-  under its own number, it trusts that version or a higher one, unless it has halted.
+- A replay can't give its release an earlier date. While its newest roster backs the copy that it holds,
+  it keeps the latest date that it's validly offered, until a different release could replace that one.
+- Its version only falls when the lower release is under a later roster than a higher one. Its newest
+  roster has to have backed each when it came.
+- Whatever it held before, once a poll brings an unexpired release that's under its newest roster and
+  backed by it, it holds that version or a higher one, unless it has halted.
 - It only halts if one poll brings two different valid successors to its latest roster, and it always
   halts if one poll brings two valid chains that disagree. It then accepts and trusts nothing.
-- A bad answer can't hold up a good one. Unless it halts, a client follows every answer to a poll as
-  far as that's valid. It then trusts a release as new as any good, unexpired one on offer: its version
-  is as high, or it's under a later roster. That leaves out rollbacks, and a past roster's earlier
-  copies of the release that it holds.
-- It judges a poll once every mirror has answered, or once its retries run out. If it sleeps and
-  wakes before then, the poll is dropped.
+- A bad answer can't hide a good one. Unless it halts, a client follows every answer to a poll as far
+  as that's valid. It then holds a release as new as any valid, unexpired one on offer: its version is
+  as high, or it's under a later roster. Offers that would take it back to an older release or copy
+  don't count.
+- It judges a poll once every mirror has answered, or once its retries run out.
+
+To *hold* a release isn't always to trust it. A client keeps a higher version even after that has
+expired, and then trusts nothing, though a lower one may still be renewed. So a forgery with the sitting
+members' keys keeps out the real release until there's a higher version or a new roster.
 
 Of the maintainers and mirrors, for every scenario and seed:
 
@@ -145,10 +147,12 @@ Of the maintainers and mirrors, for every scenario and seed:
   roster. A roster can only have two valid successors if some member's key endorsed both.
 - A maintainer only asks for votes while it has a proposal pending, and only `proposes` gives it one.
   So one that it has withdrawn is never put to a later roster. Each vote that it starts is for the
-  pending lineup, or for an earlier vote that was reported to it under the same roster.
+  pending lineup, or for one that already had a vote under the same roster. That one may have been
+  withdrawn, and can still take over (see Limits).
 - Withdrawing drops the maintainer's proposal, and changes nothing but that and its own campaign for
   votes: no other maintainer, and nothing about any release. With nothing pending, it changes nothing.
-- A proposal stays pending until its maintainer replaces or withdraws it, or that lineup takes over.
+- Nothing ends a proposal unless its maintainer replaces or withdraws it, or that lineup takes over.
+  It isn't proved that it does end when the lineup takes over, and it doesn't always (see REVIEWS.md).
 - A threshold of some roster cleared every release that's published.
 - Once a maintainer has endorsed a roster's successor, it clears and endorses no release under that
   roster.
@@ -176,7 +180,8 @@ That anything gets done: that a vote ever finishes, on something that a sitting 
 releases are published and renewed, and that news reaches mirrors and clients. So are the checks that
 maintainers and mirrors make of a release, the reasons given for rejections, the network's losses and
 delays, the lies, and reading scenarios and printing reports. It's also only tested that nodes are
-given the true tick, that maintainers date endorsements by it, and that a run's lapses add up.
+given the true tick, that maintainers date endorsements by it, that a run's lapses add up, and that a
+client drops an unfinished poll when it wakes.
 
 When maintainers leave or are cut off, it's only tested that the rest finish a handover or a release,
 and that absent successors aren't chosen. It's also only tested that the votes for a withdrawn proposal
