@@ -818,3 +818,35 @@ test "no word follows `withdraws`" with scenarios {
     """
   expect_run(input, refused("line 6: can't understand the event `ann withdraws 2 of cy dee eve`"))
 }
+
+test "answers on either side of a proposer's long sleep don't start a vote" with scenarios {
+  input = """
+    maintainers ann bo cy dee eve
+    founders 2 of ann bo cy
+    releases renew every 100 and last 250
+    mirror hub
+    client laptop uses hub
+    at 0 bo releases 1 alder
+    at 0 eve sleeps
+    at 10 ann proposes 2 of dee eve
+    at 15 ann sleeps
+    at 20 dee sleeps
+    at 2000 eve wakes
+    at 3000 ann wakes
+    at 3150 bo proposes 2 of ann bo
+    end 9050
+    """
+  stdout = """
+    maintainers
+      reached roster 2 (2 of ann bo)
+      published release 1 (alder), expires at 9250
+      ann still proposes 2 of dee eve
+
+    client laptop: up to date
+      accepted roster 1 (2 of ann bo cy)
+      accepted roster 2 (2 of ann bo)
+      trusts release 1 (alder), expires at 9250
+
+    """
+  expect_run(input, CommandResult { stdout })
+}
