@@ -256,3 +256,55 @@ fn is_quorate(lineup: Lineup, present: [Name]) -> Bool {
 test "a roster is chosen just when enough of its members are there to take over" (seed: u32) {
   expect_only_the_present_are_chosen(seed)
 }
+
+// ann first asks at 12, and her two retries are at 15 and 18. Only the first request finds dee.
+test "the allowance is two retries, whether the proposer is there, asleep or cut off" {
+  (leaves, returns) = each(
+    ("ann wakes", "ann wakes"),
+    ("ann sleeps", "ann wakes"),
+    ("network splits ann", "network heals"),
+  )
+  at = each(16..=24)
+  outcome = play("""
+    at 0 eve sleeps
+    at 10 ann proposes 2 of dee eve
+    at 15 dee sleeps
+    at 15 {leaves}
+    at {at} {returns}
+    at {at} eve wakes
+    """)
+  expect outcome.has_chosen_a_successor() == (at <= 18)
+}
+
+fn Outcome.has_chosen_a_successor(self) -> Bool {
+  @world.maintainers.any((_, maintainer) => maintainer.signer.successor_to(1) is not none)
+}
+
+// dee has been gone for over three retries when eve comes, and the founders sleep at any time.
+test "newcomers aren't chosen until they're there together, whoever sleeps" (seed: u32) {
+  var rng = random.new(seed)
+  delay = rng.between(1, 3)
+  retry = 2 * delay + 1
+  dee_leaves = 10 + rng.below(5 * retry)
+  eve_comes = dee_leaves + 3 * retry + rng.below(100)
+  var script = """
+    maintainers ann bo cy dee eve
+    founders 2 of ann bo cy
+    network delay {delay}
+    network repeats {rng.below(30)}%
+    at 0 eve sleeps
+    at 10 ann proposes 2 of dee eve
+    at {dee_leaves} dee sleeps
+    at {eve_comes} eve wakes
+
+    """
+  for name in names("ann bo cy") {
+    sleeps = 10 + rng.below(5 * retry)
+    script.add("at {sleeps} {name} sleeps\nat {sleeps + rng.below(200)} {name} wakes\n")
+  }
+
+  expect not Outcome("{script}end 400", seed).has_chosen_a_successor()
+
+  reunion = Outcome("{script}at 400 dee wakes\nend 600", seed)
+  expect reunion.truth.archive.chain.latest() == roster(2, "dee eve")
+}
