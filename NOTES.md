@@ -55,7 +55,8 @@
   to have had the same lineup, the proposal is done, even if the chain has since moved on. So a
   returning maintainer's proposal is done if it equals the first handover that it missed.
 - A proposal only goes to a vote once a threshold of its members have answered it within two
-  retries. If they took longer, they're all asked again, with twice the allowance.
+  retries, counting any that its maintainer slept through. If they took longer, they're all asked
+  again, with twice the allowance.
 - Once a roster is chosen, the chain waits for its members, with no way out if they never come. Every
   sitting member who endorses it collects endorsements for it too.
 - Mirrors get a handover at once, even before its newcomers have it.

@@ -125,8 +125,9 @@ pub fn Voter.disregards(self, ballot: Ballot) -> Bool {
 // A campaign waits this many more timers after each defeat, so that a rival has time to finish.
 const timers_per_defeat = 4
 
-// Promises only show who's there if they all came within this many timers. The allowance doubles
-// each time that it's missed, so that a lossy network only delays a proposal.
+// Promises only show who's there if they all came within this many timers, counting any that the
+// proposer slept through. The allowance doubles each time that it's missed, so that a lossy network
+// only delays a proposal.
 const first_allowance = 2
 
 type Phase =
@@ -314,6 +315,10 @@ pub fn Campaign.on_timer(edit self) {
     :backing_off(_) => @start_preparing()
     :accepting(_) | :decided(_) => {}
   }
+}
+
+pub fn Campaign.miss_timer(edit self) {
+  if @phase is :preparing(_) { @timers_preparing += 1 }
 }
 
 fn Campaign.start_preparing(edit self) {

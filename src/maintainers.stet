@@ -320,6 +320,11 @@ pub fn Maintainer.on_timer(edit self, now: Size) -> List<Outgoing> {
     + @release_requests()
 }
 
+// A sleeper does no work, but its clock runs on, so the answers that it holds grow old.
+pub fn Maintainer.miss_timer(edit self) {
+  if edit @term.campaign is some(campaign) { campaign.miss_timer() }
+}
+
 pub fn Maintainer.receive(edit self, now: Size, sender: Name, message: Message) -> List<Outgoing> {
   claim @means(result)
   claim every fact: Fact {

@@ -233,7 +233,11 @@ fn World.hand_to(
 
 fn World.fire_timers(edit self, now: Size) {
   for name, edit maintainer in @maintainers {
-    if @network.is_online(name) { @network.send(now, name, maintainer.on_timer(now)) }
+    if @network.is_online(name) {
+      @network.send(now, name, maintainer.on_timer(now))
+    } else {
+      maintainer.miss_timer()
+    }
   }
 
   for name, mirror in @mirrors {
