@@ -85,6 +85,11 @@
   under, and even if its backers have left. Rule 10 makes one exception: a copy whose backers have left
   gives way to one under the newest roster, whatever their dates.
 - Once one mirror has answered a poll, a silent one gets eight retries. Sleeping drops the poll.
+- An outage is any tick on which no mirror can reach a client, whether it's cut off or they're all
+  asleep. The client knows of it. A retry with an outage in it is spoiled, and doesn't count.
+- After a spoiled retry, each mirror that had answered is asked again, with eight retries of its own.
+  If it stays silent, its earlier answer is judged with the rest, unless more than eight retries in a
+  row were spoiled.
 - If one poll brings two valid successors to a client's latest roster, it halts for good and trusts no
   release. A client that has already passed that roster carries on.
 - A client drops the rest of a mirror's handovers at the first bad one. It still judges that

@@ -49,6 +49,63 @@ test "answers from before an absence are forgotten" {
   expect client.on_timer(0) == to_each(names("honest"), :query(2, 1))
 }
 
+fn Client.lose_link(edit self, retries: Int) {
+  for _ in 0..retries {
+    @on_outage()
+    _ = @on_timer(0)
+  }
+}
+
+test "a mirror that answered before an outage gets eight retries after it, however late it came" {
+  var client = Client(founders.lineup, names("honest liar dead"), :forever)
+  client.receive(0, "honest", :answer(1, Bundle {}))
+  for _ in 0..each(0..=8) { _ = client.on_timer(0) }
+  client.lose_link(each(1, 100))
+
+  client.receive(0, "honest", :answer(1, Bundle {}))
+  client.receive(0, "liar", :answer(client.poll.id, the_lie()))
+  for _ in 0..8 {
+    expect client.on_timer(0).map(sent => sent.to) == names("honest dead")
+  }
+
+  expect client.verifier.accepted is none
+
+  client.receive(0, "honest", :answer(client.poll.id, the_truth()))
+  _ = client.on_timer(0)
+  expect client.ever_trusted == Set.of([alder])
+}
+
+test "if a mirror stays silent after an outage, its answer counts unless the outage was long" {
+  (retries, trusted) = each((1, alder), (8, alder), (9, birch))
+  var client = new_client()
+  client.receive(0, "honest", :answer(1, the_truth()))
+  client.lose_link(retries)
+  client.receive(0, "liar", :answer(client.poll.id, the_lie()))
+  for _ in 0..9 { _ = client.on_timer(0) }
+  expect client.ever_trusted == Set.of([trusted])
+}
+
+test "short outages don't add up to a long one" {
+  var client = new_client()
+  client.receive(0, "honest", :answer(1, the_truth()))
+  for _ in 0..9 {
+    client.lose_link(8)
+    client.receive(0, "liar", :answer(client.poll.id, the_lie()))
+    _ = client.on_timer(0)
+  }
+
+  expect client.ever_trusted == Set.of([alder])
+}
+
+test "a fresh answer replaces the one from before an outage" {
+  var client = Client(founders.lineup, names("hub dead"), :forever)
+  client.hear(0, alder_dated(0))
+  client.lose_link(1)
+  client.hear(0, Bundle { release: signed_release(birch, 1, "ann bo") })
+  for _ in 0..9 { _ = client.on_timer(0) }
+  expect client.ever_trusted == Set.of([birch]) and client.rejections.is_empty()
+}
+
 fn Client.hear(edit self, now: Size, bundle: Bundle) {
   @receive(now, "hub", :answer(@poll.id, bundle))
 }

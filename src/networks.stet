@@ -47,6 +47,10 @@ pub fn Network.reconnect(edit self, node: Name) { @offline.swap_remove(node) }
 // Cuts these nodes off from the rest, in place of any earlier split. With none, the network heals.
 pub fn Network.split(edit self, island: [Name]) { @island = Set.of(island) }
 
+pub fn Network.reaches_any(self, node: Name, others: [Name]) -> Bool {
+  @is_online(node) and others.any(other => @connects(node, other))
+}
+
 pub fn Network.send(edit self, now: Int, sender: Name, take outgoing: List<Outgoing>) {
   claim every delivery: Delivery {
     if @carries(delivery) and not (old self).carries(delivery) {

@@ -119,16 +119,22 @@ pub fn run(plan: Scenario, seed: Int) -> World {
   for now in 0..=plan.end {
     invariant world.accounts_for_every_key(plan)
 
+    var may_have_cut = false
     while plan.events.get(next_event) is some(event) and event.at == now {
       invariant world.accounts_for_every_key(plan)
 
       world.apply(event.action)
+      if event.action is :sleep(_) | :split(_) { may_have_cut = true }
       next_event += 1
     }
 
     world.deliver_messages(now)
     prove world.accounts_for_every_key(plan)
-    if now % timer_period == 0 { world.fire_timers(now) }
+    is_timer_due = now % timer_period == 0
+    if is_timer_due { world.fire_timers(now) }
+
+    // An outage spoils the retry in which it starts, and each one that starts in it.
+    if may_have_cut or is_timer_due { world.signal_outages() }
   }
 
   proof a_sound_team_is_unanimous(world.maintainers, plan.founders)
@@ -229,6 +235,12 @@ fn World.hand_to(
   if edit @mirrors.get(node) is some(mirror) { return mirror.receive(now, sender, message) }
   @clients[node].receive(now, sender, message)
   []
+}
+
+fn World.signal_outages(edit self) {
+  for name, edit client in @clients {
+    if not @network.reaches_any(name, client.mirrors) { client.on_outage() }
+  }
 }
 
 fn World.fire_timers(edit self, now: Size) {
