@@ -950,3 +950,21 @@ test "an honest answer from before a long cut doesn't stand in for a fresh one" 
     """
   expect_run(input, CommandResult { stdout })
 }
+
+test "a proposal that's replaced before it has a vote doesn't take over" with scenarios {
+  input = """
+    maintainers ann bo cy dee eve fay
+    founders 2 of ann bo cy
+    at 10 ann proposes 2 of cy dee eve
+    at 15 ann sleeps
+    at 50 ann proposes 2 of ann bo fay
+    at 3000 ann wakes
+    end 4000
+    """
+  stdout = """
+    maintainers
+      reached roster 2 (2 of ann bo fay)
+
+    """
+  expect_run(input, CommandResult { stdout })
+}
