@@ -183,6 +183,9 @@ pub type Campaign {
   claim @withdrawn_round < @ballot.round and @moved_round <= @ballot.round
   claim if @phase is :accepting(_) { @proposal is not none }
 
+  // It only goes on asking for a lineup that's still its proposal, or that already had a vote.
+  claim if @phase is :accepting(vote) { @proposal == vote.lineup or not vote.taken_from.is_empty() }
+
   // A motion is for its pending proposal, unless that has to give way to an earlier vote.
   claim every method {
     every motion in @motions {

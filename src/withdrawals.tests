@@ -1,6 +1,7 @@
-// Whole runs in which a proposal is withdrawn in the middle of its vote.
+// Whole runs in which a proposal is withdrawn or replaced in the middle of its vote.
+import random
 import ./audit { Truth }
-import ./fixtures { alder, founders, roster, second }
+import ./fixtures { alder, founders, names, roster, second }
 import ./rosters { Roster }
 import ./scenario
 import ./simulation
@@ -101,4 +102,38 @@ test "a withdrawal is too late once the proposal is chosen, and doesn't hold up 
 test "a rival who finds votes doesn't wait to hear whether they were withdrawn" {
   events = "at 16 ann sleeps\nat 50 ann withdraws\nat 300 cy proposes 2 of bo cy fay"
   expect chain_after(events) == [founders, second, roster(3, "bo cy fay")]
+}
+
+// The founders keep changing their minds, and sleep at any time.
+test "replacing a proposal does just what withdrawing it and then proposing does" (seed: u32) {
+  var rng = random.new(seed), replacing = "", withdrawing = ""
+  for name in names("ann bo cy") {
+    sleeps = 10 + rng.below(20)
+    nap = "at {sleeps} {name} sleeps\nat {sleeps + rng.below(30)} {name} wakes\n"
+    replacing.add(nap)
+    withdrawing.add(nap)
+
+    // cy stays, to see his release through.
+    stayers = if name == "cy" { "cy" } else { "cy {name}" }
+    var at = 10
+    for newcomer in names("dee eve fay") {
+      at += rng.below(20)
+      proposal = "at {at} {name} proposes 2 of {stayers} {newcomer}\n"
+      replacing.add(proposal)
+      withdrawing.add("at {at} {name} withdraws\n{proposal}")
+    }
+  }
+
+  expect chain_after(replacing) == chain_after(withdrawing)
+}
+
+test "a replacement is in time until the first proposal is chosen" {
+  at = each(10..=18)
+  expect chain_after("at {at} ann proposes 2 of bo cy fay")
+    == [founders, if at <= 16 { roster(2, "bo cy fay") } else { second }]
+}
+
+test "proposing the pending lineup again doesn't set its vote back" {
+  expect chain_after("at {each(15, 16)} ann proposes 2 of cy dee eve\nat 17 ann withdraws")
+    == [founders, second]
 }
