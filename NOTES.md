@@ -43,8 +43,8 @@
 - Maintainer nodes follow the rules, and approve whatever a sitting member asks for. A dishonest
   maintainer is modeled as a mirror that holds their key.
 - A proposal or a release waits until its maintainer is on the latest roster.
-- A maintainer's new proposal replaces its pending one, though one that already has votes may still
-  win. A proposal that loses to a rival is put to the next roster.
+- Proposing another lineup withdraws the pending proposal first. Proposing the same one again doesn't.
+- A proposal that loses to a rival is put to the next roster.
 - A maintainer can withdraw its pending proposal wherever it is, and propose again afterwards. With
   nothing pending, that does nothing. The report stops listing the proposal, even if it's too late.
 - A withdrawal is too late once the proposal has been chosen. Before that, its maintainer stops asking

@@ -259,8 +259,8 @@ pub fn Campaign.new(proposer: Name, sitting: Lineup, proposal: Lineup) -> Campai
   Campaign { sitting, proposal, ballot: Ballot { round: 1, proposer } }
 }
 
-// This is safe in any phase, since the proposal is only read as a ballot starts accepting.
 pub fn Campaign.replace_proposal(edit self, lineup: Lineup) {
+  if @proposal is some(pending) and pending != lineup { @withdraw() }
   @proposal = lineup
   @allowance = first_allowance
 

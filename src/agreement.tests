@@ -31,6 +31,7 @@ test "a replacement goes ahead when all whom it needs have already promised" {
   var voters = Voters(), campaign = Campaign("ann", founders.lineup, second.lineup)
   campaign.canvass(edit voters, "ann bo cy")
   campaign.replace_proposal(roster(2, "ann bo").lineup)
+  campaign.on_timer()
   for _ in 0..2 { campaign.canvass(edit voters, "ann bo cy") }
   expect campaign.decision() == roster(2, "ann bo").lineup
 }
