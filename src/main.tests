@@ -968,3 +968,23 @@ test "a proposal that's replaced before it has a vote doesn't take over" with sc
     """
   expect_run(input, CommandResult { stdout })
 }
+
+test "a proposal that has already succeeded doesn't undo a later handover" with scenarios {
+  input = """
+    maintainers ann bo cy dee eve fay
+    founders 2 of ann bo cy
+    network delay 2
+    at 0 bo sleeps
+    at 5 bo proposes 2 of cy dee eve
+    at 10 ann proposes 2 of cy dee eve
+    at 21 bo wakes
+    at 3000 cy proposes 2 of bo cy fay
+    end 4000
+    """
+  stdout = """
+    maintainers
+      reached roster 3 (2 of bo cy fay)
+
+    """
+  expect_run(input, CommandResult { stdout })
+}
