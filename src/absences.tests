@@ -308,3 +308,58 @@ test "newcomers aren't chosen until they're there together, whoever sleeps" (see
   reunion = Outcome("{script}at 400 dee wakes\nend 600", seed)
   expect reunion.truth.archive.chain.latest() == roster(2, "dee eve")
 }
+
+test "a proposal is done when its lineup takes over, whenever its maintainer wakes" (seed: u32) {
+  delay = 1 + Int(seed) % 3
+  for at in 10..10 + 15 * delay {
+    outcome = Outcome(
+      """
+        maintainers ann bo cy dee
+        founders 2 of ann bo cy
+        network delay {delay}
+        at 0 bo sleeps
+        at 5 bo proposes 2 of bo cy dee
+        at 10 ann proposes 2 of bo cy dee
+        at {at} bo wakes
+        end 150
+        """,
+      seed,
+    )
+    expect outcome.truth.archive.chain.latest() == roster(2, "bo cy dee")
+    expect outcome.world.maintainers["bo"].proposal is none
+  }
+}
+
+// bo sleeps through four handovers, proposes before or among them, and hears of them all at once.
+test "a sleeper's proposal is done just if its lineup succeeded a roster that it sat on" (
+  seed: u32,
+) {
+  var rng = random.new(seed)
+  pool = ["bo", "dee", "bo dee eve", "dee eve"].map(others => roster(1, "ann cy {others}").lineup)
+  history = List.filled_by(5, _ => pool[rng.below(pool.size)])
+  (proposal, made_under) = (pool[rng.below(pool.size)], rng.below(history.size))
+  var script = """
+    maintainers ann bo cy dee eve
+    founders {history[0]}
+    at 0 bo sleeps
+    at {50 * made_under + 40} bo proposes {proposal}
+    at 300 bo wakes
+    end 400
+
+    """
+  for at in 1..history.size { script.add("at {50 * at} ann proposes {history[at]}\n") }
+
+  // The first handover that he missed counts even if it came before his proposal.
+  var is_done = false
+  for at in 1..history.size {
+    if history[at - 1].members.has("bo") and history[at] == proposal {
+      if at == 1 or at > made_under { is_done = true }
+    }
+  }
+
+  outcome = Outcome(script, seed)
+  is_seated = history[history.size - 1].members.has("bo")
+  expect outcome.truth.archive.chain.steps.map(step => step.roster.lineup)
+    == if is_seated and not is_done { history + [proposal] } else { history }
+  expect (outcome.world.maintainers["bo"].proposal is none) == (is_done or is_seated)
+}

@@ -71,6 +71,14 @@ pub type Maintainer {
       or @archive.chain.steps.get(old @archive.chain.steps.size)?.roster.lineup == old @proposal
   }
 
+  // Its proposal is done once that lineup succeeds a roster that it sat on, however it hears.
+  claim every method except [propose] {
+    if (old self).latest().has(@signer.name())
+        and @archive.chain.steps.get(old @archive.chain.steps.size)?.roster.lineup == old @proposal {
+      @proposal is none
+    }
+  }
+
   // It only collects endorsements for a successor that it has decided on, or has endorsed.
   claim if @term.succession is some(petition) {
     petition.statement is :succession(outgoing, incoming)
