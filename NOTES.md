@@ -51,9 +51,10 @@
   for votes, and tells the sitting members to disregard any that it has asked for, from its next retry
   online. A rival who finds those votes first takes the lineup up, and it may then win unless the
   rival withdraws too.
-- A proposal is for the successor to the latest roster that its maintainer knows. If that turns out
-  to have had the same lineup, the proposal is done, even if the chain has since moved on. So a
-  returning maintainer's proposal is done if it equals the first handover that it missed.
+- A proposal is done once its maintainer hears that the lineup succeeded a roster that it sat on, even
+  if the chain has since moved on. An outsider's proposal isn't, and still waits for a seat.
+- The first handover that a returning maintainer missed counts for that even if it came before the
+  proposal. Others that it hears of at the same time only count if they came after.
 - A proposal only goes to a vote once a threshold of its members have answered it within two
   retries, counting any that its maintainer slept through. If they took longer, they're all asked
   again, with twice the allowance.

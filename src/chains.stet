@@ -10,6 +10,9 @@ pub data Handover {
   // The newest release that earlier rosters may have published, which this one has to publish in
   // turn. Nobody signs this, so it's only believed when one maintainer has it from another.
   owed: Release? = none,
+
+  // The tick on which its collector had enough endorsements. Nobody signs this either.
+  completed_at: Size = 0,
 }
 
 pub type Refusal =

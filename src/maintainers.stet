@@ -9,7 +9,7 @@
 import ./agreement { Campaign, Reply, Seat, Voter }
 import ./archives { Archive }
 import ./bundles { Bundle, SignedRelease }
-import ./chains { Handover, follows }
+import ./chains { Chain, Handover, follows }
 import ./endorsements { Endorsement, Release, SigningKey, Statement, approves, tally }
 import ./facts { Fact, bundle_tells, business_tells, is_at_most, tells }
 import ./messages { Business, Message, Outgoing, to_each, to_one }
@@ -45,6 +45,7 @@ pub type Maintainer {
   pub readonly archive: Archive,
   term: Term = Term {},
   pub readonly proposal: Lineup? = none,
+  proposed_at: Size = 0,
   own_release: Release? = none,
   pub readonly published: Set<Release> = Set(),  // every release that its archive has held
   past_terms: ProofOnly<SpecMap<Int, Term>> = proof_only(SpecMap<Int, Term>()),  // by roster number
@@ -65,18 +66,17 @@ pub type Maintainer {
   claim if @term.campaign is some(campaign) { campaign.proposal == @proposal }
   claim every method except [propose] { @proposal is none or @proposal == old @proposal }
 
-  // Nothing that others do cancels its proposal, short of that lineup's taking over.
+  // Its proposal ends just when that lineup succeeds a roster that it sat on, however it hears. Of
+  // the handovers from before the proposal, only the first that it missed can count.
   claim every method except [propose, withdraw] {
-    @proposal == old @proposal
-      or @archive.chain.steps.get(old @archive.chain.steps.size)?.roster.lineup == old @proposal
-  }
-
-  // Its proposal is done once that lineup succeeds a roster that it sat on, however it hears.
-  claim every method except [propose] {
-    if (old self).latest().has(@signer.name())
-        and @archive.chain.steps.get(old @archive.chain.steps.size)?.roster.lineup == old @proposal {
-      @proposal is none
+    (steps, known) = (@archive.chain.steps, old @archive.chain.steps.size)
+    is_done = any at in known..steps.size {
+      steps[at - 1].roster.has(@signer.name())
+        and steps[at].roster.lineup == old @proposal
+        and (at == known or steps[at].completed_at >= old @proposed_at)
     }
+
+    @proposal == if is_done { none } else { old @proposal }
   }
 
   // It only collects endorsements for a successor that it has decided on, or has endorsed.
@@ -269,8 +269,9 @@ pub fn Maintainer.new(
 }
 
 // Replaces any proposal that's still pending. It waits until this node is on the latest roster.
-pub fn Maintainer.propose(edit self, lineup: Lineup) {
+pub fn Maintainer.propose(edit self, now: Size, lineup: Lineup) {
   @proposal = lineup
+  @proposed_at = now
   if edit @term.campaign is some(campaign) { campaign.replace_proposal(lineup) }
 }
 
@@ -574,7 +575,8 @@ fn Maintainer.collect(
       // before endorsing the handover. So the newest that they report is at least as new.
       @term.owed = newer(@term.owed, owed)
       endorsements = petition.endorsements
-      handover = Frozen.of(Handover { roster: incoming, endorsements, owed: @term.owed })
+      handover =
+        Frozen.of(Handover { roster: incoming, endorsements, owed: @term.owed, completed_at: now })
       @announce(Bundle { handovers: [handover] }, outgoing.lineup.members_with(incoming.lineup))
     }
     :clearance(release) => {
@@ -632,12 +634,34 @@ fn Maintainer.learn(edit self, bundle: Bundle) -> ignorable Bool {
   known = @number()
   has_news = @archive.absorb(bundle)
   if has_news and @archive.release is some(signed) { @published.add(signed.release) }
-  if @archive.chain.after(known).first() is some(successor) {
+  if @archive.chain.steps.size > known {
     // A proposal that lost to a rival stays, and is put to the new roster.
-    if @term.campaign?.proposal == successor.roster.lineup { @proposal = none }
+    if @proposal is some(lineup)
+        and has_succeeded(@archive.chain, known, @signer.name(), lineup, @proposed_at) {
+      @proposal = none
+    }
+
     @past_terms = proof_only(@past_terms.with_entry(known, @term))
     @term = Term { owed: @archive.chain.steps.last()?.owed }
   }
 
   has_news
+}
+
+// Whether the lineup has succeeded one of its proposer's rosters, from number `known` on. Old news
+// mustn't cancel a new proposal, so a handover from before it only counts if it was the very next.
+fn has_succeeded(
+  chain: Chain,
+  known: Size,
+  proposer: Name,
+  lineup: Lineup,
+  proposed_at: Size,
+) -> Bool {
+  for at in known..chain.steps.size {
+    (outgoing, handover) = (chain.steps[at - 1].roster, chain.steps[at])
+    was_awaited = at == known or handover.completed_at >= proposed_at
+    if was_awaited and outgoing.has(proposer) and handover.roster.lineup == lineup { return true }
+  }
+
+  false
 }

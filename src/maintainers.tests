@@ -35,7 +35,7 @@ fn Team.chain_of(self, name: Str) -> List<Roster> {
 
 test "a handover waits for enough old and new members, and absentees catch up" {
   var team = new_team()
-  team.nodes["ann"].propose(second.lineup)
+  team.nodes["ann"].propose(0, second.lineup)
   team.run(each("ann bo cy", "ann dee eve"))
   expect team.chain_of("ann") == [founders]
 
@@ -48,7 +48,10 @@ test "a handover waits for enough old and new members, and absentees catch up" {
 
 test "three rival proposals don't split the endorsements" {
   var team = new_team()
-  for name in names("ann bo cy") { team.nodes[name].propose(roster(2, "{name} dee eve").lineup) }
+  for name in names("ann bo cy") {
+    team.nodes[name].propose(0, roster(2, "{name} dee eve").lineup)
+  }
+
   team.run()
   expect team.chain_of("ann").size == 2
   expect team.nodes.keys().all(name => team.chain_of(name) == team.chain_of("ann"))
@@ -56,20 +59,20 @@ test "three rival proposals don't split the endorsements" {
 
 test "a proposal whose members never appear blocks nothing" {
   var team = new_team()
-  team.nodes["cy"].propose(roster(2, "ghost").lineup)
+  team.nodes["cy"].propose(0, roster(2, "ghost").lineup)
   team.run()
-  team.nodes[each("ann", "cy")].propose(second.lineup)
+  team.nodes[each("ann", "cy")].propose(0, second.lineup)
   team.run()
   expect team.chain_of("ann") == [founders, second]
 }
 
 test "an outsider's proposal waits until it has a seat" {
   var team = new_team()
-  team.nodes["dee"].propose(third.lineup)
+  team.nodes["dee"].propose(0, third.lineup)
   team.run()
   expect team.chain_of("dee") == [founders]
 
-  team.nodes["ann"].propose(second.lineup)
+  team.nodes["ann"].propose(0, second.lineup)
   team.run()
   expect team.chain_of("dee") == [founders, second, third]
 }
@@ -139,7 +142,7 @@ test "a new roster renews the newest release, even if it shares no member with t
   team.nodes["ann"].publish(birch)
   team.nodes[each("ann", "bo")].publish(alder)
   team.run()
-  team.nodes["ann"].propose(third.lineup)
+  team.nodes["ann"].propose(0, third.lineup)
   team.run()
 
   signed = team.nodes["fay"].archive.release else panic("birch was published")

@@ -48,7 +48,7 @@ fn Melee.ask_for_a_release(edit self, name: Name) {
 fn Melee.propose(edit self, name: Name) -> ignorable Lineup {
   size = @rng.between(1, 5)
   lineup = roster(1, @rng.sample(everyone, size).join(" ")).lineup
-  @nodes[name].propose(lineup)
+  @nodes[name].propose(@now, lineup)
   lineup
 }
 

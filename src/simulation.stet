@@ -123,7 +123,7 @@ pub fn run(plan: Scenario, seed: Int) -> World {
     while plan.events.get(next_event) is some(event) and event.at == now {
       invariant world.accounts_for_every_key(plan)
 
-      world.apply(event.action)
+      world.apply(now, event.action)
       if event.action is :sleep(_) | :split(_) { may_have_cut = true }
       next_event += 1
     }
@@ -176,7 +176,7 @@ fn World.new(plan: Scenario, seed: Int) -> World {
   world
 }
 
-fn World.apply(edit self, action: Action) {
+fn World.apply(edit self, now: Size, action: Action) {
   claim every name, mirror in @mirrors {
     every owner in mirror.liar.key_owners() {
       (old self).holds_key(name, owner) or is_theft(action, name, owner)
@@ -200,7 +200,7 @@ fn World.apply(edit self, action: Action) {
       @network.reconnect(node)
       if edit @clients.get(node) is some(client) { client.on_return() }
     }
-    :propose(maintainer, lineup) => @maintainers[maintainer].propose(lineup)
+    :propose(maintainer, lineup) => @maintainers[maintainer].propose(now, lineup)
     :withdraw(maintainer) => @maintainers[maintainer].withdraw()
     :release(maintainer, release) => @maintainers[maintainer].publish(release)
     :steal(mirror, victims) => for victim in victims {
