@@ -988,3 +988,27 @@ test "a proposal that has already succeeded doesn't undo a later handover" with 
     """
   expect_run(input, CommandResult { stdout })
 }
+
+test "a maintainer who has withdrawn doesn't hand a rival her own vote" with scenarios {
+  input = """
+    maintainers bo ann cy dee eve fay
+    founders 2 of ann bo cy
+    at 10 ann proposes 2 of cy dee eve
+    at 15 bo sleeps
+    at 15 cy sleeps
+    at 20 ann sleeps
+    at 50 ann withdraws
+    at 60 bo wakes
+    at 70 bo proposes 1 of bo
+    at 80 bo withdraws
+    at 90 bo proposes 2 of ann bo fay
+    at 3000 ann wakes
+    end 4000
+    """
+  stdout = """
+    maintainers
+      reached roster 2 (2 of ann bo fay)
+
+    """
+  expect_run(input, CommandResult { stdout })
+}
