@@ -181,6 +181,7 @@ pub type Campaign {
 
   // It only withdraws ballots that it has left behind, and then asks for no votes.
   claim @withdrawn_round < @ballot.round and @moved_round <= @ballot.round
+  claim every motion in @motions { motion.vote.ballot.round <= @moved_round }
   claim if @phase is :accepting(_) { @proposal is not none }
 
   // It only goes on asking for a lineup that's still its proposal, or that already had a vote.
@@ -247,6 +248,15 @@ pub spec fn Campaign.has_given_up(self, ballot: Ballot) -> Bool {
   ballot.proposer == @ballot.proposer and ballot.round < @ballot.round
 }
 
+// No other campaign has asked for this vote, and this one has withdrawn since it did.
+pub spec fn Campaign.has_withdrawn(self, vote: Vote) -> Bool {
+  every ballot: Ballot {
+    if vote.stems_from(ballot) {
+      ballot.proposer == @ballot.proposer and 1 <= ballot.round <= @withdrawn_round
+    }
+  }
+}
+
 // It has forgotten no motion, returns to no ballot, and a decision is final.
 pub spec fn Campaign.continues(self, earlier: Campaign) -> Bool {
   @is_run_by(earlier.ballot.proposer, earlier.sitting)
@@ -270,6 +280,9 @@ pub fn Campaign.replace_proposal(edit self, lineup: Lineup) {
 
 // The campaign stays, so that another proposal can't reuse a ballot. It gives up the present one.
 pub fn Campaign.withdraw(edit self) {
+  // Unless it has decided, this covers every vote that it has asked for.
+  claim @phase is :decided(_) or every motion in @motions { motion.vote.ballot.round <= @withdrawn_round }
+
   @proposal = none
   if @phase is :decided(_) { return }
 

@@ -230,13 +230,16 @@ pub spec fn Maintainer.believes(self, fact: Fact) -> Bool { @vouches_for(fact) o
 // It believes all that these messages say, and its signer has recorded each endorsement it gives.
 // It only backs a release under the roster that it's doing business under, and doesn't clear or
 // back one once it has endorsed that roster's successor. It only asks for votes while it has a
-// proposal.
+// proposal, and never offers a later ballot a vote that it has withdrawn.
 pub spec fn Maintainer.means(self, outgoing: [Outgoing]) -> Bool {
   every sent in outgoing {
     (every fact: Fact {
       if tells(@signer.name(), sent.message, fact) { @believes(fact) }
     })
       and (if sent.message is :business(_, :request(:accept(_))) { @proposal is not none })
+      and (if sent.message is :business(_, :reply(:promised(ballot, some(vote)))) {
+        ballot <= vote.ballot or not (@term.campaign is some(own) and own.has_withdrawn(vote))
+      })
       and if sent.message is :business(number, :endorsed(given, _)) {
         given.signer == @signer.name()
           and @signer.has_signed(given.statement)

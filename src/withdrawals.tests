@@ -137,3 +137,25 @@ test "proposing the pending lineup again doesn't set its vote back" {
   expect chain_after("at {each(15, 16)} ann proposes 2 of cy dee eve\nat 17 ann withdraws")
     == [founders, second]
 }
+
+// Only the proposer votes for her lineup, and she and the rival then have to decide alone. He has
+// changed his mind once, so that his ballot is above hers.
+test "no rival learns of a vote from the one who withdrew it, whichever of them asks first" {
+  (proposer, rival) = each(("ann", "bo"), ("bo", "ann"))
+  (leaves, returns) =
+    each(("{proposer} sleeps", "{proposer} wakes"), ("network splits {proposer}", "network heals"))
+  events = """
+    at 10 ann withdraws
+    at 10 {proposer} proposes 2 of cy dee eve
+    at 15 {rival} sleeps
+    at 15 cy sleeps
+    at 20 {leaves}
+    at 50 {proposer} {each("withdraws", "proposes 2 of bo cy fay")}
+    at 60 {rival} wakes
+    at 70 {rival} proposes 1 of {rival}
+    at 80 {rival} proposes 2 of bo cy fay
+    at {each(99..102)} {returns}
+    at 200 cy wakes
+    """
+  expect chain_after(events) == [founders, roster(2, "bo cy fay")]
+}
