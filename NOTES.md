@@ -1,11 +1,7 @@
 # Notes
 
 ## Open questions
-- Is it acceptable that a withdrawal can come too late? The ticket says that a withdrawn proposal
-  doesn't take over. But once it has been chosen, some may have endorsed it, and they can't endorse
-  another (rule 4). A member who finds votes for it, and no word of the withdrawal, can't tell that it
-  wasn't chosen, and can't wait for its proposer (rule 7). For now those rules win, and the proposal
-  may take over in just those two cases.
+None.
 
 ## Rules that must always hold
 1. My machine never skips a roster, and never returns to an older one.
@@ -47,10 +43,11 @@
 - A proposal that loses to a rival is put to the next roster.
 - A maintainer can withdraw its pending proposal wherever it is, and propose again afterwards. With
   nothing pending, that does nothing. The report stops listing the proposal, even if it's too late.
-- A withdrawal is too late once the proposal has been chosen. Before that, its maintainer stops asking
-  for votes, and tells the sitting members to disregard any that it has asked for, from its next retry
-  online. A rival who finds those votes first takes the lineup up, and it may then win unless the
-  rival withdraws too.
+- A maintainer who withdraws stops asking for votes, and disregards any that it has asked for at once.
+  It tells the other sitting members to do so from its next retry online.
+- A withdrawal or a replacement is too late in just two cases, where rules 4 and 7 win: the proposal was
+  already chosen, or a rival learns of a vote for it from someone who doesn't know of the withdrawal.
+  That rival takes the lineup up, and it may then win unless the rival withdraws too.
 - A proposal is done once its maintainer hears that the lineup succeeded a roster that it sat on, even
   if the chain has since moved on. An outsider's proposal isn't, and still waits for a seat.
 - The first handover that a returning maintainer missed counts for that even if it came before the

@@ -90,10 +90,7 @@ pub fn Voter.answer(edit self, request: Request) -> Reply {
     if @disregards(ballot) { (old self).disregards(ballot) or request.withdraws(ballot) }
   }
 
-  if request is :prepare(prepared, round)
-      and round > (@withdrawn_rounds.get(prepared.proposer) else 0) {
-    @withdrawn_rounds[prepared.proposer] = round
-  }
+  if request is :prepare(prepared, round) { @hear_of_withdrawal(prepared.proposer, round) }
 
   ballot = match request {
     :prepare(prepared, _) => prepared
@@ -112,6 +109,15 @@ pub fn Voter.answer(edit self, request: Request) -> Reply {
       :accepted(ballot)
     }
   }
+}
+
+// The proposer has withdrawn all of its ballots up to this round.
+pub fn Voter.hear_of_withdrawal(edit self, proposer: Name, round: Int) {
+  claim every reply: Reply {
+    if (old self).stands_by(reply) { @stands_by(reply) }
+  }
+
+  if round > (@withdrawn_rounds.get(proposer) else 0) { @withdrawn_rounds[proposer] = round }
 }
 
 fn Voter.has_lapsed(self, vote: Vote) -> Bool {
@@ -149,7 +155,7 @@ pub type Campaign {
   phase: Phase = :preparing(none),
   answered: Set<Name> = Set(),
   moved_round: Int = 0,  // the latest in which it has asked for votes
-  withdrawn_round: Int = 0,
+  pub readonly withdrawn_round: Int = 0,
   defeats: Int = 0,
   timers_preparing: Int = 0,
   allowance: Int = first_allowance,
@@ -281,7 +287,8 @@ pub fn Campaign.replace_proposal(edit self, lineup: Lineup) {
 // The campaign stays, so that another proposal can't reuse a ballot. It gives up the present one.
 pub fn Campaign.withdraw(edit self) {
   // Unless it has decided, this covers every vote that it has asked for.
-  claim @phase is :decided(_) or every motion in @motions { motion.vote.ballot.round <= @withdrawn_round }
+  claim @phase is :decided(_)
+    or every motion in @motions { motion.vote.ballot.round <= @withdrawn_round }
 
   @proposal = none
   if @phase is :decided(_) { return }

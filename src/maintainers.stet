@@ -462,6 +462,11 @@ fn Maintainer.do_business(
   match business {
     :request(_) | :endorse(_) if not @latest().has(sender) => []
     :request(request) => {
+      // A rival may ask before its own campaign has told anyone of a withdrawal.
+      if @term.campaign is some(own) {
+        @term.voter.hear_of_withdrawal(@signer.name(), own.withdrawn_round)
+      }
+
       reply = @term.voter.answer(request)
       to_one(sender, @message(:reply(reply)))
     }
