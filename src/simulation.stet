@@ -130,11 +130,10 @@ pub fn run(plan: Scenario, seed: Int) -> World {
 
     world.deliver_messages(now)
     prove world.accounts_for_every_key(plan)
-    is_timer_due = now % timer_period == 0
-    if is_timer_due { world.fire_timers(now) }
+    if now % timer_period == 0 { world.fire_timers(now) }
 
-    // An outage spoils the retry in which it starts, and each one that starts in it.
-    if may_have_cut or is_timer_due { world.signal_outages() }
+    // This comes last, since an outage doesn't spoil a retry that ends as it starts.
+    if may_have_cut { world.signal_outages() }
   }
 
   proof a_sound_team_is_unanimous(world.maintainers, plan.founders)
@@ -257,6 +256,10 @@ fn World.fire_timers(edit self, now: Size) {
   }
 
   for name, edit client in @clients {
-    if @network.is_online(name) { @network.send(now, name, client.on_timer(now)) }
+    if not @network.is_online(name) { continue }
+    @network.send(now, name, client.on_timer(now))
+
+    // An outage that goes on spoils the new retry too.
+    if not @network.reaches_any(name, client.mirrors) { client.on_outage() }
   }
 }
