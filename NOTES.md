@@ -1,7 +1,9 @@
 # Notes
 
 ## Open questions
-None.
+- May a machine know when no mirror can reach it? For now the simulator tells it, even if that's because
+  its mirrors are all asleep. Rule 17 can't be kept from messages alone, since a link that only lets a
+  thief's quicker answers through looks just like an honest mirror that has died.
 
 ## Rules that must always hold
 1. My machine never skips a roster, and never returns to an older one.
@@ -32,6 +34,11 @@ None.
 13. No mirror can shorten my machine's trust in a release by replaying an older copy of it.
 14. A proposal that I've withdrawn is never put to a later roster.
 15. Withdrawing never cancels another maintainer's proposal, or any release.
+16. Newcomers' answers that are further apart than the allowance never start a vote, whoever slept.
+17. If its honest mirror never fails and no other messages are lost, losing its own link never gets my
+    machine deceived by departed keys.
+18. Once I've withdrawn or replaced a proposal in time, or it has succeeded the roster I sat on, it
+    causes no further handover.
 
 ## Other rules
 - A threshold is more than half of its roster's members.

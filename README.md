@@ -8,11 +8,14 @@ machine that was offline for years finds out whom to trust.
   members. A threshold clears a release before anyone endorses it, which shows that it was asked for
   before they handed over. Each new roster endorses the newest release again. Sitting members see
   through whatever they've endorsed, even if the one who asked for it leaves. A proposal can be
-  withdrawn until it's chosen, and its votes lapse once everyone who asked for them has withdrawn.
+  withdrawn or replaced until it's chosen, and its votes lapse once everyone who asked for them has
+  done so.
 - **Mirrors** copy the chain and the newest release. They may lag, lie or hold stolen keys.
 - **Clients** start out knowing only the founders. They poll all their mirrors, check every step, and
   then judge releases by the newest roster that they've verified. A release under a later roster
   replaces one under an earlier roster whatever its version, so a handover cures a forged release.
+  A poll pauses in an *outage*, when no mirror can reach the client, and they're all asked afresh
+  after it.
 - **Releases may expire,** if the scenario says so. Their endorsements then carry a date, which is the
   start of the period in which collecting them began, and the sitting members renew the newest release
   in each period. A client trusts one for a lifetime from its date, so a frozen mirror can't keep it on
@@ -131,7 +134,9 @@ Of a client, whatever messages arrive:
   as that's valid. It then holds a release as new as any valid, unexpired one on offer: its version is
   as high, or it's under a later roster. Offers that would take it back to an older release or copy
   don't count.
-- It judges a poll once every mirror has answered, or once its retries run out.
+- It judges a poll just when every mirror has answered, or one has and each silent one has had its eight
+  retries. On the timer after it's told of an outage, it judges nothing, counts no retry, and starts to
+  wait for a new answer from every mirror.
 
 To *hold* a release isn't always to trust it. A client keeps a higher version even after that has
 expired, and then trusts nothing, though a lower one may still be renewed. So a forgery with the sitting
@@ -146,13 +151,17 @@ Of the maintainers and mirrors, for every scenario and seed:
 - Each maintainer keeps one signer for the whole run, which never endorses two successors to one
   roster. A roster can only have two valid successors if some member's key endorsed both.
 - A maintainer only asks for votes while it has a proposal pending, and only `proposes` gives it one.
-  So one that it has withdrawn is never put to a later roster. Each vote that it starts is for the
-  pending lineup, or for one that already had a vote under the same roster. That one may have been
-  withdrawn, and can still take over (see Limits).
+  So one that it has withdrawn is never put to a later roster. Each vote that it starts or goes on
+  with is for the pending lineup, or for one that already had a vote under the same roster. That one may
+  have been withdrawn or replaced, and can still take over (see Limits).
+- Unless its own campaign has got a successor chosen, a maintainer who withdraws gives up every vote
+  that it has asked for. It never offers a rival one of those to take up, unless someone else asked
+  for that vote too.
 - Withdrawing drops the maintainer's proposal, and changes nothing but that and its own campaign for
   votes: no other maintainer, and nothing about any release. With nothing pending, it changes nothing.
-- Nothing ends a proposal unless its maintainer replaces or withdraws it, or that lineup takes over.
-  It isn't proved that it does end when the lineup takes over, and it doesn't always (see REVIEWS.md).
+- Unless its maintainer replaces or withdraws it, a proposal ends exactly when the maintainer hears that
+  its lineup has succeeded a roster that it sat on. Of the handovers that it hears of at once, any after
+  the first only counts if it's dated no earlier than the proposal. Those dates are only tested.
 - A threshold of some roster cleared every release that's published.
 - Once a maintainer has endorsed a roster's successor, it clears and endorses no release under that
   roster.
@@ -183,9 +192,14 @@ delays, the lies, and reading scenarios and printing reports. It's also only tes
 given the true tick, that maintainers date endorsements by it, that a run's lapses add up, and that a
 client drops an unfinished poll when it wakes.
 
+It's only tested that a client is told of every outage, and which earlier answers it keeps. So is the
+rule that losing its link never gets it deceived by departed keys, for which tests draw links that keep
+failing.
+
 When maintainers leave or are cut off, it's only tested that the rest finish a handover or a release,
-and that absent successors aren't chosen. It's also only tested that the votes for a withdrawn proposal
-lapse, so that the sitting members are free to choose another.
+and that absent successors aren't chosen, whoever sleeps. It's also only tested that the others' votes for
+a withdrawn proposal lapse, so that the sitting members are free to choose another, and that replacing a
+proposal does just what withdrawing it and then proposing does.
 
 Three rules have their parts proved above, but are only tested from end to end: that those whom a
 handover removed can't start a release that gets published, that a client's version never falls
@@ -207,19 +221,25 @@ These follow from rules in NOTES.md, and are meant to stay.
   and endorsing it, there's no further roster or release until they return. The sitting members can't
   endorse a second successor, or tell that the first hasn't taken over. They can't renew the release
   either, so it may expire.
-- **A withdrawal can come too late.** A proposal that has been chosen still takes over, since those who
-  endorsed it can't endorse another. One that only has votes may too, if a rival finds them before the
-  withdrawal is heard of, as when its maintainer stays offline. The rival can't tell that it wasn't
-  chosen.
+- **A withdrawal or a replacement can come too late.** A proposal that has been chosen still takes over,
+  since those who endorsed it can't endorse another. One that only has votes may too, if a rival learns
+  of one from someone who doesn't know of the withdrawal, as when its maintainer stays offline. The rival
+  can't tell that it wasn't chosen.
 - **Expiry doesn't stop a thief with enough keys.** With a threshold of the newest roster that a client
   knows, it dates its forgery in the present period. Rosters never expire.
 - **Expiry turns an outage into a lapse.** A client can't tell a frozen mirror from absent maintainers.
   Lags, outages and the wait for a silent mirror all have to fit in the lifetime less the period.
 - **Mirrors get a handover at once.** If only a mirror has heard when fewer than a threshold of the old
   roster are left online, its clients may trust nothing until enough return.
-- **A silent mirror gets eight retries, and sleeping drops a poll.** With one dead mirror, a machine
-  that's never awake for that long never catches up. Under heavy loss, eight can be too few, and a
-  thief is then heard alone.
+- **A mirror that's silent while another stays in reach is left out after eight retries.** A thief is
+  then heard alone: if the honest mirror is down for that long, if a split leaves the machine on the
+  thief's side, or under heavy loss. While some mirror stays in reach, an answer also stands for that
+  long, so it can miss a handover in the meantime.
+- **Sleeping drops a poll, and an outage of over eight retries drops its answers,** honest ones too. With
+  one dead mirror, a machine never catches up if it's never awake for eight retries, or if its link never
+  holds for a whole one.
+- **A machine knows of its outages because the simulator tells it.** A real one would have to watch its
+  link and its connections.
 - **A client only knows who has departed from the chain that it has verified.** If every mirror that it
   reaches lags or lies, it can't tell an old roster from the current one. It then trusts that roster's
   releases, and a thief with a threshold of that roster's keys can deceive it. It recovers from a forged

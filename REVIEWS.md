@@ -1,5 +1,8 @@
 # Reviews
 
+Bugs 1 to 4 below have since been fixed, and so has the gap for a machine that loses its link in mid-poll.
+The owner has decided that the other gaps stay as limits.
+
 ## 2027-01-08, at a29af2f
 
 Read the code and its claims, and ran the built program on:
