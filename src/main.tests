@@ -1012,3 +1012,233 @@ test "a maintainer who has withdrawn doesn't hand a rival her own vote" with sce
     """
   expect_run(input, CommandResult { stdout })
 }
+
+test "with no honest mirror, each lie about the chain is rejected and the client stays behind"
+    with scenarios {
+  input = """
+    maintainers ann bo cy dee eve fay
+    founders 2 of ann bo
+    mirror faker lies tamper
+    mirror padder lies pad
+    mirror stripper lies strip
+    mirror skipper lies skip
+    mirror rewinder lies rewind
+    client laptop uses faker padder stripper skipper rewinder  # no honest mirror
+    at 0 laptop sleeps
+    at 10 ann proposes 2 of dee cy
+    at 100 cy proposes 2 of eve fay
+    at 200 laptop wakes
+    end 300
+    """
+  stdout = """
+    maintainers
+      reached roster 3 (2 of eve fay)
+
+    client laptop: behind
+      accepted roster 1 (2 of ann bo)
+      trusts no release
+      rejected roster 2 (1 of faker) from faker: has 0 of the 2 outgoing members needed
+      rejected roster 2 (2 of cy dee) from padder: has 1 of the 2 outgoing members needed
+      rejected roster 2 (2 of cy dee) from stripper: has 0 of the 2 incoming members needed
+      rejected roster 3 (2 of eve fay) from skipper: skips roster 2
+      rejected roster 1 (2 of ann bo) from rewinder: not newer than roster 1
+
+    """
+  with_tool(() => {
+    write_file("lies.txt", input)
+    expect run_command("lies.txt") == CommandResult { stdout }
+  })
+}
+
+test "a usurper halts a client that also hears the truth, and deceives one that doesn't"
+    with scenarios {
+  input = """
+    maintainers ann bo cy dee
+    founders 2 of ann bo
+    mirror hub
+    mirror thief lies usurp
+    client laptop uses hub thief
+    client kiosk uses thief
+    at 0 laptop sleeps
+    at 0 kiosk sleeps
+    at 10 ann proposes 2 of cy dee
+    at 100 thief steals ann bo
+    at 150 laptop wakes
+    at 150 kiosk wakes
+    end 300
+    """
+  stdout = """
+    maintainers
+      reached roster 2 (2 of cy dee)
+
+    client laptop: halted
+      accepted roster 1 (2 of ann bo)
+      halted at a fork between roster 2 (2 of cy dee) and roster 2 (1 of thief)
+      trusts no release
+      rejected release 1 (backdoor) from thief: the chain is forked
+
+    client kiosk: DECEIVED into accepting roster 2 (1 of thief)
+      accepted roster 1 (2 of ann bo)
+      accepted roster 2 (1 of thief)
+      trusts release 1 (backdoor)
+      rejected roster 3 (1 of thief) from thief: has 0 of the 1 outgoing members needed
+
+    """
+  expect_run(input, CommandResult { exit_code: 1, stdout })
+}
+
+test "a withdrawal after the choice leaves the chain waiting, and isn't reported as late"
+    with scenarios {
+  input = """
+    maintainers ann bo cy dee eve
+    founders 2 of ann bo cy
+    at 10 ann proposes 2 of cy dee eve
+    at 15 dee sleeps
+    at 15 eve sleeps
+    at 50 ann withdraws
+    end 200
+    """
+  stdout = """
+    maintainers
+      reached roster 1 (2 of ann bo cy)
+      waiting for roster 2 (2 of cy dee eve)
+
+    """
+  expect_run(input, CommandResult { stdout })
+}
+
+test "a removed member's release waits for his next seat, and a lower one then vanishes"
+    with scenarios {
+  input = """
+    maintainers ann bo cy dee
+    founders 2 of ann bo cy
+    at 0 ann releases 1 alder
+    at 30 ann proposes 2 of ann cy dee
+    at 100 bo releases 9 ivy
+    at 3000 cy proposes 2 of bo cy dee
+    at 3200 cy releases 2 birch
+    end 3500
+    """
+  stdout = """
+    maintainers
+      reached roster 3 (2 of bo cy dee)
+      published release 9 (ivy)
+
+    """
+  expect_run(input, CommandResult { stdout })
+}
+
+test "a forgery with the sitting members' keys keeps out the real release after it expires"
+    with scenarios {
+  input = """
+    maintainers ann bo cy
+    founders 2 of ann bo cy
+    releases renew every 100 and last 250
+    mirror hub
+    mirror thief lies backdoor
+    client laptop uses hub thief
+    at 0 laptop sleeps
+    at 0 ann releases 1 alder
+    at 120 thief steals ann bo
+    at 130 laptop wakes
+    at 150 thief sleeps
+    end 490
+    """
+  stdout = """
+    maintainers
+      reached roster 1 (2 of ann bo cy)
+      published release 1 (alder), expires at 650
+
+    client laptop: DECEIVED into trusting release 2 (backdoor)
+      accepted roster 1 (2 of ann bo cy)
+      no longer trusts release 2 (backdoor), expired at 350
+      lapses: 1, first at 350
+      rejected release 1 (alder) from hub: not newer than release 2
+
+    """
+  expect_run(input, CommandResult { exit_code: 1, stdout })
+}
+
+test "an outage of one tick makes a client wait longer for a dead mirror" with scenarios {
+  input = """
+    maintainers ann bo cy
+    founders 2 of ann bo cy
+    network delay 2
+    mirror hub
+    mirror dead
+    client laptop uses hub dead
+    client kiosk uses hub dead
+    at 0 dead sleeps
+    at 0 laptop sleeps
+    at 0 kiosk sleeps
+    at 0 ann releases 1 alder
+    at 50 laptop wakes
+    at 50 kiosk wakes
+    at 71 network splits kiosk
+    at 72 network heals
+    end 99
+    """
+  stdout = """
+    maintainers
+      reached roster 1 (2 of ann bo cy)
+      published release 1 (alder)
+
+    client laptop: up to date
+      accepted roster 1 (2 of ann bo cy)
+      trusts release 1 (alder)
+
+    client kiosk: behind
+      accepted roster 1 (2 of ann bo cy)
+      trusts no release
+
+    """
+  expect_run(input, CommandResult { stdout })
+}
+
+test "an answer outlasts an outage of eight retries, but not one of nine" with scenarios {
+  input = """
+    maintainers ann bo cy dee
+    founders 2 of ann bo
+    mirror hub
+    mirror early lies freeze
+    mirror late lies freeze
+    client laptop uses hub early
+    client kiosk uses hub late
+    at 0 laptop sleeps
+    at 0 kiosk sleeps
+    at 0 early sleeps
+    at 0 late sleeps
+    at 10 ann proposes 2 of cy dee
+    at 210 laptop wakes
+    at 210 kiosk wakes
+    at 213 hub sleeps
+    at 237 early wakes
+    at 238 late wakes
+    end 400
+    """
+  stdout = """
+    maintainers
+      reached roster 2 (2 of cy dee)
+
+    client laptop: up to date
+      accepted roster 1 (2 of ann bo)
+      accepted roster 2 (2 of cy dee)
+      trusts no release
+
+    client kiosk: behind
+      accepted roster 1 (2 of ann bo)
+      trusts no release
+
+    """
+  expect_run(input, CommandResult { stdout })
+}
+
+test "a threshold of just half is bad input" with scenarios {
+  input = """
+    maintainers ann bo cy dee
+    founders 2 of ann bo cy
+    at 10 ann proposes 2 of ann bo cy dee
+    end 100
+    """
+  expect_run(input, refused("line 3: the threshold has to be more than half of the members"))
+}
