@@ -296,7 +296,7 @@ pub fn Maintainer.withdraw(edit self) {
 }
 
 // Like a proposal, a release waits until this node is on the latest roster.
-pub fn Maintainer.publish(edit self, release: Release) {
+pub fn Maintainer.ask_for_release(edit self, release: Release) {
   @own_release = newer(@own_release, release)
 }
 

@@ -107,8 +107,8 @@ test "business under a past roster is answered with the news" {
 
 test "a release needs a threshold of sitting members, and a sitting member to ask" {
   var team = new_team()
-  team.nodes["ann"].publish(alder)
-  team.nodes["dee"].publish(birch)
+  team.nodes["ann"].ask_for_release(alder)
+  team.nodes["dee"].ask_for_release(birch)
   team.run("ann dee eve fay")
   expect team.nodes["ann"].archive.release is none
 
@@ -132,15 +132,15 @@ test "a member gives another's release a timer before it collects too, but never
   _ = bo.receive(0, "ann", :business(1, :endorse(statement)))
   expect bo.next_petition() == statement
 
-  cy.publish(birch)
+  cy.ask_for_release(birch)
   _ = cy.receive(0, "ann", :business(1, :endorse(statement)))
   expect cy.next_petition() == :clearance(birch)
 }
 
 test "a new roster renews the newest release, even if it shares no member with the old" {
   var team = new_team()
-  team.nodes["ann"].publish(birch)
-  team.nodes[each("ann", "bo")].publish(alder)
+  team.nodes["ann"].ask_for_release(birch)
+  team.nodes[each("ann", "bo")].ask_for_release(alder)
   team.run()
   team.nodes["ann"].propose(0, third.lineup)
   team.run()
@@ -156,7 +156,7 @@ fn Team.copy_at(self, name: Str) -> (Release, Size)? {
 
 test "a release is dated by when its endorsements are collected, and not when it's asked for" {
   var team = new_team(every_100)
-  team.nodes["ann"].publish(alder)
+  team.nodes["ann"].ask_for_release(alder)
   team.run("ann", now: 10)
   team.run(now: 299)
   expect team.copy_at("fay") == (alder, 200)
@@ -164,7 +164,7 @@ test "a release is dated by when its endorsements are collected, and not when it
 
 fn team_with_alder() -> Team {
   var team = new_team(every_100)
-  team.nodes["ann"].publish(alder)
+  team.nodes["ann"].ask_for_release(alder)
   team.run()
   team
 }
@@ -196,7 +196,7 @@ fn Team.let_ann_reach(edit self, member: Name, now: Size) {
 
 test "a release is published and renewed even if each endorsement takes longer than a lifetime" {
   var team = new_team(every_100)
-  team.nodes["ann"].publish(alder)
+  team.nodes["ann"].ask_for_release(alder)
   for index, member in names("ann bo ann bo") { team.let_ann_reach(member, 1000 * index) }
   expect team.copy_at("ann") == (alder, 1000)
 
@@ -213,7 +213,7 @@ test "a renewal that an outage held up doesn't delay the present one" {
 
 test "a member who missed a higher version can't renew the lower one" {
   var team = team_with_alder()
-  team.nodes["bo"].publish(birch)
+  team.nodes["bo"].ask_for_release(birch)
   team.run("bo cy", now: 50)
 
   renewal = Statement.release(alder, 1, 100)

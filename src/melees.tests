@@ -42,7 +42,7 @@ fn Melee.new(seed: Int, schedule: Schedule = :forever) -> Melee {
 fn Melee.ask_for_a_release(edit self, name: Name) {
   release = Release { version: 1000 * (@asked.size + @rng.below(3)) + @asked.size, name }
   @asked[release] = Asking { name, roster_number: @truth.chain.steps.size }
-  @nodes[name].publish(release)
+  @nodes[name].ask_for_release(release)
 }
 
 fn Melee.propose(edit self, name: Name) -> ignorable Lineup {

@@ -201,7 +201,7 @@ fn World.apply(edit self, now: Size, action: Action) {
     }
     :propose(maintainer, lineup) => @maintainers[maintainer].propose(now, lineup)
     :withdraw(maintainer) => @maintainers[maintainer].withdraw()
-    :release(maintainer, release) => @maintainers[maintainer].publish(release)
+    :release(maintainer, release) => @maintainers[maintainer].ask_for_release(release)
     :steal(mirror, victims) => for victim in victims {
       @mirrors[mirror].steal(SigningKey.issue(victim))
     }
