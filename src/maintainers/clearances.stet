@@ -1,0 +1,30 @@
+// The first round of a release, in which a threshold of the sitting members clears it. Nobody who
+// has endorsed a successor takes part, so once a handover is complete, the old roster clears
+// nothing. The next roster only inherits a release that was cleared.
+part of maintainers
+
+// Like a proposal, a release waits until this node is on the latest roster.
+pub fn Maintainer.ask_for_release(edit self, release: Release) {
+  @own_release = newer(@own_release, release)
+}
+
+// Its own highest release, unless the published one is at least as high.
+pub fn Maintainer.still_asks_for(self, published: Release?) -> Release? {
+  if @own_release is some(release) and is_newer(release, published) { release } else { none }
+}
+
+fn Maintainer.start_clearance(edit self) {
+  due = @clearance_due()
+  if @term.clearance?.statement != due { @term.clearance = @petition_to_members(due) }
+}
+
+fn Maintainer.petition_to_members(self, due: Statement?) -> Petition? {
+  Petition(try due, @latest().lineup.members)
+}
+
+// The newest release that this node or another member asks for, unless one as new was cleared.
+fn Maintainer.clearance_due(self) -> Statement? {
+  wanted = try if @term.is_giving_way { @own_release } else { newer(@term.asked, @own_release) }
+  cleared = newer(@term.owed, @archive.release?.release)
+  if is_newer(wanted, cleared) { :clearance(wanted) } else { none }
+}

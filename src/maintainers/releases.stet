@@ -1,0 +1,48 @@
+// The second round of a release, in which a threshold of the sitting members endorses it. They
+// repeat this round to renew the newest release under a new roster, or in a new period.
+part of maintainers
+
+// The oldest unfinished petition stays open beside the present one. If each period started afresh,
+// a short one on a lossy network might never finish any.
+fn Maintainer.start_release(edit self, now: Size) {
+  @term.releases = @term.releases.filter(petition => @is_still_due(petition.statement))
+  due = @release_due(@schedule.date_at(now)) else return
+  if @term.releases.last()?.statement == due { return }
+
+  @term.releases.truncate(1)
+  @term.releases.push(Petition(due, @latest().lineup.members))
+}
+
+fn Maintainer.is_still_due(self, statement: Statement) -> Bool {
+  statement is :release(_, _, date) and @release_due(date) == statement
+}
+
+// The release that's owed, if it's the newest, or else one from a past roster or period. That has
+// to be renewed, since clients stop trusting it as its backers leave, or when it expires.
+fn Maintainer.release_due(self, date: Size) -> Statement? {
+  if @term.owed is some(owed) and is_newer(owed, @archive.release?.release) {
+    return :release(owed, @number(), date)
+  }
+
+  newest = try @archive.release
+  is_stale = newest.roster_number < @number() or @needs_new_date(date)
+  if is_stale { :release(newest.release, @number(), date) } else { none }
+}
+
+fn Maintainer.needs_new_date(self, date: Size) -> Bool {
+  @archive.release is some(newest) and newest.date < date
+}
+
+fn Maintainer.release_requests(self) -> List<Outgoing> {
+  claim @means(result)
+
+  @term.releases.flat_map(petition => @petition_requests(petition))
+}
+
+fn newer(held: Release?, offered: Release?) -> Release? {
+  if offered is some(release) and is_newer(release, held) { offered } else { held }
+}
+
+fn is_newer(release: Release, other: Release?) -> Bool {
+  if other is some(held) { release.version > held.version } else { true }
+}
