@@ -2,7 +2,7 @@
 // proposals and releases, and whatever it has endorsed. Anything that goes unanswered is sent again
 // on the next timer.
 part maintainers/state, maintainers/beliefs
-part maintainers/votes, maintainers/clearances, maintainers/releases
+part maintainers/votes, maintainers/handovers, maintainers/clearances, maintainers/releases
 
 import ./agreement { Campaign, Reply, Seat, Voter }
 import ./archives { Archive }
@@ -102,13 +102,7 @@ fn Maintainer.do_business(
   business: Business,
 ) -> List<Outgoing> {
   claim @means(result)
-  claim every fact: Fact {
-    if @relies_on(fact) {
-      (old self).relies_on(fact)
-        or @vouches_for(fact)
-        or business_tells(sender, (old self).number(), business, fact)
-    }
-  }
+  claim @assumes_only(old self, sender, business)
 
   match business {
     :request(_) | :endorse(_) if not @latest().has(sender) => []
@@ -121,127 +115,20 @@ fn Maintainer.do_business(
       reply = @term.voter.answer(request)
       to_one(sender, @message(:reply(reply)))
     }
-    :endorse(statement) => @endorse(sender, statement)
     :reply(reply) => @count_reply(sender, reply)
-    :endorsed(endorsement, owed) => @collect(now, endorsement, owed)
+    :endorse(:succession(outgoing, incoming)) => @endorse_succession(sender, outgoing, incoming)
+    :endorse(:clearance(release)) => @endorse_clearance(sender, release)
+    :endorse(:release(release, under, date)) => @endorse_release(sender, release, under, date)
+    :endorsed(given, owed) => match given.statement {
+      :succession(outgoing, incoming) => @collect_succession(now, given, outgoing, incoming, owed)
+      :clearance(release) => @collect_clearance(now, given, release)
+      :release(release, under, date) => @collect_release(given, release, under, date)
+    }
   }
 }
 
-fn Maintainer.endorse(edit self, collector: Name, statement: Statement) -> List<Outgoing> {
-  claim @means(result)
-  claim every fact: Fact {
-    if @relies_on(fact) {
-      (old self).believes(fact) or business_tells(collector, @number(), :endorse(statement), fact)
-    }
-  }
-
-  if not has_a_say(@signer.name(), @latest(), statement) { return [] }
-
-  // A successor that it has endorsed may have taken over without its hearing.
-  if statement is not :succession(_, _) and @signer.successor_to(@number()) is not none {
-    return []
-  }
-
-  // Any threshold has a backer of the newest release, so one who missed it can't renew an older
-  // one.
-  if @schedule is :expiring(_)
-      and statement is :release(release, _, _)
-      and @term.owed is some(owed)
-      and is_newer(owed, release) {
-    return []
-  }
-
-  endorsement = @signer.endorse(statement) else return []
-
-  // The collector may vanish when only a mirror has the result, so its endorsers collect too.
-  match statement {
-    :succession(outgoing, incoming) => {
-      is_sitting = outgoing.has(@signer.name())
-      if is_sitting and @term.succession is none { @term.succession = @petition_for(incoming) }
-    }
-    :clearance(release) if is_newer(release, @term.asked) => {
-      @term.asked = release
-      @term.is_giving_way = true
-    }
-    :release(release, _, _) if is_newer(release, @term.owed) => {
-      @term.owed = release
-      @term.is_giving_way = true
-    }
-    :clearance(_) | :release(_, _, _) => {}
-  }
-
-  to_one(collector, @message(:endorsed(endorsement, @term.owed)))
-}
-
-fn Maintainer.petition_for(self, successor: Roster) -> Petition {
-  Petition(:succession(@latest(), successor), @latest().lineup.members_with(successor.lineup))
-}
-
-fn has_a_say(name: Name, latest: Roster, statement: Statement) -> Bool {
-  match statement {
-    :succession(outgoing, incoming) => {
-      is_next_step = outgoing == latest and incoming.number == latest.number + 1
-      is_next_step and (outgoing.has(name) or incoming.has(name))
-    }
-    :clearance(_) => latest.has(name)
-    :release(_, roster_number, _) => roster_number == latest.number and latest.has(name)
-  }
-}
-
-fn Maintainer.collect(
-  edit self,
-  now: Size,
-  endorsement: Endorsement,
-  owed: Release?,
-) -> List<Outgoing> {
-  claim @means(result)
-  claim every fact: Fact {
-    if @relies_on(fact) {
-      (old self).relies_on(fact)
-        or @vouches_for(fact)
-        or business_tells(
-          endorsement.signer,
-          (old self).number(),
-          :endorsed(endorsement, owed),
-          fact,
-        )
-    }
-  }
-
-  match endorsement.statement {
-    :succession(outgoing, incoming) => {
-      edit petition = @term.succession else return []
-      if not petition.add(endorsement) { return [] }
-
-      // Any published release has a backer among a handover's outgoing endorsers, who backed it
-      // before endorsing the handover. So the newest that they report is at least as new.
-      @term.owed = newer(@term.owed, owed)
-      endorsements = petition.endorsements
-      handover =
-        Frozen.of(Handover { roster: incoming, endorsements, owed: @term.owed, completed_at: now })
-      @announce(Bundle { handovers: [handover] }, outgoing.lineup.members_with(incoming.lineup))
-    }
-    :clearance(release) => {
-      edit petition = @term.clearance else return []
-      if not petition.add(endorsement) { return [] }
-      backing = tally(@archive.chain.latest(), petition.statement, petition.endorsements)
-      if not backing.is_enough() { return [] }
-
-      @clearances = proof_only(@clearances + [petition])
-      @term.clearance = none
-      @term.owed = newer(@term.owed, release)
-      @start_release(now)
-      @release_requests()
-    }
-    :release(release, roster_number, date) => {
-      edit petition =
-        @term.releases.first_where(open => open.statement == endorsement.statement) else return []
-      if not petition.add(endorsement) { return [] }
-
-      signed = SignedRelease { release, endorsements: petition.endorsements, roster_number, date }
-      @announce(Bundle { release: Frozen.of(signed) }, @latest().lineup.members)
-    }
-  }
+fn Maintainer.send_endorsement(self, collector: Name, take given: Endorsement) -> List<Outgoing> {
+  to_one(collector, @message(:endorsed(given, @term.owed)))
 }
 
 // The archive makes the usual checks, so nothing is sent until there are enough endorsements.

@@ -78,14 +78,14 @@ pub fn Signer.successor_to(self, roster_number: Int) -> read Roster? {
 }
 
 // Returns none for a second successor. Asking for the same one again is fine, as replies get lost.
-pub fn Signer.endorse(edit self, statement: Statement) -> Endorsement? {
+pub fn Signer.endorse(edit self, take statement: Statement) -> Endorsement? {
   claim if result is some(given) { @endorsed == old @endorsed + [given.statement] }
   claim if result is none { @endorsed == old @endorsed }
-  claim if result is some(given) { given.signer == @name() and given.statement == statement }
+  claim if result is some(given) { given.signer == @name() and given.statement == old statement }
 
   // It only refuses a rival to the successor that it's bound to.
   claim (result is none)
-    == (statement is :succession(outgoing, incoming)
+    == (old statement is :succession(outgoing, incoming)
       and (old @successors).get(outgoing.number) is some(chosen)
       and chosen != incoming)
 

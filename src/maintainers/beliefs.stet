@@ -87,6 +87,36 @@ pub spec fn Maintainer.relies_on(self, fact: Fact) -> Bool {
 
 pub spec fn Maintainer.believes(self, fact: Fact) -> Bool { @vouches_for(fact) or @relies_on(fact) }
 
+// It relies on nothing but what it believed before, and what this business says.
+spec fn Maintainer.has_only_heard(
+  self,
+  earlier: Maintainer,
+  sender: Name,
+  business: Business,
+) -> Bool {
+  every fact: Fact {
+    if @relies_on(fact) {
+      earlier.believes(fact) or business_tells(sender, @number(), business, fact)
+    }
+  }
+}
+
+// What this business says is all that it newly relies on without knowing it at first hand.
+spec fn Maintainer.assumes_only(
+  self,
+  earlier: Maintainer,
+  sender: Name,
+  business: Business,
+) -> Bool {
+  every fact: Fact {
+    if @relies_on(fact) {
+      earlier.relies_on(fact)
+        or @vouches_for(fact)
+        or business_tells(sender, earlier.number(), business, fact)
+    }
+  }
+}
+
 // It only relies on a bundle that has ended its term, with a valid handover.
 spec fn Maintainer.has_learned(self, earlier: Maintainer, bundle: Bundle) -> Bool {
   has_moved_on = @number() > earlier.number()

@@ -28,3 +28,41 @@ fn Maintainer.clearance_due(self) -> Statement? {
   cleared = newer(@term.owed, @archive.release?.release)
   if is_newer(wanted, cleared) { :clearance(wanted) } else { none }
 }
+
+fn Maintainer.endorse_clearance(edit self, collector: Name, release: Release) -> List<Outgoing> {
+  claim @means(result)
+  claim @has_only_heard(old self, collector, :endorse(:clearance(release)))
+
+  if not @may_back_releases() { return [] }
+  endorsement = @signer.endorse(:clearance(release)) else return []
+
+  // It collects for this too, in case the collector vanishes.
+  if is_newer(release, @term.asked) {
+    @term.asked = release
+    @term.is_giving_way = true
+  }
+
+  @send_endorsement(collector, endorsement)
+}
+
+fn Maintainer.collect_clearance(
+  edit self,
+  now: Size,
+  given: Endorsement,
+  release: Release,
+) -> List<Outgoing> {
+  proved require given.statement == :clearance(release)
+  claim @means(result)
+  claim @assumes_only(old self, given.signer, :endorsed(given, none))
+
+  edit petition = @term.clearance else return []
+  if not petition.add(given) { return [] }
+  backing = tally(@archive.chain.latest(), petition.statement, petition.endorsements)
+  if not backing.is_enough() { return [] }
+
+  @clearances = proof_only(@clearances + [petition])
+  @term.clearance = none
+  @term.owed = newer(@term.owed, release)
+  @start_release(now)
+  @release_requests()
+}

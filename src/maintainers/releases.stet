@@ -39,6 +39,59 @@ fn Maintainer.release_requests(self) -> List<Outgoing> {
   @term.releases.flat_map(petition => @petition_requests(petition))
 }
 
+// A successor that it has endorsed may have taken over without its hearing.
+fn Maintainer.may_back_releases(self) -> Bool {
+  @latest().has(@signer.name()) and @signer.successor_to(@number()) is none
+}
+
+fn Maintainer.endorse_release(
+  edit self,
+  collector: Name,
+  release: Release,
+  roster_number: Int,
+  date: Size,
+) -> List<Outgoing> {
+  claim @means(result)
+  claim @has_only_heard(old self, collector, :endorse(:release(release, roster_number, date)))
+
+  if roster_number != @number() or not @may_back_releases() { return [] }
+
+  // Any threshold has a backer of the newest release, so one who missed it can't renew an older
+  // one.
+  if @schedule is :expiring(_) and @term.owed is some(owed) and is_newer(owed, release) {
+    return []
+  }
+
+  endorsement = @signer.endorse(:release(release, roster_number, date)) else return []
+
+  // The collector may vanish when only a mirror has the result, so its endorsers collect too.
+  if is_newer(release, @term.owed) {
+    @term.owed = release
+    @term.is_giving_way = true
+  }
+
+  @send_endorsement(collector, endorsement)
+}
+
+fn Maintainer.collect_release(
+  edit self,
+  given: Endorsement,
+  release: Release,
+  roster_number: Int,
+  date: Size,
+) -> List<Outgoing> {
+  proved require given.statement == :release(release, roster_number, date)
+  claim @means(result)
+  claim @assumes_only(old self, given.signer, :endorsed(given, none))
+
+  edit petition =
+    @term.releases.first_where(open => open.statement == given.statement) else return []
+  if not petition.add(given) { return [] }
+
+  signed = SignedRelease { release, endorsements: petition.endorsements, roster_number, date }
+  @announce(Bundle { release: Frozen.of(signed) }, @latest().lineup.members)
+}
+
 fn newer(held: Release?, offered: Release?) -> Release? {
   if offered is some(release) and is_newer(release, held) { offered } else { held }
 }

@@ -106,7 +106,19 @@ pub type Maintainer {
   }
 
   // It only comes to rely on what it's told. The methods that hear a message have their own claims.
-  claim every method except [receive, do_business, endorse, count_reply, collect, announce, learn] {
+  claim every method except [
+    receive,
+    do_business,
+    count_reply,
+    endorse_succession,
+    collect_succession,
+    endorse_clearance,
+    collect_clearance,
+    endorse_release,
+    collect_release,
+    announce,
+    learn,
+  ] {
     every fact: Fact {
       if @relies_on(fact) { (old self).believes(fact) }
     }

@@ -41,11 +41,7 @@ fn Maintainer.campaign_requests(self) -> List<Outgoing> {
 // Endorsements are only asked for once the vote has settled the successor.
 fn Maintainer.count_reply(edit self, voter: Name, reply: Reply) -> List<Outgoing> {
   claim @means(result)
-  claim every fact: Fact {
-    if @relies_on(fact) {
-      (old self).believes(fact) or fact == :replied(@number(), voter, reply)
-    }
-  }
+  claim @has_only_heard(old self, voter, :reply(reply))
 
   edit campaign = @term.campaign else return []
   if not campaign.receive(voter, reply) { return [] }
