@@ -31,7 +31,9 @@ pub fn Maintainer.new(
 }
 
 pub fn Maintainer.on_timer(edit self, now: Size) -> List<Outgoing> {
-  claim @means(result)
+  claim @is_sincere(result)
+  claim @only_seeks_votes_with_a_proposal(result) and @offers_no_withdrawn_vote(result)
+  claim @endorses_on_the_record(result) and @only_backs_releases_in_office(result)
 
   @timers += 1
   if edit @term.campaign is some(campaign) { campaign.on_timer() }
@@ -55,7 +57,9 @@ pub fn Maintainer.miss_timer(edit self) {
 }
 
 pub fn Maintainer.receive(edit self, now: Size, sender: Name, message: Message) -> List<Outgoing> {
-  claim @means(result)
+  claim @is_sincere(result)
+  claim @only_seeks_votes_with_a_proposal(result) and @offers_no_withdrawn_vote(result)
+  claim @endorses_on_the_record(result) and @only_backs_releases_in_office(result)
   claim every fact: Fact {
     if @relies_on(fact) {
       (old self).relies_on(fact) or @vouches_for(fact) or tells(sender, message, fact)
@@ -85,10 +89,11 @@ fn Maintainer.fetch_from_next_peer(self) -> List<Outgoing> {
 }
 
 fn Maintainer.petition_requests(self, open: Petition?) -> List<Outgoing> {
+  claim every sent in result { sent.message is :business(_, :endorse(_)) }
   claim if open == @term.succession
       or open == @term.clearance
       or (open is some(petition) and @term.releases.has(petition)) {
-    @means(result)
+    @is_sincere(result)
   }
 
   petition = open else return []
@@ -101,7 +106,9 @@ fn Maintainer.do_business(
   sender: Name,
   business: Business,
 ) -> List<Outgoing> {
-  claim @means(result)
+  claim @is_sincere(result)
+  claim @only_seeks_votes_with_a_proposal(result) and @offers_no_withdrawn_vote(result)
+  claim @endorses_on_the_record(result) and @only_backs_releases_in_office(result)
   claim @assumes_only(old self, sender, business)
 
   match business {

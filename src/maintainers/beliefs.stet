@@ -132,25 +132,47 @@ spec fn Maintainer.has_learned(self, earlier: Maintainer, bundle: Bundle) -> Boo
     }
 }
 
-// It believes all that these messages say, and its signer has recorded each endorsement it gives.
-// It only backs a release under the roster that it's doing business under, and doesn't clear or
-// back one once it has endorsed that roster's successor. It only asks for votes while it has a
-// proposal, and never offers a later ballot a vote that it has withdrawn.
-pub spec fn Maintainer.means(self, outgoing: [Outgoing]) -> Bool {
+// It believes everything that these messages say.
+pub spec fn Maintainer.is_sincere(self, outgoing: [Outgoing]) -> Bool {
   every sent in outgoing {
-    (every fact: Fact {
+    every fact: Fact {
       if tells(@signer.name(), sent.message, fact) { @believes(fact) }
-    })
-      and (if sent.message is :business(_, :request(:accept(_))) { @proposal is not none })
-      and (if sent.message is :business(_, :reply(:promised(ballot, some(vote)))) {
-        ballot <= vote.ballot or not (@term.campaign is some(own) and own.has_withdrawn(vote))
-      })
-      and if sent.message is :business(number, :endorsed(given, _)) {
-        given.signer == @signer.name()
-          and @signer.has_signed(given.statement)
-          and (if given.statement is :release(_, under, _) { under == number })
-          and (given.statement is :succession(_, _)
-            or not @signer.has_endorsed_a_successor_to(number))
-      }
+    }
+  }
+}
+
+pub spec fn Maintainer.only_seeks_votes_with_a_proposal(self, outgoing: [Outgoing]) -> Bool {
+  every sent in outgoing {
+    if sent.message is :business(_, :request(:accept(_))) { @proposal is not none }
+  }
+}
+
+// No promise to a later ballot reports a vote that it has withdrawn.
+pub spec fn Maintainer.offers_no_withdrawn_vote(self, outgoing: [Outgoing]) -> Bool {
+  every sent in outgoing {
+    if sent.message is :business(_, :reply(:promised(ballot, some(vote)))) {
+      ballot <= vote.ballot or not (@term.campaign is some(own) and own.has_withdrawn(vote))
+    }
+  }
+}
+
+// Each endorsement that it gives is its own, and its signer has recorded it.
+pub spec fn Maintainer.endorses_on_the_record(self, outgoing: [Outgoing]) -> Bool {
+  every sent in outgoing {
+    if sent.message is :business(_, :endorsed(given, _)) {
+      given.signer == @signer.name() and @signer.has_signed(given.statement)
+    }
+  }
+}
+
+// It only backs a release under the roster that it's doing business under, and doesn't clear or
+// back one once it has endorsed that roster's successor.
+pub spec fn Maintainer.only_backs_releases_in_office(self, outgoing: [Outgoing]) -> Bool {
+  every sent in outgoing {
+    if sent.message is :business(number, :endorsed(given, _)) {
+      (if given.statement is :release(_, under, _) { under == number })
+        and (given.statement is :succession(_, _)
+          or not @signer.has_endorsed_a_successor_to(number))
+    }
   }
 }

@@ -30,7 +30,8 @@ fn Maintainer.clearance_due(self) -> Statement? {
 }
 
 fn Maintainer.endorse_clearance(edit self, collector: Name, release: Release) -> List<Outgoing> {
-  claim @means(result)
+  claim @is_sincere(result)
+  claim @endorses_on_the_record(result) and @only_backs_releases_in_office(result)
   claim @has_only_heard(old self, collector, :endorse(:clearance(release)))
 
   if not @may_back_releases() { return [] }
@@ -52,7 +53,7 @@ fn Maintainer.collect_clearance(
   release: Release,
 ) -> List<Outgoing> {
   proved require given.statement == :clearance(release)
-  claim @means(result)
+  claim @is_sincere(result)
   claim @assumes_only(old self, given.signer, :endorsed(given, none))
 
   edit petition = @term.clearance else return []

@@ -11,7 +11,8 @@ fn Maintainer.endorse_succession(
   outgoing: Roster,
   incoming: Roster,
 ) -> List<Outgoing> {
-  claim @means(result)
+  claim @is_sincere(result)
+  claim @endorses_on_the_record(result) and @only_backs_releases_in_office(result)
   claim @has_only_heard(old self, collector, :endorse(:succession(outgoing, incoming)))
 
   is_next_step = outgoing == @latest() and incoming.number == outgoing.number + 1
@@ -33,7 +34,7 @@ fn Maintainer.collect_succession(
   owed: Release?,
 ) -> List<Outgoing> {
   proved require given.statement == :succession(outgoing, incoming)
-  claim @means(result)
+  claim @is_sincere(result)
   claim @assumes_only(old self, given.signer, :endorsed(given, owed))
 
   edit petition = @term.succession else return []

@@ -34,7 +34,8 @@ fn Maintainer.needs_new_date(self, date: Size) -> Bool {
 }
 
 fn Maintainer.release_requests(self) -> List<Outgoing> {
-  claim @means(result)
+  claim every sent in result { sent.message is :business(_, :endorse(_)) }
+  claim @is_sincere(result)
 
   @term.releases.flat_map(petition => @petition_requests(petition))
 }
@@ -51,7 +52,8 @@ fn Maintainer.endorse_release(
   roster_number: Int,
   date: Size,
 ) -> List<Outgoing> {
-  claim @means(result)
+  claim @is_sincere(result)
+  claim @endorses_on_the_record(result) and @only_backs_releases_in_office(result)
   claim @has_only_heard(old self, collector, :endorse(:release(release, roster_number, date)))
 
   if roster_number != @number() or not @may_back_releases() { return [] }
@@ -81,7 +83,7 @@ fn Maintainer.collect_release(
   date: Size,
 ) -> List<Outgoing> {
   proved require given.statement == :release(release, roster_number, date)
-  claim @means(result)
+  claim @is_sincere(result)
   claim @assumes_only(old self, given.signer, :endorsed(given, none))
 
   edit petition =

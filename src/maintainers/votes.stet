@@ -32,7 +32,8 @@ fn Maintainer.start_campaign(edit self) {
 }
 
 fn Maintainer.campaign_requests(self) -> List<Outgoing> {
-  claim @means(result)
+  claim every sent in result { sent.message is :business(_, :request(_)) }
+  claim @is_sincere(result) and @only_seeks_votes_with_a_proposal(result)
 
   campaign = @term.campaign else return []
   campaign.requests().map(((to, request)) => Outgoing { to, message: @message(:request(request)) })
@@ -40,7 +41,7 @@ fn Maintainer.campaign_requests(self) -> List<Outgoing> {
 
 // Endorsements are only asked for once the vote has settled the successor.
 fn Maintainer.count_reply(edit self, voter: Name, reply: Reply) -> List<Outgoing> {
-  claim @means(result)
+  claim @is_sincere(result) and @only_seeks_votes_with_a_proposal(result)
   claim @has_only_heard(old self, voter, :reply(reply))
 
   edit campaign = @term.campaign else return []
