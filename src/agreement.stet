@@ -71,6 +71,16 @@ pub spec fn Voter.stands_by(self, reply: Reply) -> Bool {
   }
 }
 
+// It's just as it was, except that it may disregard more of this proposer's ballots.
+pub spec fn Voter.only_noted_a_withdrawal(self, earlier: Voter, proposer: Name) -> Bool {
+  @promised == earlier.promised
+    and @vote == earlier.vote
+    and @votes == earlier.votes
+    and every other: Name {
+      other == proposer or @withdrawn_rounds.get(other) == earlier.withdrawn_rounds.get(other)
+    }
+}
+
 pub fn Voter.new() -> Voter { Voter {} }
 
 pub fn Voter.answer(edit self, request: Request) -> Reply {
@@ -112,7 +122,7 @@ pub fn Voter.answer(edit self, request: Request) -> Reply {
 }
 
 // The proposer has withdrawn all of its ballots up to this round.
-pub fn Voter.hear_of_withdrawal(edit self, proposer: Name, round: Int) {
+fn Voter.hear_of_withdrawal(edit self, proposer: Name, round: Int) {
   claim every reply: Reply {
     if (old self).stands_by(reply) { @stands_by(reply) }
   }
@@ -155,7 +165,7 @@ pub type Campaign {
   phase: Phase = :preparing(none),
   answered: Set<Name> = Set(),
   moved_round: Int = 0,  // the latest in which it has asked for votes
-  pub readonly withdrawn_round: Int = 0,
+  withdrawn_round: Int = 0,
   defeats: Int = 0,
   timers_preparing: Int = 0,
   allowance: Int = first_allowance,
@@ -254,12 +264,14 @@ pub spec fn Campaign.has_given_up(self, ballot: Ballot) -> Bool {
   ballot.proposer == @ballot.proposer and ballot.round < @ballot.round
 }
 
+pub spec fn Campaign.has_withdrawn_from(self, ballot: Ballot) -> Bool {
+  ballot.proposer == @ballot.proposer and 1 <= ballot.round <= @withdrawn_round
+}
+
 // No other campaign has asked for this vote, and this one has withdrawn since it did.
 pub spec fn Campaign.has_withdrawn(self, vote: Vote) -> Bool {
   every ballot: Ballot {
-    if vote.stems_from(ballot) {
-      ballot.proposer == @ballot.proposer and 1 <= ballot.round <= @withdrawn_round
-    }
+    if vote.stems_from(ballot) { @has_withdrawn_from(ballot) }
   }
 }
 
@@ -296,6 +308,12 @@ pub fn Campaign.withdraw(edit self) {
   @withdrawn_round = @moved_round
   @ballot.round += 1
   @phase = :backing_off(0)
+}
+
+// Other voters learn of a withdrawal from the next request. A rival may ask the proposer's own
+// voter before that's sent, so it's told directly.
+pub fn Campaign.tell_own_voter(self, edit voter: Voter) {
+  voter.hear_of_withdrawal(@ballot.proposer, @withdrawn_round)
 }
 
 pub fn Campaign.decision(self) -> Lineup? {

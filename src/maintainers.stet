@@ -4,7 +4,7 @@
 part maintainers/state, maintainers/beliefs
 part maintainers/votes, maintainers/handovers, maintainers/clearances, maintainers/releases
 
-import ./agreement { Campaign, Reply, Seat, Voter }
+import ./agreement { Ballot, Campaign, Reply, Seat, Voter }
 import ./archives { Archive }
 import ./bundles { Bundle, SignedRelease }
 import ./chains { Chain, Handover, follows }
@@ -114,11 +114,6 @@ fn Maintainer.do_business(
   match business {
     :request(_) | :endorse(_) if not @latest().has(sender) => []
     :request(request) => {
-      // A rival may ask before its own campaign has told anyone of a withdrawal.
-      if @term.campaign is some(own) {
-        @term.voter.hear_of_withdrawal(@signer.name(), own.withdrawn_round)
-      }
-
       reply = @term.voter.answer(request)
       to_one(sender, @message(:reply(reply)))
     }

@@ -87,6 +87,15 @@ pub spec fn Maintainer.relies_on(self, fact: Fact) -> Bool {
 
 pub spec fn Maintainer.believes(self, fact: Fact) -> Bool { @vouches_for(fact) or @relies_on(fact) }
 
+// All that it newly relies on is that its own campaign has given up some ballots.
+pub spec fn Maintainer.has_only_given_up(self, earlier: Maintainer) -> Bool {
+  every fact: Fact {
+    if @relies_on(fact) {
+      earlier.believes(fact) or (fact is :given_up(_, _) and @vouches_for(fact))
+    }
+  }
+}
+
 // It relies on nothing but what it believed before, and what this business says.
 spec fn Maintainer.has_only_heard(
   self,

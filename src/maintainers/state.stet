@@ -49,6 +49,13 @@ pub type Maintainer {
   claim if @term.campaign is some(campaign) { campaign.proposal == @proposal }
   claim every method except [propose] { @proposal is none or @proposal == old @proposal }
 
+  // Its voter knows of each of its withdrawals at once.
+  claim every ballot: Ballot {
+    if @term.campaign is some(own) and own.has_withdrawn_from(ballot) {
+      @term.voter.disregards(ballot)
+    }
+  }
+
   // Its proposal ends just when that lineup succeeds a roster that it sat on, however it hears. Of
   // the handovers from before the proposal, only the first that it missed can count.
   claim every method except [propose, withdraw] {
@@ -105,8 +112,11 @@ pub type Maintainer {
     }
   }
 
-  // It only comes to rely on what it's told. The methods that hear a message have their own claims.
+  // It only comes to rely on what it's told. The methods that can withdraw a proposal or hear a
+  // message have their own claims.
   claim every method except [
+    propose,
+    withdraw,
     receive,
     do_business,
     count_reply,

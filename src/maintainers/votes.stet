@@ -3,26 +3,34 @@ part of maintainers
 
 // Replaces any proposal that's still pending. It waits until this node is on the latest roster.
 pub fn Maintainer.propose(edit self, now: Size, lineup: Lineup) {
+  claim @has_only_given_up(old self)
+
   @proposal = lineup
   @proposed_at = now
-  if edit @term.campaign is some(campaign) { campaign.replace_proposal(lineup) }
+  edit campaign = @term.campaign else return
+  campaign.replace_proposal(lineup)
+  campaign.tell_own_voter(edit @term.voter)
 }
 
 // Drops any pending proposal. A successor that's already chosen is still seen through, since those
 // who have endorsed it can't endorse another.
 pub fn Maintainer.withdraw(edit self) {
+  claim @has_only_given_up(old self)
   claim if old @proposal is none { identical(self, old self) }
 
-  // It changes nothing else, such as its work on any release.
+  // It changes nothing else, such as its work on any release, or its votes for anyone else.
+  claim @term.voter.only_noted_a_withdrawal(old @term.voter, @signer.name())
   claim identical(self, Maintainer {
     ..old self,
     proposal: none,
-    term: Term { ..old @term, campaign: @term.campaign },
+    term: Term { ..old @term, campaign: @term.campaign, voter: @term.voter },
   })
 
   if @proposal is none { return }
   @proposal = none
-  if edit @term.campaign is some(campaign) { campaign.withdraw() }
+  edit campaign = @term.campaign else return
+  campaign.withdraw()
+  campaign.tell_own_voter(edit @term.voter)
 }
 
 fn Maintainer.start_campaign(edit self) {
