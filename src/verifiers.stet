@@ -182,7 +182,7 @@ pub spec fn Verifier.is_replay(self, offer: SignedRelease, newest_roster: Int) -
     and offer.roster_number < newest_roster
 }
 
-// Unless it has halted, it trusts a release that's as new as any good one among the answers.
+// Unless it has halted, it holds a release that's as new as any good one among the answers.
 pub spec fn Verifier.took_the_best_release(
   self,
   earlier: Verifier,
@@ -194,12 +194,12 @@ pub spec fn Verifier.took_the_best_release(
         and @can_rely_on(offer.value, now)
         and earlier.is_no_rollback(offer.value)
         and not earlier.is_replay(offer.value, @chain.steps.size) {
-      @trusts_as_new_as(offer.value)
+      @holds_as_new_as(offer.value)
     }
   }
 }
 
-// Whatever it held before, it trusts a release that's as new as any unexpired one that its newest
+// Whatever it held before, it holds a release that's as new as any unexpired one that its newest
 // roster has endorsed under its own number. So nothing that the departed have signed can stand in
 // the way.
 pub spec fn Verifier.took_any_renewal(self, answers: [Answer], now: Size) -> Bool {
@@ -209,7 +209,7 @@ pub spec fn Verifier.took_any_renewal(self, answers: [Answer], now: Size) -> Boo
         and offer.roster_number == @chain.steps.size
         and offer.is_backed_by(@chain.latest())
         and not @schedule.has_expired(offer.date, now) {
-      @trusts_at_least(offer.release.version)
+      @holds_at_least(offer.release.version)
     }
   }
 }
@@ -280,12 +280,14 @@ pub spec fn Verifier.only_fell_for_a_later_roster(
   }
 }
 
-pub spec fn Verifier.trusts_at_least(self, version: Int) -> Bool {
+// It holds this version or a higher one, which its newest roster backs. That may have expired.
+pub spec fn Verifier.holds_at_least(self, version: Int) -> Bool {
   @accepted is some(held) and held.is_backed_by(@chain.latest()) and held.release.version >= version
 }
 
-// It trusts a version that's at least as high, or else a release that's under a later roster.
-pub spec fn Verifier.trusts_as_new_as(self, offer: SignedRelease) -> Bool {
+// It holds a version that's at least as high, or else a release that's under a later roster. Its
+// newest roster backs that, but it may have expired.
+pub spec fn Verifier.holds_as_new_as(self, offer: SignedRelease) -> Bool {
   @accepted is some(held)
     and held.is_backed_by(@chain.latest())
     and (held.release.version >= offer.release.version or @accepted_under > offer.roster_number)
@@ -317,7 +319,7 @@ pub fn Verifier.review(edit self, now: Size, answers: [Answer]) -> List<Rejectio
       if @can_rely_on(offer.value, now)
           and not followed.is_replay(offer.value, @chain.steps.size)
           and (followed.is_no_rollback(offer.value) or offer.roster_number == @chain.steps.size) {
-        @trusts_as_new_as(offer.value)
+        @holds_as_new_as(offer.value)
           and @accepted is some(held)
           and @accepted_under >= offer.roster_number
           and held.release.version >= by_version[_at].1.release.version
