@@ -59,7 +59,7 @@ pub type Client {
 
   // The audit rests on `ever_trusted`. It has whatever is trusted at any moment, loses nothing, and
   // gains nothing else.
-  claim if @verifier.accepted is some(held) { @ever_trusted.has(held.release) }
+  claim if @verifier.held is some(held) { @ever_trusted.has(held.signed.release) }
   claim every method {
     every release in @ever_trusted {
       (old @ever_trusted).has(release) or @verifier.trusted_release(@judged_at) == release
@@ -167,15 +167,15 @@ pub fn Client.lapses_by(self, now: Size) -> Lapses? {
   claim if @verifier.trusted_release(@judged_at) is not none
       and @verifier.trusted_release(now) is none {
     result is some(lapses)
-      and @verifier.accepted is some(held)
+      and @verifier.held is some(held)
       and lapses.count == (@lapses?.count else 0) + 1
-      and lapses.first == (@lapses?.first else @verifier.schedule.expiry(held.date))
+      and lapses.first == (@lapses?.first else @verifier.schedule.expiry(held.signed.date))
   } else {
     result == @lapses
   }
 
-  if @verifier.accepted is some(held)
-      and @verifier.schedule.expiry(held.date) is some(expiry)
+  if @verifier.held is some(held)
+      and @verifier.schedule.expiry(held.signed.date) is some(expiry)
       and @judged_at < expiry <= now
       and @verifier.backed_release() is not none {
     earlier = @lapses else return Lapses { count: 1, first: expiry }

@@ -18,7 +18,7 @@ test "a client trusts nothing until every mirror has answered" {
 
   // Neither a repeat nor a stranger stands in for the silent mirror.
   for sender in names("liar liar stranger") { client.receive(0, sender, :answer(1, the_lie())) }
-  expect client.verifier.accepted is none
+  expect client.verifier.held is none
   expect client.on_timer(0) == to_each(names("honest"), :query(1, 1))
 
   client.receive(0, "honest", :answer(1, the_truth()))
@@ -45,7 +45,7 @@ test "answers from before an absence are forgotten" {
   client.on_return()
   client.receive(0, "honest", :answer(1, Bundle {}))
   client.receive(0, "liar", :answer(2, the_lie()))
-  expect client.verifier.accepted is none
+  expect client.verifier.held is none
   expect client.on_timer(0) == to_each(names("honest"), :query(2, 1))
 }
 
@@ -68,7 +68,7 @@ test "a mirror that answered before an outage gets eight retries after it, howev
     expect client.on_timer(0).map(sent => sent.to) == names("honest dead")
   }
 
-  expect client.verifier.accepted is none
+  expect client.verifier.held is none
 
   client.receive(0, "honest", :answer(client.poll.id, the_truth()))
   _ = client.on_timer(0)

@@ -125,7 +125,7 @@ fn Melee.expect_no_rollback(edit self) {
     for signed in @rng.sample(@published, @published.size / 2) {
       bundle = Bundle { handovers: [step], release: signed }
       _ = verifier.review(0, [Answer { mirror: "liar", bundle }])
-      if verifier.accepted is some(held) { versions.push(held.release.version) }
+      if verifier.held is some(held) { versions.push(held.signed.release.version) }
     }
   }
 

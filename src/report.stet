@@ -78,7 +78,7 @@ fn client_lines(client: Client, truth: Truth) -> List<Text> {
 }
 
 fn trust_line(verifier: Verifier, truth: Truth) -> Text {
-  signed = verifier.accepted else return "trusts no release"
+  signed = verifier.held?.signed else return "trusts no release"
   verb = if verifier.trusted_release(truth.end) is none { "no longer trusts" } else { "trusts" }
   "{verb} {copy_text(signed.value, truth)}"
 }

@@ -52,7 +52,7 @@ fn expect_recovery(seed: Int, storm: Storm = Storm {}) {
     expect client.ever_trusted.all(release => release.name != "backdoor")
     expect client.ever_trusted.map(release => release.version).is_sorted()
     expect client.rejections.all(each => each.mirror == "thief" or each.rejected is :release(_, _))
-    if verifier.accepted is some(signed) {
+    if verifier.held?.signed is some(signed) {
       expect has_enough(
         latest,
         :release(signed.release, latest.number, signed.date),

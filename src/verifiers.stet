@@ -44,21 +44,26 @@ pub type ReleaseRefusal =
 pub type Rejected = roster(Roster, Refusal) | release(Release, ReleaseRefusal)
 pub data Rejection { mirror: Name, rejected: Rejected }
 
+// A release that a client has accepted.
+pub data Held {
+  signed: Frozen<SignedRelease>,  // the copy that it keeps
+
+  // The roster that the release counts as under. Another copy may have named a later one than this.
+  under: Int,
+}
+
 pub type Verifier {
   pub readonly schedule: Schedule,
   pub readonly chain: Chain,
   pub readonly fork: Fork? = none,
 
   // This is kept even once it's no longer trusted, so that no mirror can bring back an older one.
-  pub readonly accepted: Frozen<SignedRelease>? = none,
-
-  // The roster that this release counts as under. Another copy of it may have named a later one.
-  accepted_under: Int = 0,
+  pub readonly held: Held? = none,
 }
   // What it holds is under a roster that it has verified. If that's the newest, they backed it.
-  claim if @accepted is some(held) {
-    1 <= held.roster_number <= @accepted_under <= @chain.steps.size
-      and (@accepted_under < @chain.steps.size or held.is_backed_by(@chain.latest()))
+  claim if @held is some(held) {
+    1 <= held.signed.roster_number <= held.under <= @chain.steps.size
+      and (held.under < @chain.steps.size or held.signed.is_backed_by(@chain.latest()))
   }
 
 pub fn Verifier.new(take founders: Lineup, schedule: Schedule) -> Verifier {
@@ -68,14 +73,14 @@ pub fn Verifier.new(take founders: Lineup, schedule: Schedule) -> Verifier {
 }
 
 pub spec fn Verifier.knows_only(self, founders: Lineup) -> Bool {
-  @chain.starts_with(founders) and @chain.steps.size == 1 and @fork is none and @accepted is none
+  @chain.starts_with(founders) and @chain.steps.size == 1 and @fork is none and @held is none
 }
 
 pub fn Verifier.trusted_release(self, now: Size) -> Release? {
   // It's trusted for as long as it's backed and less than a lifetime old, and no longer.
   claim if @schedule is :expiring(renewal)
-      and @accepted is some(held)
-      and now >= held.date + renewal.lifetime {
+      and @held is some(held)
+      and now >= held.signed.date + renewal.lifetime {
     result is none
   } else {
     result == @backed_release()
@@ -85,20 +90,22 @@ pub fn Verifier.trusted_release(self, now: Size) -> Release? {
 }
 
 pub fn Verifier.has_expired(self, now: Size) -> Bool {
-  @accepted is some(held) and @schedule.has_expired(held.date, now)
+  @held is some(held) and @schedule.has_expired(held.signed.date, now)
 }
 
 // The release that it would trust if dates didn't matter.
 pub fn Verifier.backed_release(self) -> Release? {
   // A threshold of the newest roster endorsed it.
   claim if result is some(release) {
-    @accepted is some(signed) and signed.release == release and signed.is_backed_by(@chain.latest())
+    @held is some(held)
+      and held.signed.release == release
+      and held.signed.is_backed_by(@chain.latest())
   }
 
   // So it never rests on departed maintainers alone.
-  claim if result is some(release) and @accepted is some(signed) {
-    any endorsement in signed.endorsements {
-      endorsement.statement == :release(release, signed.roster_number, signed.date)
+  claim if result is some(release) and @held is some(held) {
+    any endorsement in held.signed.endorsements {
+      endorsement.statement == :release(release, held.signed.roster_number, held.signed.date)
         and @chain.latest().lineup.members.has(endorsement.signer)
     }
   }
@@ -106,11 +113,11 @@ pub fn Verifier.backed_release(self) -> Release? {
   claim if @fork is not none { result is none }
 
   // There's no other reason to withhold trust.
-  claim if @fork is none and @accepted is some(signed) and signed.is_backed_by(@chain.latest()) {
-    result == signed.release
+  claim if @fork is none and @held is some(held) and held.signed.is_backed_by(@chain.latest()) {
+    result == held.signed.release
   }
 
-  signed = try @accepted
+  signed = try @held?.signed
   if @fork is none and signed.backing(@chain.latest()).is_enough() { signed.release } else { none }
 }
 
@@ -119,7 +126,7 @@ pub spec fn Verifier.continues(self, earlier: Verifier) -> Bool {
   @chain.continues(earlier.chain)
     and @schedule == earlier.schedule
     and (earlier.fork is none or self == earlier)
-    and (earlier.accepted is none or @accepted is not none)
+    and (earlier.held is none or @held is not none)
 }
 
 // How a verifier stands to its `earlier` self once it has reviewed these answers.
@@ -167,18 +174,18 @@ pub spec fn Verifier.can_rely_on(self, offer: SignedRelease, now: Size) -> Bool 
 
 // The offer is under a later roster than the accepted release, is that release, or is a higher one.
 pub spec fn Verifier.is_no_rollback(self, offer: SignedRelease) -> Bool {
-  if @accepted is some(held) {
-    offer.roster_number > @accepted_under
-      or offer.release == held.release
-      or offer.release.version > held.release.version
+  if @held is some(held) {
+    offer.roster_number > held.under
+      or offer.release == held.signed.release
+      or offer.release.version > held.signed.release.version
   }
 }
 
 // The offer is the accepted release, with an earlier date, and isn't under the newest roster.
 pub spec fn Verifier.is_replay(self, offer: SignedRelease, newest_roster: Int) -> Bool {
-  @accepted is some(held)
-    and offer.release == held.release
-    and offer.date < held.date
+  @held is some(held)
+    and offer.release == held.signed.release
+    and offer.date < held.signed.date
     and offer.roster_number < newest_roster
 }
 
@@ -217,7 +224,8 @@ pub spec fn Verifier.took_any_renewal(self, answers: [Answer], now: Size) -> Boo
 // A newly accepted release hasn't expired, and is backed by the roster that it has ended up at, not
 // one that it passed.
 pub spec fn Verifier.took_no_stale_release(self, earlier: Verifier, now: Size) -> Bool {
-  @accepted == earlier.accepted or (@accepted is some(held) and @can_rely_on(held.value, now))
+  @held?.signed == earlier.held?.signed
+    or (@held is some(held) and @can_rely_on(held.signed.value, now))
 }
 
 // If the newest roster backs the copy that it had, and no different release could replace that, it
@@ -229,18 +237,18 @@ pub spec fn Verifier.kept_the_latest_date(
   answers: [Answer],
   now: Size,
 ) -> Bool {
-  if earlier.accepted is some(before)
-      and before.is_backed_by(@chain.latest())
+  if earlier.held is some(before)
+      and before.signed.is_backed_by(@chain.latest())
       and not @was_offered_a_replacement(earlier, answers, now) {
-    @accepted is some(held)
-      and held.release == before.release
-      and held.is_backed_by(@chain.latest())
-      and held.date >= before.date
+    @held is some(held)
+      and held.signed.release == before.signed.release
+      and held.signed.is_backed_by(@chain.latest())
+      and held.signed.date >= before.signed.date
       and every answer in answers {
         if answer.bundle.release is some(offer)
-            and offer.release == held.release
+            and offer.release == held.signed.release
             and @can_rely_on(offer.value, now) {
-          held.date >= offer.date
+          held.signed.date >= offer.date
         }
       }
   }
@@ -254,7 +262,7 @@ spec fn Verifier.was_offered_a_replacement(
 ) -> Bool {
   any answer in answers {
     answer.bundle.release is some(offer)
-      and offer.release != earlier.accepted?.release
+      and offer.release != earlier.held?.signed.release
       and @can_rely_on(offer.value, now)
       and earlier.is_no_rollback(offer.value)
   }
@@ -268,29 +276,37 @@ pub spec fn Verifier.only_fell_for_a_later_roster(
   answers: [Answer],
   now: Size,
 ) -> Bool {
-  if earlier.accepted is some(before)
-      and @accepted is some(held)
-      and held.release.version < before.release.version {
-    earlier.accepted_under < @accepted_under or any answer in answers {
+  if earlier.held is some(before)
+      and @held is some(held)
+      and held.signed.release.version < before.signed.release.version {
+    before.under < held.under or any answer in answers {
       answer.bundle.release is some(offer)
         and @can_rely_on(offer.value, now)
-        and offer.roster_number < @accepted_under
-        and offer.release.version > held.release.version
+        and offer.roster_number < held.under
+        and offer.release.version > held.signed.release.version
     }
   }
 }
 
 // It holds this version or a higher one, which its newest roster backs. That may have expired.
 pub spec fn Verifier.holds_at_least(self, version: Int) -> Bool {
-  @accepted is some(held) and held.is_backed_by(@chain.latest()) and held.release.version >= version
+  @held is some(held)
+    and held.signed.is_backed_by(@chain.latest())
+    and held.signed.release.version >= version
 }
 
 // It holds a version that's at least as high, or else a release that's under a later roster. Its
 // newest roster backs that, but it may have expired.
 pub spec fn Verifier.holds_as_new_as(self, offer: SignedRelease) -> Bool {
-  @accepted is some(held)
-    and held.is_backed_by(@chain.latest())
-    and (held.release.version >= offer.release.version or @accepted_under > offer.roster_number)
+  @held is some(held)
+    and held.signed.is_backed_by(@chain.latest())
+    and (held.signed.release.version >= offer.release.version or held.under > offer.roster_number)
+}
+
+// It has taken no other copy, though the release may now count as under a later roster.
+spec fn Verifier.still_holds_the_copy_of(self, earlier: Verifier) -> Bool {
+  @held?.signed == earlier.held?.signed
+    and if @held is some(held) and earlier.held is some(before) { held.under >= before.under }
 }
 
 // Judges the answers to one question, which asked for the rosters after the latest. The whole chain
@@ -305,46 +321,48 @@ pub fn Verifier.review(edit self, now: Size, answers: [Answer]) -> List<Rejectio
 
   for _at, (mirror, signed) in reverse by_version {
     invariant @chain == followed.chain and @fork == followed.fork and @continues(followed)
-    invariant self == followed or (@accepted is some(held) and held.is_backed_by(@chain.latest()))
+    invariant self == followed
+      or (@held is some(held) and held.signed.is_backed_by(@chain.latest()))
     invariant @took_no_stale_release(followed, now)
       and @only_fell_for_a_later_roster(followed, answers, now)
 
     // Once it has taken an offer, the rest are no higher, so only a later roster's can displace it.
-    invariant (@accepted == followed.accepted and @accepted_under >= followed.accepted_under)
-      or any (_, offer) in by_version[_at..] {
-        @accepted == offer and @can_rely_on(offer.value, now)
-      }
+    invariant @still_holds_the_copy_of(followed) or any (_, offer) in by_version[_at..] {
+      @held?.signed == offer and @can_rely_on(offer.value, now)
+    }
 
     invariant every (_, offer) in by_version[_at..] {
       if @can_rely_on(offer.value, now)
           and not followed.is_replay(offer.value, @chain.steps.size)
           and (followed.is_no_rollback(offer.value) or offer.roster_number == @chain.steps.size) {
         @holds_as_new_as(offer.value)
-          and @accepted is some(held)
-          and @accepted_under >= offer.roster_number
-          and held.release.version >= by_version[_at].1.release.version
+          and @held is some(held)
+          and held.under >= offer.roster_number
+          and held.signed.release.version >= by_version[_at].1.release.version
       }
     }
 
-    invariant if followed.accepted is some(before)
-        and before.is_backed_by(@chain.latest())
+    invariant if followed.held is some(before)
+        and before.signed.is_backed_by(@chain.latest())
         and not followed.was_offered_a_replacement(followed, answers, now) {
-      @accepted is some(held)
-        and held.release == before.release
-        and @accepted_under >= followed.accepted_under
-        and held.date >= before.date
+      @held is some(held)
+        and held.signed.release == before.signed.release
+        and held.under >= before.under
+        and held.signed.date >= before.signed.date
         and every (_, offer) in by_version[_at..] {
-          if offer.release == held.release and @can_rely_on(offer.value, now) {
-            held.date >= offer.date
+          if offer.release == held.signed.release and @can_rely_on(offer.value, now) {
+            held.signed.date >= offer.date
           }
         }
     }
 
-    prove @accepted == followed.accepted
-      or any answer in answers { answer.bundle.release == @accepted }
+    prove @held?.signed == followed.held?.signed
+      or any answer in answers { answer.bundle.release == @held?.signed }
 
-    @accept_release(now, signed) catch reason {
+    if @release_refusal(now, signed.value) is some(reason) {
       rejections.push(Rejection { mirror, rejected: :release(signed.release, reason) })
+    } else {
+      @hold(signed)
     }
   }
 
@@ -354,8 +372,7 @@ pub fn Verifier.review(edit self, now: Size, answers: [Answer]) -> List<Rejectio
 // Walks along all the answers together, and drops each at its first bad step. Taking them one after
 // another would let the first mirror decide a fork.
 fn Verifier.follow_chain(edit self, answers: [Answer]) -> List<Rejection> {
-  claim @continues(old self) and @accepted == old @accepted
-  claim @accepted_under == old @accepted_under
+  claim @continues(old self) and @held == old @held
   claim @only_halted_at_a_fork(old self, answers)
   claim @took_every_valid_step(old self, answers)
 
@@ -419,8 +436,7 @@ spec fn Answer.goes_on(self, latest: Roster, step: Int) -> Bool {
 fn Verifier.advance(edit self, valid: [Frozen<Handover>]) {
   require valid.size > 0, @fork is none
   proved require every handover in valid { follows(@chain.latest(), handover.value) }
-  claim @continues(old self) and @accepted == old @accepted
-  claim @accepted_under == old @accepted_under
+  claim @continues(old self) and @held == old @held
   claim (@fork is none) == every handover in valid { handover.roster == valid[0].roster }
   claim if @fork is some(fork) {
     @chain == old @chain
@@ -439,73 +455,77 @@ fn Verifier.advance(edit self, valid: [Frozen<Handover>]) {
   }
 }
 
-fn Verifier.accept_release(edit self, now: Size, signed: Frozen<SignedRelease>) {
-  claim succeeds == (@can_rely_on(signed.value, now) and (old self).is_no_rollback(signed.value))
-  claim if fails { self == old self }
-  claim self == Verifier { ..old self, accepted: @accepted, accepted_under: @accepted_under }
+// Says why it can't take the offer, or returns none if it can.
+fn Verifier.release_refusal(self, now: Size, offer: SignedRelease) -> ReleaseRefusal? {
+  claim (result is none) == (@can_rely_on(offer, now) and @is_no_rollback(offer))
 
-  // It takes the offer unless that's an older copy of what it holds.
-  claim if succeeds {
-    @accepted == if (old self).has_a_better_copy(signed.value) { old @accepted } else { signed }
+  if @fork is not none { return :chain_is_forked }
+
+  backing = offer.backing(@chain.latest())
+  if not backing.is_enough() {
+    return :too_few_backers(backing, departed_backers(@chain, offer))
   }
+
+  if not @chain.has_roster(offer.roster_number) { return :needs_roster(offer.roster_number) }
+  if @schedule.has_expired(offer.date, now) { return :expired }
+
+  held = try @held
+  if held.keeps_out(offer) { :not_newer(held.signed.release.version) } else { none }
+}
+
+// A later roster overrides any version, or a thief's high one would outlast the handover.
+fn Held.keeps_out(self, offer: SignedRelease) -> Bool {
+  offer.roster_number <= @under
+    and offer.release != @signed.release
+    and offer.release.version <= @signed.release.version
+}
+
+// Takes an offer that it has no reason to refuse.
+fn Verifier.hold(edit self, offer: Frozen<SignedRelease>) {
+  proved require offer.is_backed_by(@chain.latest()) and @chain.has_roster(offer.roster_number)
+  claim self == Verifier { ..old self, held: @held }
+
+  // It keeps the offer unless that's an older copy of what it holds.
+  claim @held?.signed
+    == if (old self).has_a_better_copy(offer.value) { (old @held)?.signed } else { offer }
 
   // A release that's still backed stays under the latest roster that any copy of it named.
-  claim if succeeds {
-    if old @accepted is some(held)
-        and held.release == signed.release
-        and held.is_backed_by(@chain.latest()) {
-      @accepted_under == max(old @accepted_under, signed.roster_number)
-    } else if (old self).is_replay(signed.value, @chain.steps.size) {
-      @accepted_under == old @accepted_under
-    } else {
-      @accepted_under == signed.roster_number
-    }
+  claim if old @held is some(before)
+      and before.signed.release == offer.release
+      and before.signed.is_backed_by(@chain.latest()) {
+    @held?.under == max(before.under, offer.roster_number)
+  } else if (old self).is_replay(offer.value, @chain.steps.size) {
+    @held?.under == (old @held)?.under
+  } else {
+    @held?.under == offer.roster_number
   }
 
-  if @fork is not none { fail ReleaseRefusal.chain_is_forked }
-
-  backing = signed.backing(@chain.latest())
-  if not backing.is_enough() {
-    fail ReleaseRefusal.too_few_backers(backing, departed_backers(@chain, signed.value))
+  if edit @held is some(held) and held.signed.release == offer.release {
+    held.merge(offer, @chain.latest())
+  } else {
+    @held = Held { signed: offer, under: offer.roster_number }
   }
+}
 
-  if not @chain.has_roster(signed.roster_number) {
-    fail ReleaseRefusal.needs_roster(signed.roster_number)
+// Takes in another copy of the same release. A replay mustn't make it forget a later date, or a
+// later roster. But a date that only the departed back can't keep out the newest roster's renewal.
+fn Held.merge(edit self, offer: Frozen<SignedRelease>, newest: Roster) {
+  is_older = offer.date < @signed.date or offer.roster_number < @under
+  if is_older and @signed.backing(newest).is_enough() {
+    @under = max(@under, offer.roster_number)
+    if offer.date > @signed.date { @signed = offer }
+  } else if offer.date >= @signed.date or offer.roster_number == newest.number {
+    @signed = offer
+    @under = offer.roster_number
   }
-
-  if @schedule.has_expired(signed.date, now) { fail ReleaseRefusal.expired }
-
-  // A later roster overrides any version, or a thief's high one would outlast the handover.
-  if @accepted is some(held)
-      and signed.roster_number <= @accepted_under
-      and signed.release != held.release
-      and signed.release.version <= held.release.version {
-    fail ReleaseRefusal.not_newer(held.release.version)
-  }
-
-  // A replay mustn't make it forget a later date, or a later roster.
-  if @accepted is some(held) and held.release == signed.release {
-    is_older = signed.date < held.date or signed.roster_number < @accepted_under
-    if is_older and @backed_release() is not none {
-      @accepted_under = max(@accepted_under, signed.roster_number)
-      if signed.date > held.date { @accepted = signed }
-      return
-    }
-
-    // A date that only the departed back can't keep out the newest roster's renewal.
-    if signed.date < held.date and signed.roster_number < @chain.steps.size { return }
-  }
-
-  @accepted = signed
-  @accepted_under = signed.roster_number
 }
 
 spec fn Verifier.has_a_better_copy(self, offer: SignedRelease) -> Bool {
   @is_replay(offer, @chain.steps.size)
-    or (@accepted is some(held)
-      and held.release == offer.release
-      and held.is_backed_by(@chain.latest())
-      and (held.date, @accepted_under) > (offer.date, offer.roster_number))
+    or (@held is some(held)
+      and held.signed.release == offer.release
+      and held.signed.is_backed_by(@chain.latest())
+      and (held.signed.date, held.under) > (offer.date, offer.roster_number))
 }
 
 fn departed_backers(chain: Chain, signed: SignedRelease) -> List<Name> {
