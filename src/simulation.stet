@@ -132,7 +132,7 @@ pub fn run(plan: Scenario, seed: Int) -> World {
     prove world.accounts_for_every_key(plan)
     if now % timer_period == 0 { world.fire_timers(now) }
 
-    // This comes last, since an outage doesn't spoil a retry that ends as it starts.
+    // This comes last, since an outage isn't part of a retry that ends as it starts.
     if may_have_cut { world.signal_outages() }
   }
 
@@ -259,7 +259,7 @@ fn World.fire_timers(edit self, now: Size) {
     if not @network.is_online(name) { continue }
     @network.send(now, name, client.on_timer(now))
 
-    // An outage that goes on spoils the new retry too.
+    // An outage that goes on is part of the new retry too.
     if not @network.reaches_any(name, client.mirrors) { client.on_outage() }
   }
 }
