@@ -48,7 +48,7 @@ pub fn Network.reconnect(edit self, node: Name) { @offline.swap_remove(node) }
 pub fn Network.split(edit self, island: [Name]) { @island = Set.of(island) }
 
 pub fn Network.reaches_any(self, node: Name, others: [Name]) -> Bool {
-  @is_online(node) and others.any(other => @connects(node, other))
+  others.any(other => @connects(node, other))
 }
 
 pub fn Network.send(edit self, now: Int, sender: Name, take outgoing: List<Outgoing>) {

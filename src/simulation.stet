@@ -113,7 +113,8 @@ pub fn run(plan: Scenario, seed: Int) -> World {
   // Every endorsement is on a signer's record, or was made with a key that a mirror holds.
   claim never uses SigningKey.sign except [Signer.endorse, Liar.sign]
 
-  // A timer leaves time for a reply, so nothing is sent again unless it was lost.
+  // A retry lasts from one timer to the next. That leaves time for a reply, so nothing is sent
+  // again unless it was lost.
   timer_period = 2 * plan.conditions.max_delay + 1
   var world = World(plan, seed), next_event = 0
   for now in 0..=plan.end {
@@ -130,10 +131,9 @@ pub fn run(plan: Scenario, seed: Int) -> World {
 
     world.deliver_messages(now)
     prove world.accounts_for_every_key(plan)
-    if now % timer_period == 0 { world.fire_timers(now) }
-
-    // This comes last, since an outage isn't part of a retry that ends as it starts.
-    if may_have_cut { world.signal_outages() }
+    is_timer_due = now % timer_period == 0
+    if is_timer_due { world.fire_server_timers(now) }
+    if is_timer_due or may_have_cut { world.tend_clients(now, is_timer_due) }
   }
 
   proof a_sound_team_is_unanimous(world.maintainers, plan.founders)
@@ -236,13 +236,8 @@ fn World.hand_to(
   []
 }
 
-fn World.signal_outages(edit self) {
-  for name, edit client in @clients {
-    if not @network.reaches_any(name, client.mirrors) { client.on_outage() }
-  }
-}
-
-fn World.fire_timers(edit self, now: Size) {
+// The servers are the maintainers and the mirrors.
+fn World.fire_server_timers(edit self, now: Size) {
   for name, edit maintainer in @maintainers {
     if @network.is_online(name) {
       @network.send(now, name, maintainer.on_timer(now))
@@ -254,12 +249,17 @@ fn World.fire_timers(edit self, now: Size) {
   for name, mirror in @mirrors {
     if @network.is_online(name) { @network.send(now, name, mirror.on_timer()) }
   }
+}
 
+// Fires the clients' timers if they're due, and tells them of outages. It does both in one pass,
+// since a second would double the work for many sleeping clients. A sleeper needn't be told, as it
+// starts a new poll when it wakes.
+fn World.tend_clients(edit self, now: Size, is_timer_due: Bool) {
   for name, edit client in @clients {
     if not @network.is_online(name) { continue }
-    @network.send(now, name, client.on_timer(now))
+    if is_timer_due { @network.send(now, name, client.on_timer(now)) }
 
-    // An outage that goes on is part of the new retry too.
+    // This comes last, since an outage on a timer's tick belongs to the retry that's starting.
     if not @network.reaches_any(name, client.mirrors) { client.on_outage() }
   }
 }
