@@ -307,6 +307,9 @@ pub fn Campaign.withdraw(edit self) {
 
   @withdrawn_round = @moved_round
   @ballot.round += 1
+
+  // It stops asking at once. This is no defeat, so it only waits for the next timer. It then
+  // prepares the new ballot, and those requests tell the voters of the withdrawal.
   @phase = :backing_off(0)
 }
 
@@ -350,15 +353,14 @@ fn Campaign.ask(self, voters: [Name], request: Request) -> List<(Name, Request)>
 }
 
 pub fn Campaign.on_timer(edit self) {
-  match @phase {
-    :preparing(_) => @timers_preparing += 1
-    :backing_off(left) if left > 1 => @phase = :backing_off(left - 1)
-    :backing_off(_) => @start_preparing()
-    :accepting(_) | :decided(_) => {}
+  @age_promises()
+  if @phase is :backing_off(left) {
+    if left > 1 { @phase = :backing_off(left - 1) } else { @start_preparing() }
   }
 }
 
-pub fn Campaign.miss_timer(edit self) {
+// Counts a timer against the allowance. That's all that one does while the proposer sleeps.
+pub fn Campaign.age_promises(edit self) {
   if @phase is :preparing(_) { @timers_preparing += 1 }
 }
 
@@ -370,7 +372,7 @@ fn Campaign.start_preparing(edit self) {
   @timers_preparing = 0
 }
 
-// Returns whether the reply made the campaign start a phase.
+// Returns whether the reply made the campaign start a phase, or start preparing again.
 pub fn Campaign.receive(edit self, voter: Name, reply: Reply) -> Bool {
   claim @heard == old @heard + [Heard { voter, reply }]
 
@@ -395,40 +397,44 @@ fn Campaign.count_promise(edit self, voter: Name, earlier: Vote?) -> Bool {
 
   // Only a vote from a lower ballot is an earlier one.
   if earlier is some(vote) and vote.ballot >= @ballot { return false }
-  @phase = :preparing(later_vote(known, earlier))
+  latest = later_vote(known, earlier)
+  @phase = :preparing(latest)
   @answered.add(voter)
-  @start_accepting()
+  if not @has_enough_promises(latest) { return false }
+
+  // Stale promises don't show that the successors are still there, so everyone is asked again.
+  if latest is none and @timers_preparing > @allowance {
+    @allowance *= 2
+    @start_preparing()
+  } else {
+    @start_accepting(latest)
+  }
+
+  true
 }
 
-// Returns false if there aren't enough promises.
-fn Campaign.start_accepting(edit self) -> Bool {
-  :preparing(latest) = @phase else return false
-  proposal = @proposal else return false
-  if not @has_heard_from(@sitting) { return false }
+// The choice is final, so successors who aren't there to take over mustn't be chosen. They needn't
+// answer if there's an earlier vote, since the campaign then takes that up.
+fn Campaign.has_enough_promises(self, latest: Vote?) -> Bool {
+  @proposal is some(successors)
+    and @has_heard_from(@sitting)
+    and (latest is not none or @has_heard_from(successors))
+}
 
-  // The choice is final, so successors who aren't there to take over mustn't be chosen.
-  if latest is none {
-    if not @has_heard_from(proposal) { return false }
-    if @timers_preparing > @allowance {
-      @allowance *= 2
-      @start_preparing()
-      return true
-    }
-  }
+fn Campaign.start_accepting(edit self, latest: Vote?) {
+  proved require @phase == :preparing(latest) and @has_enough_promises(latest)
 
   // An earlier vote may already have won, so it comes before the campaign's own proposal.
-  taken_from: List<Ballot> = if latest is some(earlier) {
-    earlier.taken_from + [earlier.ballot]
+  vote = if latest is some(earlier) {
+    Vote { ..earlier, ballot: @ballot, taken_from: earlier.taken_from + [earlier.ballot] }
   } else {
-    []
+    Vote { ballot: @ballot, lineup: @proposal else panic("only a proposal has enough promises") }
   }
 
-  vote = Vote { ballot: @ballot, lineup: latest?.lineup else proposal, taken_from }
   @motions = proof_only(@motions + [Motion { vote, promisers: @answered, latest }])
   @phase = :accepting(vote)
   @moved_round = @ballot.round
   @answered.clear()
-  true
 }
 
 fn later_vote(one: Vote?, other: Vote?) -> Vote? {

@@ -53,7 +53,7 @@ pub fn Maintainer.on_timer(edit self, now: Size) -> List<Outgoing> {
 
 // A sleeper does no work, but its clock runs on, so the answers that it holds grow old.
 pub fn Maintainer.miss_timer(edit self) {
-  if edit @term.campaign is some(campaign) { campaign.miss_timer() }
+  if edit @term.campaign is some(campaign) { campaign.age_promises() }
 }
 
 pub fn Maintainer.receive(edit self, now: Size, sender: Name, message: Message) -> List<Outgoing> {
