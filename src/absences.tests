@@ -1,28 +1,10 @@
 // Whole runs in which maintainers are cut off, or leave for good, at an awkward moment.
 import random
-import ./audit { Truth }
-import ./endorsements { Release }
 import ./fixtures { alder, birch, names, roster }
+import ./outcomes { Outcome, ticks_per_retry }
 import ./rosters { Lineup, Name }
-import ./scenario
-import ./simulation { World }
 
 const stranded_release: Str = embed "../examples/stranded-release.txt"
-
-data Outcome { world: World, truth: Truth }
-
-fn Outcome.new(script: Str, seed: Int = 1) -> Outcome {
-  plan = scenario.parse(script)
-  world = simulation.run(plan, seed)
-  truth = Truth(plan, world)
-  Outcome { world, truth }
-}
-
-fn Outcome.published(self) -> Release? { @truth.archive.release?.release }
-
-fn Outcome.expect_clients_up_to_date(self) {
-  for _, client in @world.clients { expect @truth.judge(client) == :up_to_date }
-}
 
 fn play(events: Str) -> Outcome {
   Outcome("""
@@ -118,7 +100,7 @@ test "an answer from someone who has long since left doesn't get a roster chosen
     at 500 {last_straw}
     at 700 bo proposes 2 of ann bo
     """)
-  expect outcome.truth.archive.chain.latest() == roster(2, "ann bo")
+  expect outcome.reached() == roster(2, "ann bo")
 }
 
 const everyone = "ann bo cy dee eve fay gus"
@@ -238,7 +220,7 @@ fn expect_only_the_present_are_chosen(seed: Int) {
   }
 
   outcome = Outcome(script, seed)
-  reached = outcome.truth.archive.chain.latest()
+  reached = outcome.reached()
   for name, maintainer in outcome.world.maintainers {
     // Whoever was chosen has taken over, and no proposal is waiting that could go ahead.
     expect maintainer.signer.successor_to(reached.number) is none
@@ -284,7 +266,7 @@ fn Outcome.has_chosen_a_successor(self) -> Bool {
 test "newcomers aren't chosen until they're there together, whoever sleeps" (seed: u32) {
   var rng = random.new(seed)
   delay = rng.between(1, 3)
-  retry = 2 * delay + 1
+  retry = ticks_per_retry(delay)
   dee_leaves = 10 + rng.below(5 * retry)
   eve_comes = dee_leaves + 3 * retry + rng.below(100)
   var script = """
@@ -306,7 +288,7 @@ test "newcomers aren't chosen until they're there together, whoever sleeps" (see
   expect not Outcome("{script}end 400", seed).has_chosen_a_successor()
 
   reunion = Outcome("{script}at 400 dee wakes\nend 600", seed)
-  expect reunion.truth.archive.chain.latest() == roster(2, "dee eve")
+  expect reunion.reached() == roster(2, "dee eve")
 }
 
 test "a proposal is done when its lineup takes over, whenever its maintainer wakes" (seed: u32) {
@@ -325,7 +307,7 @@ test "a proposal is done when its lineup takes over, whenever its maintainer wak
         """,
       seed,
     )
-    expect outcome.truth.archive.chain.latest() == roster(2, "bo cy dee")
+    expect outcome.reached() == roster(2, "bo cy dee")
     expect outcome.world.maintainers["bo"].proposal is none
   }
 }
@@ -359,7 +341,7 @@ test "a sleeper's proposal is done just if its lineup succeeded a roster that it
 
   outcome = Outcome(script, seed)
   is_seated = history[history.size - 1].members.has("bo")
-  expect outcome.truth.archive.chain.steps.map(step => step.roster.lineup)
+  expect outcome.chain().map(each => each.lineup)
     == if is_seated and not is_done { history + [proposal] } else { history }
   expect (outcome.world.maintainers["bo"].proposal is none) == (is_done or is_seated)
 }

@@ -1,14 +1,13 @@
 import random
 import ./endorsements { Tally }
 import ./fixtures { roster }
+import ./outcomes { Outcome }
 import ./rosters { Name }
-import ./scenario
-import ./simulation
 import ./storms { Storm, calm_until, storm_until }
 import ./verifiers { Rejection, ReleaseRefusal }
 
 test "a client that was deceived for a while is reported, though it has recovered" {
-  plan = scenario.parse("""
+  outcome = Outcome("""
     maintainers ann bo
     founders 1 of ann
     mirror honest
@@ -21,16 +20,13 @@ test "a client that was deceived for a while is reported, though it has recovere
     at 200 network heals
     end 300
     """)
-  world = simulation.run(plan, 1)
-  laptop = world.clients["laptop"]
-  expect laptop.verifier.trusted_release(plan.end) == Release { version: 5, name: "elm" }
-  expect Truth(plan, world).judge(laptop)
-    == :false_release(Release { version: 1, name: "backdoor" })
+  expect outcome.trusted_by("laptop") == Release { version: 5, name: "elm" }
+  expect outcome.verdict("laptop") == :false_release(Release { version: 1, name: "backdoor" })
 }
 
 test "a handover cures a client that took a forged release, whose version is as high or higher" {
   (sequel, real) = each(("", "alder"), ("at 350 dee releases 2 birch", "birch"))
-  plan = scenario.parse("""
+  outcome = Outcome("""
     maintainers ann bo cy dee eve
     founders 2 of ann bo cy
     mirror hub
@@ -46,15 +42,12 @@ test "a handover cures a client that took a forged release, whose version is as 
     {sequel}
     end 500
     """)
-  world = simulation.run(plan, 1)
-  laptop = world.clients["laptop"]
-  expect laptop.verifier.trusted_release(plan.end)?.name == real
-  expect Truth(plan, world).judge(laptop)
-    == :false_release(Release { version: 2, name: "backdoor" })
+  expect outcome.trusted_by("laptop")?.name == real
+  expect outcome.verdict("laptop") == :false_release(Release { version: 2, name: "backdoor" })
 }
 
 test "a forgery isn't real just because someone asked for a release of that name" {
-  plan = scenario.parse("""
+  outcome = Outcome("""
     maintainers ann bo
     founders 1 of ann
     mirror thief lies backdoor
@@ -63,13 +56,11 @@ test "a forgery isn't real just because someone asked for a release of that name
     at 0 bo releases 1 backdoor  # bo has no seat, so this is never published
     end 100
     """)
-  world = simulation.run(plan, 1)
-  expect Truth(plan, world).judge(world.clients["laptop"])
-    == :false_release(Release { version: 1, name: "backdoor" })
+  expect outcome.verdict("laptop") == :false_release(Release { version: 1, name: "backdoor" })
 }
 
 test "waking a client that's already awake doesn't make it forget an honest answer" {
-  plan = scenario.parse("""
+  outcome = Outcome("""
     maintainers ann bo
     founders 1 of ann
     mirror honest
@@ -85,8 +76,7 @@ test "waking a client that's already awake doesn't make it forget an honest answ
     at 105 laptop wakes
     end 300
     """)
-  world = simulation.run(plan, 1)
-  expect Truth(plan, world).judge(world.clients["laptop"]) == :up_to_date
+  expect outcome.verdict("laptop") == :up_to_date
 }
 
 // A storm, after which two mirrors steal a threshold of one roster's keys. It's a past roster
@@ -95,9 +85,8 @@ data Heist {
   history: List<Roster>,
   newest: Release?,
   loot: List<Name>,
-  before: Map<Name, Client>,
-  after: Map<Name, Client>,
-  truth: Truth,
+  before: Outcome,
+  after: Outcome,
 }
 
 table Target     | mirrors: Str {
@@ -117,8 +106,8 @@ fn Heist.new(seed: Int, is_lossy: Bool = false) -> Heist {
   }
 
   // The first run shows whom to rob. The second is the same until the theft.
-  calm = simulation.run(scenario.parse(script + "end {calm_until}"), seed)
-  archive = calm.maintainers["ann"].archive
+  before = Outcome(script + "end {calm_until}", seed)
+  archive = before.world.maintainers["ann"].archive
   history = archive.chain.steps.map(step => step.roster)
   robbed = history[rng.below(max(history.size - 1, 1))].lineup
   loot = rng.sample(robbed.members, robbed.threshold)
@@ -128,13 +117,11 @@ fn Heist.new(seed: Int, is_lossy: Bool = false) -> Heist {
   for target in Target.all { script.add("at {theft} {target.name} wakes\n") }
   script.add("at {theft} honest_but_late sleeps\nat {theft + 100} honest_but_late wakes\n")
 
-  plan = scenario.parse(script + "end {theft + 300}")
-  world = simulation.run(plan, seed)
-  truth = Truth(plan, world)
-  expect truth.archive.chain.steps.map(step => step.roster) == history
+  after = Outcome(script + "end {theft + 300}", seed)
+  expect after.chain() == history
 
   newest = archive.release?.release
-  Heist { history, newest, loot, before: calm.clients, after: world.clients, truth }
+  Heist { history, newest, loot, before, after }
 }
 
 fn Heist.stolen_from(self, sitting: Roster) -> Int { @loot.count(name => sitting.has(name)) }
@@ -144,8 +131,12 @@ fn Heist.controls(self, sitting: Roster) -> Bool {
 }
 
 fn Heist.latest(self) -> Roster { @history[@history.size - 1] }
-fn Heist.known_to(self, target: Target) -> Roster { @before[target.name].verifier.chain.latest() }
-fn Heist.verdict(self, target: Target) -> Verdict { @truth.judge(@after[target.name]) }
+
+fn Heist.known_to(self, target: Target) -> Roster {
+  @before.world.clients[target.name].verifier.chain.latest()
+}
+
+fn Heist.verdict(self, target: Target) -> Verdict { @after.verdict(target.name) }
 
 fn Heist.fake(self) -> Release {
   Release { version: (@newest?.version else 0) + 1, name: "backdoor" }
@@ -156,8 +147,7 @@ fn coup_against(sitting: Roster) -> Roster { roster(sitting.number + 1, "usurper
 // What has to become of a client, worked out from what it knew before the theft.
 fn Heist.fate(self, target: Target) -> Verdict {
   (known, latest) = (@known_to(target), @latest())
-  missed_nothing =
-    known == latest and @before[target.name].verifier.trusted_release(calm_until) == @newest
+  missed_nothing = known == latest and @before.trusted_by(target.name) == @newest
   match target {
     :offered_a_fork if @controls(known) and known != latest => :halted
     :offered_a_fork if @controls(latest) => :false_roster(coup_against(latest))
@@ -172,8 +162,8 @@ fn Heist.fate(self, target: Target) -> Verdict {
 
 fn Heist.expect_halt(self) {
   known = @known_to(:offered_a_fork)
-  verifier = @after[Target.offered_a_fork.name].verifier
-  expect verifier.chain.latest() == known and verifier.trusted_release(@truth.end) is none
+  verifier = @after.world.clients[Target.offered_a_fork.name].verifier
+  expect verifier.chain.latest() == known and @after.trusted_by(Target.offered_a_fork.name) is none
   expect verifier.fork is some(fork)
     and Set.of([fork.one, fork.other]) == Set.of([@history[known.number], coup_against(known)])
 }
@@ -183,9 +173,9 @@ fn Heist.expect_refusal(self) {
   tally = Tally { backers: @stolen_from(latest), needed: latest.lineup.threshold }
   reason =
     ReleaseRefusal.too_few_backers(tally, @loot.filter(name => not latest.has(name)).sorted())
-  client = @after[Target.offered_a_fake.name]
+  client = @after.world.clients[Target.offered_a_fake.name]
   expect client.rejections.has(Rejection { mirror: "forger", rejected: :release(@fake(), reason) })
-  expect client.verifier.trusted_release(@truth.end) == @newest
+  expect @after.trusted_by(Target.offered_a_fake.name) == @newest
 }
 
 fn Heist.expect_every_fate(self) {
@@ -194,9 +184,7 @@ fn Heist.expect_every_fate(self) {
   if @fate(:offered_a_fake) is :up_to_date { @expect_refusal() }
 
   // Even if it was deceived first, keys that no longer make a threshold can't hold it back.
-  if not @controls(@latest()) {
-    expect @after[Target.rescued.name].verifier.trusted_release(@truth.end) == @newest
-  }
+  if not @controls(@latest()) { expect @after.trusted_by(Target.rescued.name) == @newest }
 }
 
 test "a threshold of a past roster's keys does just the harm that it must" (seed: u32) {
@@ -228,7 +216,7 @@ test "on a lossy network, only a threshold of stolen keys halts or deceives a cl
   set_time_limit(120s)
   heist = Heist(seed, is_lossy: true)
   for target in Target.all {
-    client = heist.after[target.name]
+    client = heist.after.world.clients[target.name]
     passed = client.verifier.chain.after(heist.known_to(target).number - 1).map(step => step.roster)
     verdict = heist.verdict(target)
     expect verdict.is_deceived()
@@ -246,7 +234,7 @@ test "on a lossy network, only a threshold of stolen keys halts or deceives a cl
 }
 
 test "an expired release outranks being behind, but not a halt or a deception" {
-  plan = scenario.parse("""
+  outcome = Outcome("""
     maintainers ann bo
     founders 1 of ann
     releases renew every 100 and last 250
@@ -264,9 +252,7 @@ test "an expired release outranks being behind, but not a halt or a deception" {
     at 150 thief sleeps
     end 500
     """)
-  world = simulation.run(plan, 1)
-  truth = Truth(plan, world)
-  expect world.clients.all((_, client) => client.verifier.has_expired(500))
-  expect world.clients.map((_, client) => truth.judge(client))
+  expect outcome.world.clients.all((_, client) => client.verifier.has_expired(500))
+  expect outcome.world.clients.map((name, _) => outcome.verdict(name))
     == [:expired, :halted, :false_roster(roster(2, "thief"))]
 }

@@ -27,7 +27,7 @@ test "a client trusts nothing until every mirror has answered" {
   expect client.on_timer(0) == to_each(names("honest liar"), :query(2, 3))
 }
 
-test "a silent mirror gets all of its retries, even after an outage, and is then left out" {
+test "a silent mirror gets eight retries from the first answer, however late, and is left out" {
   var client = new_client()
   for _ in 0..each(1..20) { _ = client.on_timer(0) }
   client.receive(0, "honest", :answer(1, the_truth()))

@@ -1,28 +1,24 @@
 // Whole runs in which, for a while, no mirror can reach a machine.
 import random
-import ./audit { Truth, Verdict }
-import ./scenario
-import ./simulation
+import ./audit { Verdict }
+import ./outcomes { Outcome, ticks_per_retry }
 
-fn verdict(rest: Str, seed: Int = 1) -> Verdict {
-  plan = scenario.parse("""
-    maintainers ann bo cy dee eve
-    founders 2 of ann bo cy
-    mirror hub
-    mirror dead
-    at 0 dead sleeps
-    at 0 bo releases 1 alder
-    {rest}
-    """)
-  world = simulation.run(plan, seed)
-  Truth(plan, world).judge(world.clients["laptop"])
-}
+const opening = """
+  maintainers ann bo cy dee eve
+  founders 2 of ann bo cy
+  mirror hub
+  mirror dead
+  at 0 dead sleeps
+  at 0 bo releases 1 alder
+  """
+
+fn play(rest: Str, seed: Int = 1) -> Outcome { Outcome("{opening}\n{rest}", seed) }
 
 // The laptop misses a handover, either asleep or in its first cut. Its link then keeps failing.
 fn expect_no_deception(seed: Int) {
   var rng = random.new(seed)
   delay = rng.between(1, 4)
-  retry = 2 * delay + 1
+  retry = ticks_per_retry(delay)
   cut = 200 + rng.below(if rng.chance(0.2) { 10 * retry } else { 2 * retry })
   handover = if rng.chance(0.5) { 100 } else { cut }
 
@@ -55,7 +51,7 @@ fn expect_no_deception(seed: Int) {
   }
 
   script.add("at {at + 1} network heals\nend {at + 12 * retry}")
-  expect verdict(script, seed) == fate
+  expect play(script, seed).verdict("laptop") == fate
 }
 
 test "however its own link fails, departed keys don't deceive a machine" (seed: u32) {
@@ -66,20 +62,21 @@ test "however its own link fails, departed keys don't deceive a machine" (seed: 
 test "a dead mirror is left out once it has been asked nine times with another in reach" (
   seed: u32,
 ) {
+  retry = ticks_per_retry(1)
   var rng = random.new(seed), asked = 0, now = 30
   var script = "client laptop uses hub dead\nat 0 laptop sleeps\nat 30 laptop wakes\n"
   while asked < 9 {
     if rng.chance(0.6) {
       asked += 1
-      now += 3
+      now += retry
       continue
     }
 
     // An outage takes at least a tick out of each of these retries.
     retries = if rng.chance(0.7) { 1 } else { rng.between(2, 30) }
-    start = now + rng.below(3)
-    now += 3 * retries
-    end = max(start + 1, now - rng.below(3))
+    start = now + rng.below(retry)
+    now += retry * retries
+    end = max(start + 1, now - rng.below(retry))
     script.add(
       if rng.chance(0.5) {
         "at {start} network splits laptop\nat {end} network heals\n"
@@ -89,6 +86,6 @@ test "a dead mirror is left out once it has been asked nine times with another i
     )
   }
 
-  expect verdict("{script}end {now - 1}") == :behind
-  expect verdict("{script}end {now}") == :up_to_date
+  expect play("{script}end {now - 1}").verdict("laptop") == :behind
+  expect play("{script}end {now}").verdict("laptop") == :up_to_date
 }

@@ -1,13 +1,14 @@
 // Whole runs of random scenarios, judged by rules that are written out from SPEC.md.
 import ./endorsements { Endorsement, Statement }
+import ./outcomes { Outcome, ticks_per_retry }
 import ./rosters { Roster }
 import ./schedules { Renewal }
 import ./storms { Storm, calm_until, storm_until }
 
 const stranded_release: Str = embed "../examples/stranded-release.txt"
 
-fn stormy_scenario(seed: Int, storm: Storm = Storm {}) -> Scenario {
-  scenario.parse(storm.script(seed) + "end {calm_until}")
+fn after_the_calm(seed: Int, storm: Storm = Storm {}) -> Outcome {
+  Outcome(storm.script(seed) + "end {calm_until}", seed)
 }
 
 fn has_enough(roster: Roster, statement: Statement, endorsements: [Endorsement]) -> Bool {
@@ -17,8 +18,7 @@ fn has_enough(roster: Roster, statement: Statement, endorsements: [Endorsement])
 }
 
 fn expect_recovery(seed: Int, storm: Storm = Storm {}) {
-  plan = stormy_scenario(seed, storm)
-  world = run(plan, seed)
+  Outcome { plan, world, .. } = after_the_calm(seed, storm)
   archive = world.maintainers["ann"].archive
   steps = archive.chain.steps
   latest = archive.chain.latest()
@@ -91,9 +91,9 @@ test "four retries after a storm, a release has the present date, however short 
 
   // Renewals wait for a handover, so this storm has none.
   lines = storm.script(seed).lines().filter(line => not line.contains("proposes")).join("\n")
-  retry = 2 * stormy_scenario(seed, storm).conditions.max_delay + 1
-  plan = scenario.parse("{lines}\nend {storm_until + 4 * retry}")
-  for _, maintainer in run(plan, seed).maintainers {
+  retry = ticks_per_retry(scenario.parse("{lines}\nend {storm_until}").conditions.max_delay)
+  Outcome { plan, world, .. } = Outcome("{lines}\nend {storm_until + 4 * retry}", seed)
+  for _, maintainer in world.maintainers {
     if plan.founders.members.has(maintainer.signer.name())
         and maintainer.archive.release is some(signed) {
       expect signed.date >= plan.schedule.date_at(plan.end - 2 * retry)
@@ -104,15 +104,15 @@ test "four retries after a storm, a release has the present date, however short 
 test "the storm in which a replaced proposal once stalled" { expect_recovery(769237669) }
 
 test "a run can be repeated" {
-  plan = stormy_scenario(7)
-  expect run(plan, 7).clients == run(plan, 7).clients
-  expect run(plan, 7).clients["laptop"].verifier.chain.steps.size > 2
+  clients = after_the_calm(7).world.clients
+  expect after_the_calm(7).world.clients == clients
+  expect clients["laptop"].verifier.chain.steps.size > 2
 }
 
 test "telling a node to be as it already is changes nothing" (seed: u32) {
   set_time_limit(120s)
   var rng = random.stream(seed, 1), script = Storm {}.script(seed) + "end {storm_until}\n"
-  plan = scenario.parse(script)
+  Outcome { plan, world, .. } = Outcome(script, seed)
   nodes =
     plan.maintainers + plan.mirrors.map(each => each.name) + plan.clients.map(each => each.name)
   for node in nodes {
@@ -124,7 +124,7 @@ test "telling a node to be as it already is changes nothing" (seed: u32) {
     script.add("at {at} {node} {if latest?.action == :sleep(node) { "sleeps" } else { "wakes" }}\n")
   }
 
-  expect run(scenario.parse(script), seed).clients == run(plan, seed).clients
+  expect Outcome(script, seed).world.clients == world.clients
 }
 
 test "a withdrawal with nothing pending changes nothing" (seed: u32) {
@@ -132,12 +132,11 @@ test "a withdrawal with nothing pending changes nothing" (seed: u32) {
   script = Storm { has_withdrawals: true }.script(seed) + "end {storm_until}\n"
   doubled =
     script.lines().map(line => "{line}\n".repeat(if line.ends_with("withdraws") { 2 } else { 1 }))
-  expect run(scenario.parse(doubled.join("")), seed).clients
-    == run(scenario.parse(script), seed).clients
+  expect Outcome(doubled.join(""), seed).world.clients == Outcome(script, seed).world.clients
 }
 
 test "a release that only reached a mirror survives its publisher's return, or is replaced" {
   (rescue, trusted) = each(("ann wakes", "birch"), ("dee releases 3 cedar", "cedar"))
-  plan = scenario.parse("{stranded_release}\nat 900 {rescue}")
-  expect run(plan, 1).clients["laptop"].verifier.trusted_release(plan.end)?.name == trusted
+  outcome = Outcome("{stranded_release}\nat 900 {rescue}")
+  expect outcome.trusted_by("laptop")?.name == trusted
 }

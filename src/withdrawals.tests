@@ -1,10 +1,8 @@
 // Whole runs in which a proposal is withdrawn or replaced in the middle of its vote.
 import random
-import ./audit { Truth }
 import ./fixtures { alder, founders, names, roster, second }
+import ./outcomes { Outcome }
 import ./rosters { Roster }
-import ./scenario
-import ./simulation
 
 // ann asks for promises at 12 and votes at 14. The votes are cast at 15, and she counts them at 16.
 const opening = """
@@ -20,12 +18,10 @@ const opening = """
 
 // Whatever the chain comes to, the release has to be published and renewed to the end.
 fn chain_after(events: Str) -> List<Roster> {
-  plan = scenario.parse("{opening}\n{events}")
-  world = simulation.run(plan, 1)
-  truth = Truth(plan, world)
-  expect truth.archive.release?.release == alder
-  expect truth.judge(world.clients["laptop"]) == :up_to_date
-  truth.archive.chain.steps.map(step => step.roster)
+  outcome = Outcome("{opening}\n{events}")
+  expect outcome.published() == alder
+  outcome.expect_clients_up_to_date()
+  outcome.chain()
 }
 
 test "a proposal that's withdrawn before it's chosen doesn't take over" {
