@@ -7,6 +7,10 @@ const stolen_keys: Str = embed "../examples/stolen-keys.txt"
 
 fn with_tool(scene: fn()) { scenarios.run(main, autostart: false, scene) }
 
+fn expect_run(input: Str, expected: CommandResult) {
+  with_tool(() => { expect run_command("-", input: input) == expected })
+}
+
 test "a returning client follows every handover" with scenarios {
   stdout = """
     maintainers
@@ -25,9 +29,7 @@ test "a returning client follows every handover" with scenarios {
       trusts release 1 (alder)
 
     """
-  with_tool(() => {
-    expect run_command("-", input: handovers) == CommandResult { stdout }
-  })
+  expect_run(handovers, CommandResult { stdout })
 }
 
 test "each lie is rejected with its reason" with scenarios {
@@ -49,9 +51,7 @@ test "each lie is rejected with its reason" with scenarios {
       rejected roster 2 (2 of cy dee eve) from rewinder: not newer than roster 3
 
     """
-  with_tool(() => {
-    expect run_command("-", input: liars) == CommandResult { stdout }
-  })
+  expect_run(liars, CommandResult { stdout })
 }
 
 test "a threshold of stolen keys only deceives a client that hears nobody else" with scenarios {
@@ -81,13 +81,7 @@ test "a threshold of stolen keys only deceives a client that hears nobody else" 
       rejected roster 3 (1 of thief) from thief: has 0 of the 1 outgoing members needed
 
     """
-  with_tool(() => {
-    expect run_command("-", input: stolen_keys) == CommandResult { exit_code: 1, stdout }
-  })
-}
-
-fn expect_run(input: Str, expected: CommandResult) {
-  with_tool(() => { expect run_command("-", input: input) == expected })
+  expect_run(stolen_keys, CommandResult { exit_code: 1, stdout })
 }
 
 test "a release that's asked for after a removal stays unpublished" with scenarios {
