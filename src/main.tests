@@ -1,87 +1,10 @@
-// These tests run the real main on a simulated machine.
+// Runs the real main on a simulated machine, for the tests in cases/.
 import server/scenarios { CommandResult, run_command, write_file }
 
-const handovers: Str = embed "../examples/handovers.txt"
-const liars: Str = embed "../examples/liars.txt"
-const stolen_keys: Str = embed "../examples/stolen-keys.txt"
+pub fn with_tool(scene: fn()) { scenarios.run(main, autostart: false, scene) }
 
-fn with_tool(scene: fn()) { scenarios.run(main, autostart: false, scene) }
-
-fn expect_run(input: Str, expected: CommandResult) {
+pub fn expect_run(input: Str, expected: CommandResult) {
   with_tool(() => { expect run_command("-", input: input) == expected })
-}
-
-test "a returning client follows every handover" with scenarios {
-  stdout = """
-    maintainers
-      reached roster 3 (3 of dee eve fay gus)
-      published release 2 (birch)
-
-    client laptop: up to date
-      accepted roster 1 (2 of ann bo cy)
-      accepted roster 2 (2 of cy dee eve)
-      accepted roster 3 (3 of dee eve fay gus)
-      trusts release 2 (birch)
-      rejected release 1 (alder) from slow: has 0 of the 3 current members needed (departed: ann bo)
-
-    client kiosk: behind
-      accepted roster 1 (2 of ann bo cy)
-      trusts release 1 (alder)
-
-    """
-  expect_run(handovers, CommandResult { stdout })
-}
-
-test "each lie is rejected with its reason" with scenarios {
-  stdout = """
-    maintainers
-      reached roster 3 (3 of dee eve fay gus)
-      published release 2 (birch)
-
-    client laptop: up to date
-      accepted roster 1 (2 of ann bo cy)
-      accepted roster 2 (2 of cy dee eve)
-      accepted roster 3 (3 of dee eve fay gus)
-      trusts release 2 (birch)
-      rejected roster 3 (3 of dee eve fay gus) from skipper: skips roster 2
-      rejected roster 2 (2 of cy dee eve) from stripper: has 0 of the 2 incoming members needed
-      rejected roster 2 (2 of cy dee eve) from padder: has 1 of the 2 outgoing members needed
-      rejected roster 1 (2 of ann bo cy) from rewinder: not newer than roster 1
-      rejected release 3 (backdoor) from thief: has 0 of the 3 current members needed (departed: ann bo)
-      rejected roster 2 (2 of cy dee eve) from rewinder: not newer than roster 3
-
-    """
-  expect_run(liars, CommandResult { stdout })
-}
-
-test "a threshold of stolen keys only deceives a client that hears nobody else" with scenarios {
-  stdout = """
-    maintainers
-      reached roster 2 (2 of cy dee eve)
-      published release 1 (alder)
-
-    client server: up to date
-      accepted roster 1 (2 of ann bo cy)
-      accepted roster 2 (2 of cy dee eve)
-      trusts release 1 (alder)
-      rejected roster 3 (1 of thief) from thief: has 0 of the 2 outgoing members needed
-      rejected release 2 (backdoor) from thief: has 0 of the 2 current members needed (departed: ann bo)
-
-    client laptop: halted
-      accepted roster 1 (2 of ann bo cy)
-      halted at a fork between roster 2 (2 of cy dee eve) and roster 2 (1 of thief)
-      trusts no release
-      rejected release 2 (backdoor) from thief: the chain is forked
-      rejected release 1 (alder) from honest: the chain is forked
-
-    client captive: DECEIVED into accepting roster 2 (1 of thief)
-      accepted roster 1 (2 of ann bo cy)
-      accepted roster 2 (1 of thief)
-      trusts release 2 (backdoor)
-      rejected roster 3 (1 of thief) from thief: has 0 of the 1 outgoing members needed
-
-    """
-  expect_run(stolen_keys, CommandResult { exit_code: 1, stdout })
 }
 
 test "a release that's asked for after a removal stays unpublished" with scenarios {
@@ -112,131 +35,6 @@ test "a release that's asked for after a removal stays unpublished" with scenari
       accepted roster 2 (2 of dee eve fay)
       trusts release 1 (alder)
       rejected release 1 (alder) from hub: has 0 of the 2 current members needed (departed: ann bo)
-
-    """
-  expect_run(input, CommandResult { stdout })
-}
-
-test "a deceived client recovers to a lower version, and keeps its verdict" with scenarios {
-  input = """
-    maintainers ann bo cy dee eve fay
-    founders 2 of ann bo cy
-    mirror hub
-    mirror thief lies backdoor
-    client laptop uses hub thief
-    at 0 laptop sleeps
-    at 10 ann releases 1 alder
-    at 50 bo proposes 2 of cy dee eve
-    at 150 thief steals ann bo
-    at 150 hub sleeps
-    at 160 laptop wakes
-    at 300 hub wakes
-    end 500
-    """
-  stdout = """
-    maintainers
-      reached roster 2 (2 of cy dee eve)
-      published release 1 (alder)
-
-    client laptop: DECEIVED into trusting release 2 (backdoor)
-      accepted roster 1 (2 of ann bo cy)
-      accepted roster 2 (2 of cy dee eve)
-      trusts release 1 (alder)
-      rejected release 2 (backdoor) from thief: has 0 of the 2 current members needed (departed: ann bo)
-
-    """
-  expect_run(input, CommandResult { exit_code: 1, stdout })
-}
-
-test "a deceived client recovers to the same version, and keeps its verdict" with scenarios {
-  input = """
-    maintainers ann bo cy dee eve fay
-    founders 2 of ann bo cy
-    mirror hub
-    mirror thief lies backdoor
-    client laptop uses hub thief
-    at 0 laptop sleeps
-    at 10 ann releases 1 alder
-    at 50 bo proposes 2 of cy dee eve
-    at 150 thief steals ann bo
-    at 150 hub sleeps
-    at 160 laptop wakes
-    at 290 laptop sleeps
-    at 300 hub wakes
-    at 350 dee releases 2 birch
-    at 450 laptop wakes
-    end 600
-    """
-  stdout = """
-    maintainers
-      reached roster 2 (2 of cy dee eve)
-      published release 2 (birch)
-
-    client laptop: DECEIVED into trusting release 2 (backdoor)
-      accepted roster 1 (2 of ann bo cy)
-      accepted roster 2 (2 of cy dee eve)
-      trusts release 2 (birch)
-      rejected release 3 (backdoor) from thief: has 0 of the 2 current members needed (departed: ann bo)
-
-    """
-  expect_run(input, CommandResult { exit_code: 1, stdout })
-}
-
-test "an old release isn't newer just because the newest roster has its signers" with scenarios {
-  input = """
-    maintainers ann bo cy dee eve fay
-    founders 2 of ann bo cy
-    mirror hub
-    mirror stale lies freeze
-    client laptop uses hub stale
-    at 0 ann sleeps
-    at 0 bo releases 1 alder
-    at 60 cy sleeps
-    at 60 ann wakes
-    at 90 bo releases 2 birch
-    at 150 cy wakes
-    at 180 ann proposes 2 of bo cy dee
-    at 187 network splits ann hub stale laptop
-    end 400
-    """
-  stdout = """
-    maintainers
-      reached roster 2 (2 of bo cy dee)
-      published release 2 (birch)
-
-    client laptop: behind
-      accepted roster 1 (2 of ann bo cy)
-      accepted roster 2 (2 of bo cy dee)
-      no longer trusts release 2 (birch)
-      rejected release 1 (alder) from stale: not newer than release 2
-      rejected release 2 (birch) from hub: has 1 of the 2 current members needed (departed: ann)
-
-    """
-  expect_run(input, CommandResult { stdout })
-}
-
-test "a release under a roster that the client hasn't verified needs that roster" with scenarios {
-  input = """
-    maintainers ann bo cy
-    founders 2 of ann bo
-    mirror skipper lies skip
-    client laptop uses skipper
-    at 0 ann releases 1 alder
-    at 60 laptop sleeps
-    at 90 ann proposes 3 of ann bo cy
-    at 150 cy releases 2 birch
-    at 250 laptop wakes
-    end 400
-    """
-  stdout = """
-    maintainers
-      reached roster 2 (3 of ann bo cy)
-      published release 2 (birch)
-
-    client laptop: behind
-      accepted roster 1 (2 of ann bo)
-      trusts release 1 (alder)
-      rejected release 2 (birch) from skipper: needs roster 2
 
     """
   expect_run(input, CommandResult { stdout })
@@ -556,35 +354,6 @@ test "a stuck handover lets the release expire" with scenarios {
 
     """
   expect_run(input, CommandResult { stdout })
-}
-
-test "a thief dates its forgery in the present period" with scenarios {
-  input = """
-    maintainers ann bo cy dee eve fay
-    founders 2 of ann bo cy
-    releases renew every 100 and last 250
-    mirror thief lies backdoor
-    client laptop uses thief
-    at 0 laptop sleeps
-    at 10 ann releases 1 alder
-    at 140 bo proposes 2 of cy dee eve
-    at 520 thief steals ann bo
-    at 530 laptop wakes
-    at 580 thief sleeps
-    end 890
-    """
-  stdout = """
-    maintainers
-      reached roster 2 (2 of cy dee eve)
-      published release 1 (alder), expires at 1050
-
-    client laptop: DECEIVED into trusting release 2 (backdoor)
-      accepted roster 1 (2 of ann bo cy)
-      no longer trusts release 2 (backdoor), expired at 750
-      lapses: 1, first at 750
-
-    """
-  expect_run(input, CommandResult { exit_code: 1, stdout })
 }
 
 fn refused(message: Str) -> CommandResult {
@@ -1007,80 +776,6 @@ test "a maintainer who has withdrawn doesn't hand a rival her own vote" with sce
   expect_run(input, CommandResult { stdout })
 }
 
-test "with no honest mirror, each lie about the chain is rejected and the client stays behind"
-    with scenarios {
-  input = """
-    maintainers ann bo cy dee eve fay
-    founders 2 of ann bo
-    mirror faker lies tamper
-    mirror padder lies pad
-    mirror stripper lies strip
-    mirror skipper lies skip
-    mirror rewinder lies rewind
-    client laptop uses faker padder stripper skipper rewinder  # no honest mirror
-    at 0 laptop sleeps
-    at 10 ann proposes 2 of dee cy
-    at 100 cy proposes 2 of eve fay
-    at 200 laptop wakes
-    end 300
-    """
-  stdout = """
-    maintainers
-      reached roster 3 (2 of eve fay)
-
-    client laptop: behind
-      accepted roster 1 (2 of ann bo)
-      trusts no release
-      rejected roster 2 (1 of faker) from faker: has 0 of the 2 outgoing members needed
-      rejected roster 2 (2 of cy dee) from padder: has 1 of the 2 outgoing members needed
-      rejected roster 2 (2 of cy dee) from stripper: has 0 of the 2 incoming members needed
-      rejected roster 3 (2 of eve fay) from skipper: skips roster 2
-      rejected roster 1 (2 of ann bo) from rewinder: not newer than roster 1
-
-    """
-  with_tool(() => {
-    write_file("lies.txt", input)
-    expect run_command("lies.txt") == CommandResult { stdout }
-  })
-}
-
-test "a usurper halts a client that also hears the truth, and deceives one that doesn't"
-    with scenarios {
-  input = """
-    maintainers ann bo cy dee
-    founders 2 of ann bo
-    mirror hub
-    mirror thief lies usurp
-    client laptop uses hub thief
-    client kiosk uses thief
-    at 0 laptop sleeps
-    at 0 kiosk sleeps
-    at 10 ann proposes 2 of cy dee
-    at 100 thief steals ann bo
-    at 150 laptop wakes
-    at 150 kiosk wakes
-    end 300
-    """
-  stdout = """
-    maintainers
-      reached roster 2 (2 of cy dee)
-
-    client laptop: halted
-      accepted roster 1 (2 of ann bo)
-      halted at a fork between roster 2 (2 of cy dee) and roster 2 (1 of thief)
-      trusts no release
-      rejected release 1 (backdoor) from thief: the chain is forked
-
-    client kiosk: DECEIVED into accepting roster 2 (1 of thief)
-      accepted roster 1 (2 of ann bo)
-      accepted roster 2 (1 of thief)
-      trusts release 1 (backdoor)
-      rejected roster 3 (1 of thief) from thief: has 0 of the 1 outgoing members needed
-
-    """
-  expect_run(input, CommandResult { exit_code: 1, stdout })
-}
-
 test "a withdrawal after the choice leaves the chain waiting, and isn't reported as late"
     with scenarios {
   input = """
@@ -1120,37 +815,6 @@ test "a removed member's release waits for his next seat, and a lower one then v
 
     """
   expect_run(input, CommandResult { stdout })
-}
-
-test "a forgery with the sitting members' keys keeps out the real release after it expires"
-    with scenarios {
-  input = """
-    maintainers ann bo cy
-    founders 2 of ann bo cy
-    releases renew every 100 and last 250
-    mirror hub
-    mirror thief lies backdoor
-    client laptop uses hub thief
-    at 0 laptop sleeps
-    at 0 ann releases 1 alder
-    at 120 thief steals ann bo
-    at 130 laptop wakes
-    at 150 thief sleeps
-    end 490
-    """
-  stdout = """
-    maintainers
-      reached roster 1 (2 of ann bo cy)
-      published release 1 (alder), expires at 650
-
-    client laptop: DECEIVED into trusting release 2 (backdoor)
-      accepted roster 1 (2 of ann bo cy)
-      no longer trusts release 2 (backdoor), expired at 350
-      lapses: 1, first at 350
-      rejected release 1 (alder) from hub: not newer than release 2
-
-    """
-  expect_run(input, CommandResult { exit_code: 1, stdout })
 }
 
 test "an outage of one tick makes a client wait longer for a dead mirror" with scenarios {
