@@ -1,79 +1,110 @@
 # Following the Maintainer Roster
 
-A simulator of how an operating system's maintainers hand over to their successors, and how a
-machine that was offline for years finds out whom to trust.
+An operating system's maintainers change over the years, while some installed machines stay offline
+for most of them. When such a machine returns, it has to find out whose releases to trust, from
+download servers that may lag or lie.
 
-- **Maintainers** vote on each roster's successor (by Paxos), and only then endorse it, so rival
-  proposals can't split their endorsements. A handover needs a threshold of both the old and the new
-  members. A threshold clears a release before anyone endorses it, which shows that it was asked for
-  before they handed over. Each new roster endorses the newest release again. Sitting members see
-  through whatever they've endorsed, even if the one who asked for it leaves. A proposal can be
-  withdrawn or replaced until it's chosen, and its votes lapse once everyone who asked for them has
-  done so.
-- **Mirrors** copy the chain and the newest release. They may lag, lie or hold stolen keys.
-- **Clients** start out knowing only the founders. They poll all their mirrors, check every step, and
-  then judge releases by the newest roster that they've verified. A release under a later roster
-  replaces one under an earlier roster whatever its version, so a handover cures a forged release.
-  A poll pauses in an *outage*, when no mirror can reach the client, and they're all asked afresh
-  after it.
-- **Releases may expire,** if the scenario says so. Their endorsements then carry a date, which is the
-  start of the period in which collecting them began, and the sitting members renew the newest release
-  in each period. A client trusts one for a lifetime from its date, so a frozen mirror can't keep it on
-  an old release for longer than that.
+This program simulates that. You write a *scenario*, which says who there is and what happens to them.
+The program plays it on a simulated network, and reports what each machine accepted and rejected, and
+whether it was deceived.
 
 ## Running it
 
-    stet build
-    tmp/main examples/liars.txt
+In this scenario, ann and bo hand over to dee and eve while a laptop is offline. One of the laptop's two
+servers keeps offering an old release. Run it from the top of the project:
+
+```sh
+stet build
+tmp/main - <<'END'
+maintainers ann bo cy dee eve
+founders 2 of ann bo cy
+mirror hub
+mirror stale lies freeze
+client laptop uses hub stale
+at 0 ann releases 1 alder
+at 50 laptop sleeps
+at 100 bo proposes 2 of cy dee eve
+at 150 dee releases 2 birch
+at 200 laptop wakes
+end 250
+END
+```
+
+It prints this report:
 
 ```text
 maintainers
-  reached roster 3 (3 of dee eve fay gus)
+  reached roster 2 (2 of cy dee eve)
   published release 2 (birch)
 
 client laptop: up to date
   accepted roster 1 (2 of ann bo cy)
   accepted roster 2 (2 of cy dee eve)
-  accepted roster 3 (3 of dee eve fay gus)
   trusts release 2 (birch)
-  rejected roster 3 (3 of dee eve fay gus) from skipper: skips roster 2
-  rejected roster 2 (2 of cy dee eve) from stripper: has 0 of the 2 incoming members needed
-  rejected roster 2 (2 of cy dee eve) from padder: has 1 of the 2 outgoing members needed
-  rejected roster 1 (2 of ann bo cy) from rewinder: not newer than roster 1
-  rejected release 3 (backdoor) from thief: has 0 of the 3 current members needed (departed: ann bo)
-  rejected roster 2 (2 of cy dee eve) from rewinder: not newer than roster 3
+  rejected release 1 (alder) from stale: has 0 of the 2 current members needed (departed: ann bo)
 ```
 
-`--seed N` picks another run, and `-` reads the scenario from standard input. examples/handovers.txt
-has a lagging mirror, and examples/stolen-keys.txt shows where the protection ends.
+The laptop has checked the change of maintainers, and trusts the new ones' release. It refuses the old
+release, because those who signed it have left.
 
-The `maintainers` section also says what's stuck, in this order:
+The `-` reads the scenario from standard input. You can name a file instead, as in
+`tmp/main examples/liars.txt`, and each file in examples/ begins by saying what it shows. A scenario
+always gives the same report, unless you change what happens by chance with `--seed N`.
 
-| Line | Meaning |
-|-|-|
-| `waiting for roster 2 (2 of cy dee eve)` | Someone has endorsed this successor, and it hasn't taken over |
-| `ann still proposes 2 of cy dee eve` | Her proposal is pending |
-| `bo still asks for release 3 (cedar)` | His highest version is above the published one, or none is published |
+The exit code is 1 if a machine was deceived, 2 for bad input, 3 if output was lost, and otherwise 0.
 
-Each client's heading is the simulator's own verdict: `up to date`, `behind`, `expired`, `halted` or
-`DECEIVED`. The exit code is 1 if a client was deceived, 2 for bad input, 3 if output was lost, and
-otherwise 0.
+## How it works
 
-If releases expire, the `published`, `trusts` and `no longer trusts` lines say when. A *lapse* is each
-time that a release expired while the client trusted it, even if it was renewed on that very tick.
+There are three kinds of *node*. *Maintainers* publish releases, *mirrors* are the servers that pass them
+on, and *clients* are the installed machines. Any node can *sleep*, which means that it's offline and
+keeps its state.
 
-```text
-client kiosk: expired
-  accepted roster 1 (2 of ann bo cy)
-  no longer trusts release 1 (alder), expired at 250
-  lapses: 1, first at 250
-  rejected release 1 (alder) from ice: expired
-```
+**Time** is counted in *ticks*. A message takes from one tick up to the network's *delay*. Every node has
+a timer, on which it sends again whatever went unanswered. A *retry* is the time from one timer to the
+next, which is twice the delay plus one tick. So with the default delay of 1 a retry is 3 ticks, and
+eight retries are 24. With a delay of 3 a retry is 7 ticks.
 
-## Scenarios
+**Rosters.** A *lineup* such as `2 of ann bo cy` is a group of maintainers with a *threshold*, which is
+how many of them it takes to speak for all. A *roster* is a numbered lineup. Roster 1 is the *founders*,
+and the rosters so far make up the *chain*. Those on the newest roster are its *sitting* members. The
+other maintainers are *outsiders*, and have *departed* if they once had a seat.
 
-Declare a name before you use it. `#` starts a comment. Time is in ticks, and on a good network a
-handover takes about ten message delays.
+**Endorsements.** An *endorsement* stands in for a signature, and can only be made with a maintainer's
+key. A roster *backs* something if a threshold of its members have endorsed it. A *thief* is a mirror that
+has stolen keys.
+
+**Handovers.** A *handover* is the step from one roster to its successor, and both have to back it. It
+begins when a maintainer *proposes* a lineup. An endorsement can't be taken back, so the sitting members
+first vote, by the Paxos algorithm. Only the winner, which is said to be *chosen*, is endorsed. Until then
+a proposal can be withdrawn or replaced, and its votes are disregarded once everyone who asked for them
+has done so. A *rival* is another member who proposes a successor to the same roster.
+
+**Releases.** A release has a version and a name. When a maintainer asks for one, a threshold of the
+sitting members first *clears* it, which shows that it was asked for before they handed over. It's
+*published* once a threshold has endorsed it. Those endorsements name their roster, and the release is
+said to be *under* that roster. Each new roster *renews* the newest release by endorsing it again, which
+makes another *copy* of it. Sitting members see through whatever they've endorsed, even if the one who
+asked for it leaves.
+
+**Expiry.** A scenario can give releases a *lifetime*, and a shorter *period*. The sitting members then
+renew the newest release in each period. A copy's *date* is the start of the period in which collecting
+its endorsements began, and it *expires* one lifetime later. So a mirror can't keep a client on an old
+release for longer than that.
+
+**Polls.** A client starts out knowing only the founders. In each *poll* it asks all of its mirrors for
+news, checks every handover that they send, and then judges their releases by the newest roster that it
+has verified. Two valid successors to one roster are a *fork*, which shows that keys were stolen, and the
+client then *halts* for good. An *outage* is any time in which no mirror can reach the client. It pauses
+the poll, and the mirrors are all asked afresh after it.
+
+**Trust.** A client *holds* the last release that it accepted, and *trusts* it while its newest roster
+backs it and it hasn't expired. A higher version replaces the one that it holds. So does any release
+under a later roster, which is how a handover cures a forged release.
+
+## Writing a scenario
+
+Declare a name before you use it. A `#` starts a comment. On a good network, a handover takes about ten
+times the delay.
 
 | Line | Meaning |
 |-|-|
@@ -108,6 +139,31 @@ A lying mirror picks one of its lies for each answer:
 | `strip` | removes the newcomers' endorsements |
 | `usurp` | signs a handover to itself and a release, with the keys that it holds |
 | `backdoor` | withholds the chain, and signs a release with the keys that it holds |
+
+## Reading the report
+
+The `maintainers` section gives the newest roster and release. It then says what's stuck, in this order:
+
+| Line | Meaning |
+|-|-|
+| `waiting for roster 2 (2 of cy dee eve)` | Someone has endorsed this successor, and it hasn't taken over |
+| `ann still proposes 2 of cy dee eve` | Her proposal is pending |
+| `bo still asks for release 3 (cedar)` | His highest version is above the published one, or none is published |
+
+Each client's section lists its chain, its release and what it rejected. The heading has the simulator's
+own *verdict*, which is the first of these that applies:
+
+| Verdict | The client |
+|-|-|
+| `DECEIVED` | accepted a roster that the maintainers didn't reach, or ever trusted a release that they didn't publish |
+| `halted` | met a fork |
+| `expired` | holds a release that has expired |
+| `up to date` | has the whole chain, and trusts the newest release if there is one |
+| `behind` | lacks one of those |
+
+If releases expire, the `published`, `trusts` and `no longer trusts` lines say when. A line such as
+`lapses: 2, first at 250` counts the client's *lapses*. A lapse is each time that a release expired while
+the client trusted it, even if it was renewed on that very tick.
 
 ## What's proved
 
