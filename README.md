@@ -167,105 +167,129 @@ the client trusted it, even if it was renewed on that very tick.
 
 ## What's proved
 
-Of a client, whatever messages arrive:
+`stet prove` proves the rules in this section. Those about a client hold whatever messages arrive, and
+the rest hold for every scenario and seed.
 
-- Its first roster is the scenario's founders. It never skips a roster, or drops or replaces one
+### A client's chain
+
+- A client starts from the scenario's founders. It never skips a roster, and never drops or replaces one
   that it accepted.
-- A chain takes a handover exactly when it has the next number, and a threshold of both the old and
-  the new members endorsed that very step.
-- Each maintainer counts once: fewer people than a threshold can't meet it.
-- It only trusts a release that a threshold of its newest roster endorsed, so never one that's
-  backed only by those whom it knows to have departed. The release is under a roster that it has
-  verified, and only endorsements that were given under that roster, for that date, count.
-- It never accepts or trusts a release from one lifetime after its date on.
+- A chain takes a handover exactly when it has the next number, and a threshold of both the old and the
+  new members endorsed that very step.
+- Each maintainer counts once, so fewer people than a threshold can't meet it.
+- A bad answer can't hide a good chain. Unless it halts, a client follows every answer to a poll as far as
+  that's valid.
+- A client only halts if one poll brings two different valid successors to its latest roster. It always
+  halts if one poll brings two valid chains that disagree. It then accepts and trusts nothing.
+
+### A client's release
+
+- A client only trusts a release that its newest roster backs, so never one that's backed only by those
+  whom it knows to have departed.
+- That release is under a roster that the client has verified. Only endorsements that were given under
+  that roster, and for that date, count.
+- A client never accepts or trusts an expired release.
 - A replay can't give its release an earlier date. While its newest roster backs the copy that it holds,
   it keeps the latest date that it's validly offered, until a different release could replace that one.
 - Its version only falls when the lower release is under a later roster than a higher one. Its newest
   roster has to have backed each when it came.
-- Whatever it held before, once a poll brings an unexpired release that's under its newest roster and
-  backed by it, it holds that version or a higher one, unless it has halted.
-- It only halts if one poll brings two different valid successors to its latest roster, and it always
-  halts if one poll brings two valid chains that disagree. It then accepts and trusts nothing.
-- A bad answer can't hide a good one. Unless it halts, a client follows every answer to a poll as far
-  as that's valid. It then holds a release as new as any valid, unexpired one on offer: its version is
-  as high, or it's under a later roster. Offers that would take it back to an older release or copy
-  don't count.
-- It judges a poll just when every mirror has answered, or one has and each silent one has had its eight
-  retries. On the timer after it's told of an outage, it judges nothing, counts no retry, and starts to
-  wait for a new answer from every mirror.
+- Nothing that it held before can keep out its newest roster's release. If a poll brings an unexpired
+  release that's under that roster and backed by it, the client then holds that version or a higher one,
+  unless it has halted.
+- A bad answer can't hide a good release. Unless it halts, the client ends a poll holding a release that's
+  as new as any valid, unexpired one on offer: its version is as high, or it's under a later roster. Offers
+  that would take it back to an older release or copy don't count.
 
-To *hold* a release isn't always to trust it. A client keeps a higher version even after that has
-expired, and then trusts nothing, though a lower one may still be renewed. So a forgery with the sitting
-members' keys keeps out the real release until there's a higher version or a new roster.
+### A client's polls
 
-Of the maintainers and mirrors, for every scenario and seed:
+- A client judges a poll just when every mirror has answered, or when one has and each silent one has had
+  its eight retries.
+- On the timer after it's told of an outage, it judges nothing and counts no retry. It starts to wait for
+  a new answer from every mirror.
 
-- The vote never settles on two successors. No two maintainers decide on, endorse or accept different
-  rosters with the same number, however messages are lost, repeated or delayed. So their endorsements
-  are never split. This is about the simulated world, where a node keeps its state while it's
-  offline, the network never misnames a sender, and mirrors only lie to clients.
-- Each maintainer keeps one signer for the whole run, which never endorses two successors to one
-  roster. A roster can only have two valid successors if some member's key endorsed both.
+### Handovers and keys
+
+- The vote never settles on two successors, so endorsements are never split. No two maintainers decide
+  on, endorse or accept different rosters with the same number, however messages are lost, repeated or
+  delayed. This is about the simulated world, where a node keeps its state while it's offline, the network
+  never misnames a sender, and mirrors only lie to clients.
+- Each maintainer keeps its key in one *signer* for the whole run. The signer records what it has
+  endorsed, and never endorses two successors to one roster.
+- A roster can only have two valid successors if some member's key endorsed both.
+- A mirror signs only with its own key, and those that the scenario has it steal.
+
+The compiler also checks that only a key makes an endorsement, that only the simulator issues keys, and
+that a maintainer can only sign through its signer.
+
+### Proposals and withdrawals
+
 - A maintainer only asks for votes while it has a proposal pending, and only `proposes` gives it one.
-  So one that it has withdrawn is never put to a later roster. Each vote that it starts or goes on
-  with is for the pending lineup, or for one that already had a vote under the same roster. That one may
-  have been withdrawn or replaced, and can still take over (see Limits).
-- Unless its own campaign has got a successor chosen, a maintainer who withdraws gives up every vote
-  that it has asked for. It never offers a rival one of those to take up, unless someone else asked
-  for that vote too.
-- Withdrawing drops the maintainer's proposal, and changes nothing but that and its own campaign for
-  votes: no other maintainer, and nothing about any release. With nothing pending, it changes nothing.
+  So one that it has withdrawn is never put to a later roster.
+- Each vote that it starts or goes on with is for the pending lineup, or for one that already had a vote
+  under the same roster. That one may have been withdrawn or replaced, and can still take over (see Limits).
+- A maintainer who withdraws gives up every vote that it has asked for, unless it has already got a
+  successor chosen. It never offers a rival one of those to take up, unless someone else asked for that
+  vote too.
+- Withdrawing only changes the maintainer's own proposal and the votes that it asked for. It changes no
+  other maintainer, and nothing about any release. With nothing pending, it changes nothing.
 - Unless its maintainer replaces or withdraws it, a proposal ends exactly when the maintainer hears that
   its lineup has succeeded a roster that it sat on. Of the handovers that it hears of at once, any after
   the first only counts if it's dated no earlier than the proposal. Those dates are only tested.
+
+### Publishing
+
 - A threshold of some roster cleared every release that's published.
 - Once a maintainer has endorsed a roster's successor, it clears and endorses no release under that
   roster.
 - Once a threshold of a roster has endorsed a release under it, no maintainer endorses a lower version
   under a later roster.
 - If releases expire, no maintainer endorses a version after a higher one under the same roster.
-- A mirror signs only with its own key, and those that the scenario has it steal.
 
-Of the verdicts:
+### Verdicts
+
+The simulator judges clients against its own copy of the maintainers' chain and newest release.
+Gathering that copy is only tested.
 
 - A client's record of what it has ever trusted has every such release, and no other.
-- A client is judged `DECEIVED` exactly when it has accepted a roster that isn't on the audit's copy
-  of the maintainers' chain, or has ever trusted a release that no maintainer published. Otherwise
-  it's `halted` exactly when it has halted, or else `expired` exactly when the release that it holds
-  has expired by the last tick. Failing those, it's `up to date` exactly when it has that copy's whole
-  chain, and trusts its newest release or neither has one. Gathering that copy is only tested.
+- A client is judged `DECEIVED` exactly when it has accepted a roster that isn't on that copy, or has ever
+  trusted a release that no maintainer published.
+- Otherwise it's `halted` exactly when it has halted, or else `expired` exactly when the release that it
+  holds has expired by the last tick.
+- Failing those, it's `up to date` exactly when it has that copy's whole chain, and either trusts that
+  copy's release or neither has one.
 - Once the report is written, the exit code is 1 if a client is judged `DECEIVED`, and otherwise 0.
-
-The compiler checks that only a key makes an endorsement, that only the simulator issues keys, and
-that a maintainer can only sign through its signer.
 
 ## What's only tested
 
-That anything gets done: that a vote ever finishes, on something that a sitting member proposed, that
-releases are published and renewed, and that news reaches mirrors and clients. So are the checks that
-maintainers and mirrors make of a release, the reasons given for rejections, the network's losses and
-delays, the lies, and reading scenarios and printing reports. It's also only tested that nodes are
-given the true tick, that maintainers date endorsements by it, that a run's lapses add up, and that a
-client drops an unfinished poll when it wakes.
+`stet test --scripts` runs the tests. They're the only check of the following.
 
-It's only tested that a client is told of every outage, and which earlier answers it keeps. So is the
-rule that losing its link never gets it deceived by departed keys, for which tests draw links that keep
-failing.
+- **Progress.** A vote finishes, on something that a sitting member proposed. Releases are published and
+  renewed, and news reaches mirrors and clients.
+- **Absences.** When maintainers leave or are cut off, the rest finish a handover or a release. Absent
+  successors aren't chosen, whoever sleeps.
+- **Withdrawals.** The other members disregard their votes for a withdrawn proposal, and so are free to
+  choose another. Replacing a proposal does just what withdrawing it and then proposing does.
+- **Outages.** A client is told of every outage, keeps the right earlier answers, and drops an unfinished
+  poll when it wakes. Losing its link never gets it deceived by departed keys, for which tests draw links
+  that keep failing.
+- **Time.** Nodes are given the true tick, a retry is as long as this page says, maintainers date
+  endorsements by the tick, and a run's lapses add up.
+- **The rest of the simulator.** Scenarios are read and reports are printed correctly, with the right
+  reason for each rejection. The network loses and delays messages as it's told to, mirrors tell their
+  lies, and maintainers and mirrors check the releases that they get.
 
-When maintainers leave or are cut off, it's only tested that the rest finish a handover or a release,
-and that absent successors aren't chosen, whoever sleeps. It's also only tested that the others' votes for
-a withdrawn proposal lapse, so that the sitting members are free to choose another, and that replacing a
-proposal does just what withdrawing it and then proposing does.
+Three more rules have their parts proved above, but are only tested from end to end:
 
-Three rules have their parts proved above, but are only tested from end to end: that those whom a
-handover removed can't start a release that gets published, that a client's version never falls
-unless keys are stolen, and that a lower version has expired one lifetime after a higher one is
-published. The last two also need mirrors to get only releases that were published. For these, tests
-draw the fate of each message, check the date of every published copy, and replay published releases
-to a client in any order.
+- Those whom a handover removed can't start a release that gets published.
+- A client's version never falls unless keys are stolen.
+- A lower version has expired one lifetime after a higher one is published.
 
-The tests include random storms of rival proposals, withdrawals, outages and lies, with rosters of one
-to five. After some, thieves get a threshold of a past roster's keys. Where no messages are lost, each
+The last two also need mirrors to get only releases that were published. For these three, tests draw the
+fate of each message, check the date of every published copy, and replay published releases to a client
+in any order.
+
+The tests also play random scenarios of rival proposals, withdrawals, outages and lies, with rosters of
+one to five. After some, thieves get a threshold of a past roster's keys. Where no messages are lost, each
 client's verdict is then compared with the one that it has to get, and one that took a forged release
 has to recover once it hears an honest mirror.
 
@@ -283,6 +307,9 @@ These follow from rules in NOTES.md, and are meant to stay.
   can't tell that it wasn't chosen.
 - **Expiry doesn't stop a thief with enough keys.** With a threshold of the newest roster that a client
   knows, it dates its forgery in the present period. Rosters never expire.
+- **A forgery can keep out the real release.** A client holds a higher version even after that has expired,
+  and then trusts nothing, though a lower one is still being renewed. So a forgery with the sitting
+  members' keys does harm until there's a higher version or a new roster.
 - **Expiry turns an outage into a lapse.** A client can't tell a frozen mirror from absent maintainers.
   Lags, outages and the wait for a silent mirror all have to fit in the lifetime less the period.
 - **Mirrors get a handover at once.** If only a mirror has heard when fewer than a threshold of the old
