@@ -41,13 +41,12 @@
 - A proposal only goes to a vote once a threshold of its members have answered it within the
   *allowance*. That's two retries, counting any that its maintainer slept through. If they took longer,
   they're all asked again, with twice the allowance.
-- A proposal or a release waits until its maintainer is on the latest roster.
 - A proposal that loses to a rival is put to the next roster.
 - A maintainer can withdraw its pending proposal wherever it is, and propose again afterwards. Proposing
   another lineup withdraws it too, but proposing the same one again doesn't. The maintainer disregards
-  its own votes at once, and tells the other sitting members to do so from its next retry online. The
-  report stops listing the proposal. That's only too late in the two cases under README.md's Limits,
-  where rules 4 and 7 win. A rival who has taken the lineup up can still stop it by withdrawing too.
+  its own votes at once, and tells the other sitting members to do so from its next retry online. That's
+  only too late in the two cases under README.md's Limits, where rules 4 and 7 win. A lineup that a rival
+  has taken up may then win, unless the rival withdraws too.
 - Every sitting member who endorses a chosen roster collects endorsements for it too.
 
 ### Releases
@@ -63,12 +62,9 @@
 - A thief signs its release under the newest roster that the asking client knew.
 
 ### Clients
-- A client stops trusting a release when too few of its backers remain, until it's renewed. It still
-  holds it, to compare others with.
 - A client rejects a release for the first of these: too few of its newest roster back it, it's under
   a roster that the client hasn't verified (`needs roster 2`), it has expired, or it's not newer.
-- A release that isn't under a later roster than the held one's has to have a higher version, or be the
-  same release. A poll's releases are judged from the highest down.
+- A poll's releases are judged from the highest version down.
 - Of two copies of one release, a client keeps the one with the later date, whichever rosters they're
   under, and even if its backers have left. Rule 10 makes one exception: a copy whose backers have left
   gives way to one under the newest roster, whatever their dates. A release that the client trusts stays
@@ -87,5 +83,3 @@
   the one who asked for it.
 - Each different rejection is printed once, in the order that they first happened. In one, "departed"
   means on an earlier roster that the client has verified, and not on its newest.
-- A release that was only asked for wasn't published, so trusting it counts as being deceived. A client
-  keeps that verdict after it recovers.

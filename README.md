@@ -295,22 +295,40 @@ has to recover once it hears an honest mirror.
 
 ## Limits
 
-These follow from rules in NOTES.md, and are meant to stay.
+These follow from the rules above and in NOTES.md, and are meant to stay.
+
+### For maintainers
 
 - **Chosen successors are waited for, with no way out.** If they leave between answering a proposal
   and endorsing it, there's no further roster or release until they return. The sitting members can't
   endorse a second successor, or tell that the first hasn't taken over. They can't renew the release
   either, so it may expire.
+- **A chosen handover stalls if its only endorser leaves,** even with enough of both rosters online.
+  Nobody finishes it until a sitting member proposes something.
+- **Newcomers who miss the news of their handover can't get it from a mirror.** They have to hear it from
+  another maintainer, and they ask one in each retry. Until then they renew nothing, so a client that has
+  the handover may trust no release. That's for good if the maintainers who knew have all left.
 - **A withdrawal or a replacement can come too late.** A proposal that has been chosen still takes over,
   since those who endorsed it can't endorse another. One that only has votes may too, if a rival learns
   of one from someone who doesn't know of the withdrawal, as when its maintainer stays offline. The rival
   can't tell that it wasn't chosen.
+- **A late withdrawal isn't reported as late.** The report just stops listing the proposal. A rival may get
+  that lineup chosen without its newcomers, which blocks the chain until they come.
+- **An outsider's proposal or release waits for a seat, however long that takes.** Once its maintainer is
+  seated, the proposal can undo that very handover, and the release can be published. A release can't be
+  withdrawn.
+- **A returning maintainer's proposal is done if it equals the first handover that it missed,** even if
+  the chain has moved on since. It has to propose that lineup again once it has caught up.
+- **A release below the published version is never published or reported.**
+
+### For clients
+
 - **Expiry doesn't stop a thief with enough keys.** With a threshold of the newest roster that a client
   knows, it dates its forgery in the present period. Rosters never expire.
 - **A forgery can keep out the real release.** A client holds a higher version even after that has expired,
   and then trusts nothing, though a lower one is still being renewed. So a forgery with the sitting
   members' keys does harm until there's a higher version or a new roster.
-- **Expiry turns an outage into a lapse.** A client can't tell a frozen mirror from absent maintainers.
+- **Expiry turns a long wait into a lapse.** A client can't tell a frozen mirror from absent maintainers.
   Lags, outages and the wait for a silent mirror all have to fit in the lifetime less the period.
 - **Mirrors get a handover at once.** If only a mirror has heard when fewer than a threshold of the old
   roster are left online, its clients may trust nothing until enough return.
@@ -331,5 +349,3 @@ These follow from rules in NOTES.md, and are meant to stay.
   With less, two halves could each approve a successor with nobody endorsing twice.
 - **A fork halts a client for good.** It can't tell which successor is real, so it trusts no release,
   and a thief with a threshold of its latest roster's keys can stop it in that way.
-- **A returning maintainer's proposal is done if it equals the first handover that it missed,** even if
-  the chain has moved on since. It has to propose that lineup again once it has caught up.
