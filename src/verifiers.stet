@@ -356,9 +356,6 @@ pub fn Verifier.review(edit self, now: Size, answers: [Answer]) -> List<Rejectio
         }
     }
 
-    prove @held?.signed == followed.held?.signed
-      or any answer in answers { answer.bundle.release == @held?.signed }
-
     if @release_refusal(now, signed.value) is some(reason) {
       rejections.push(Rejection { mirror, rejected: :release(signed.release, reason) })
     } else {
