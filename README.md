@@ -329,7 +329,7 @@ These follow from the rules above and in NOTES.md, and are meant to stay.
   and then trusts nothing, though a lower one is still being renewed. So a forgery with the sitting
   members' keys does harm until there's a higher version or a new roster.
 - **Expiry turns a long wait into a lapse.** A client can't tell a frozen mirror from absent maintainers.
-  Lags, outages and the wait for a silent mirror all have to fit in the lifetime less the period.
+  Lags, absences, outages and the wait for a silent mirror all have to fit in the lifetime less the period.
 - **Mirrors get a handover at once.** If only a mirror has heard when fewer than a threshold of the old
   roster are left online, its clients may trust nothing until enough return.
 - **A mirror that's silent while another stays in reach is left out after eight retries.** A thief is
